@@ -1,0 +1,1 @@
+// A limit order book, for a trading simulator in C++.
