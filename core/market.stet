@@ -1,0 +1,13 @@
+// The terms that every part of the book shares.
+
+// A number of ticks, which may be zero or negative.
+pub type Price = Int
+
+pub type Quantity = Int where it >= 0
+
+// A book numbers its orders from 1, as they arrive.
+pub type OrderId = Int
+
+// A trade between an order that was resting in the book (the maker) and one that met it (the
+// taker). The price is the maker's.
+pub data Trade { maker: OrderId, taker: OrderId, price: Price, quantity: Quantity }
