@@ -1,5 +1,14 @@
 // The terms that every part of the book shares.
 
+pub type Side = buy | sell
+
+pub fn Side.opposite(self) -> Side {
+  match self {
+    :buy => :sell
+    :sell => :buy
+  }
+}
+
 // A number of ticks, which may be zero or negative.
 pub type Price = Int
 
@@ -11,3 +20,6 @@ pub type OrderId = Int
 // A trade between an order that was resting in the book (the maker) and one that met it (the
 // taker). The price is the maker's.
 pub data Trade { maker: OrderId, taker: OrderId, price: Price, quantity: Quantity }
+
+// What one side of the book shows at one price.
+pub data DepthLevel { price: Price, visible: Quantity, orders: Int }

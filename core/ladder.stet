@@ -1,0 +1,70 @@
+// One side of the book: its levels, in order of price.
+
+import sorted { SortedMap }
+import ./chain { Slot }
+import ./level { Level }
+import ./market { DepthLevel, OrderId, Price, Quantity, Side, Trade }
+
+// The levels are keyed by `rank`, and none of them is empty.
+pub type Ladder { pub readonly side: Side, levels: SortedMap<Int, Level> }
+
+// Returns a number that's higher for a better price. That puts the busiest levels at the end of
+// the map, where it's cheapest to add and remove them. Unlike `-price`, it can't overflow.
+fn rank(side: Side, price: Price) -> Int {
+  match side {
+    :buy => price
+    :sell => -1 - price
+  }
+}
+
+pub fn Ladder.new(side: Side) -> Ladder { Ladder { side, levels: SortedMap.new() } }
+
+// Returns all that rests at a price.
+pub fn Ladder.total_at(self, price: Price) -> Quantity {
+  @levels.get(rank(@side, price))?.total else 0
+}
+
+// Puts an order at the back of the queue at its price, and returns its slot there.
+pub fn Ladder.add(edit self, id: OrderId, price: Price, quantity: Quantity) -> Slot {
+  key = rank(@side, price)
+  if edit @levels.get(key) is some(level) { return level.add(id, quantity) }
+
+  var level = Level.new(price)
+  slot = level.add(id, quantity)
+  _ = @levels.put(key, level)
+  slot
+}
+
+// Trades as much of `wanted` as rests at `limit` or better, best price first, and returns how much
+// that was.
+pub fn Ladder.trade(
+  edit self,
+  taker: OrderId,
+  limit: Price,
+  wanted: Quantity,
+  edit trades: List<Trade>,
+) -> Quantity {
+  var left = wanted
+  while left > 0 {
+    key = @levels.last()?.key else break
+    if key < rank(@side, limit) { break }
+
+    edit level = @levels.get(key) else panic("the last key is in the map")
+    left -= level.trade(taker, left, edit trades)
+    if level.total == 0 { _ = @levels.remove(key) }
+  }
+
+  wanted - left
+}
+
+// Returns the best `count` levels, best first, or all of them if there are fewer.
+pub fn Ladder.depth(self, count: Int) -> List<DepthLevel> {
+  var depth = List<DepthLevel>()
+  for entry in @levels.iter().descending() {
+    if depth.size >= count { break }
+    level = entry.value
+    depth.push(DepthLevel { price: level.price, visible: level.total, orders: level.order_count() })
+  }
+
+  depth
+}
