@@ -1,1 +1,64 @@
 // A limit order book, for a trading simulator in C++.
+
+import ./core/ladder { Ladder }
+import ./core/ledger { Ledger }
+import ./core/market { DepthLevel, OrderId, Price, Quantity, Side, Status, Trade }
+
+// An offer to buy or sell `quantity` at `price` or better.
+pub data Order { side: Side, price: Price, quantity: Int }
+
+// What became of an order, with the trades that it has just made, in the order that they happened.
+pub data Receipt { id: OrderId, status: Status, trades: List<Trade> }
+
+// Why a request was refused. A request that's refused changes nothing.
+pub type Refusal = quantity_not_positive | too_large
+
+// The orders for one thing that's traded.
+pub type Book { bids: Ladder, offers: Ladder, ledger: Ledger }
+
+export fn Book.new() -> Book {
+  Book { bids: Ladder.new(:buy), offers: Ladder.new(:sell), ledger: Ledger.new() }
+}
+
+// Trades a new order with those that it meets, and queues what's left of it.
+export fn Book.submit(edit self, order: Order) -> Receipt fails Refusal {
+  if order.quantity < 1 { fail :quantity_not_positive }
+  if not @has_room(order.side, order.price, order.quantity) { fail :too_large }
+
+  id = @ledger.open(order.side, order.price, order.quantity)
+  trades = @enter(id)
+  Receipt { id, status: @ledger.status(id), trades }
+}
+
+// Returns where an order stands, even a finished one, or none if there has been no such order.
+export fn Book.status(self, id: OrderId) -> Status? {
+  if @ledger.has(id) { @ledger.status(id) } else { none }
+}
+
+// Returns the best `count` prices on one side, best first, or all of them if there are fewer.
+export fn Book.depth(self, side: Side, count: Int) -> List<DepthLevel> {
+  @ladder(side).depth(count)
+}
+
+fn Book.ladder(self, side: Side) -> edit Ladder {
+  if side is :buy { @bids } else { @offers }
+}
+
+// Whether the total at a price would still fit in 64 bits with this much more.
+fn Book.has_room(self, side: Side, price: Price, more: Quantity) -> Bool {
+  more <= Int.max_value() - @ladder(side).total_at(price)
+}
+
+// Trades what remains of an order that isn't in a queue, and then queues what's left of it.
+fn Book.enter(edit self, id: OrderId) -> List<Trade> {
+  order = @ledger.status(id)
+  var trades = List<Trade>()
+  traded = @ladder(order.side.opposite()).trade(id, order.price, order.remaining, edit trades)
+  @ledger.settle(trades)
+  if traded < order.remaining {
+    slot = @ladder(order.side).add(id, order.price, order.remaining - traded)
+    @ledger.set_slot(id, slot)
+  }
+
+  trades
+}

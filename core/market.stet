@@ -23,3 +23,14 @@ pub data Trade { maker: OrderId, taker: OrderId, price: Price, quantity: Quantit
 
 // What one side of the book shows at one price.
 pub data DepthLevel { price: Price, visible: Quantity, orders: Int }
+
+// Where an order stands. Its `quantity` is always `filled + canceled + remaining`, and it rests in
+// the book for as long as anything remains.
+pub data Status {
+  side: Side,
+  price: Price,
+  quantity: Quantity,
+  filled: Quantity,
+  canceled: Quantity,
+  remaining: Quantity,
+}

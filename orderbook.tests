@@ -1,0 +1,65 @@
+// Worked examples. tests/agreement.tests compares the book with a plain model.
+
+fn Book.buy(edit self, quantity: Int, price: Price) -> Receipt {
+  @submit(Order { side: :buy, price, quantity })
+}
+
+fn Book.sell(edit self, quantity: Int, price: Price) -> Receipt {
+  @submit(Order { side: :sell, price, quantity })
+}
+
+// Returns each trade's maker, quantity and price.
+fn Receipt.fills(self) -> List<(Int, Int, Int)> {
+  @trades.map(trade => (trade.maker, Int(trade.quantity), trade.price))
+}
+
+// Returns each level's visible quantity and price.
+fn Book.shown(self, side: Side) -> List<(Int, Int)> {
+  @depth(side, Int.max_value()).map(level => (Int(level.visible), level.price))
+}
+
+// Returns an order's quantity, and how much of that has filled, been canceled and remains.
+fn Book.account(self, id: OrderId) -> [Int; 4] {
+  status = @status(id) else panic("there's no order {id}")
+  [status.quantity, status.filled, status.canceled, status.remaining]
+}
+
+test "orders that don't meet rest in the book" {
+  var book = Book.new()
+  expect book.buy(5, 99).trades == [] and book.sell(7, 100).trades == []
+  _ = book.buy(2, 98)
+  _ = book.buy(3, 99)
+  expect book.shown(:buy) == [(8, 99), (2, 98)] and book.shown(:sell) == [(7, 100)]
+  expect book.depth(:buy, 1) == [DepthLevel { price: 99, visible: 8, orders: 2 }]
+  expect book.depth(:buy, each(0, -1)) == []
+}
+
+test "an order trades by price and then by arrival, at the makers' prices, and the rest is queued" {
+  var book = Book.new()
+  for price in [101, 100, 100, 103] { _ = book.sell(10, price) }
+  expect book.buy(35, 102).fills() == [(2, 10, 100), (3, 10, 100), (1, 10, 101)]
+  expect book.account(5) == [35, 30, 0, 5] and book.account(2) == [10, 10, 0, 0]
+  expect book.shown(:buy) == [(5, 102)] and book.shown(:sell) == [(10, 103)]
+}
+
+test "prices may be zero or negative" {
+  var book = Book.new()
+  for price in [-5, 0, Int.min_value()] { _ = book.buy(1, price) }
+  expect book.sell(3, -5).fills() == [(2, 1, 0), (1, 1, -5)]
+}
+
+test "an order with no quantity is refused, and takes no id" {
+  var book = Book.new()
+  expect book.buy(each(0, -1, Int.min_value()), 100) fails :quantity_not_positive
+  expect book.buy(1, 100).id == 1
+  expect book.status(each(0, 2, -1, Int.min_value(), Int.max_value())) is none
+}
+
+test "the total at one price has to fit in 64 bits" {
+  var book = Book.new()
+  _ = book.sell(Int.max_value() - 1, 100)
+  expect book.sell(2, 100) fails :too_large
+  _ = book.sell(1, 100)
+  _ = book.sell(Int.max_value(), 101)
+  expect book.buy(Int.max_value(), 101).fills() == [(1, Int.max_value() - 1, 100), (2, 1, 100)]
+}
