@@ -1,0 +1,131 @@
+// The book as a C++17 class, which frees what it owns and throws when a request is refused.
+// orderbook.h, which is generated, documents each call and each field.
+#pragma once
+
+#include <cstddef>
+#include <cstdint>
+#include <optional>
+#include <stdexcept>
+#include <utility>
+
+// Without this the C types are hidden, and GCC warns about every class that holds a Book.
+#ifndef STET_HIDES_NOTHING
+#define STET_HIDES_NOTHING
+#endif
+#include "orderbook.h"
+
+namespace orderbook {
+
+using OrderId = std::int64_t;
+using Price = std::int64_t;
+using Quantity = std::int64_t;
+
+enum class Side : orderbook_Side { buy = orderbook_Side_buy, sell = orderbook_Side_sell };
+
+enum class Refusal : orderbook_Refusal {
+  quantity_not_positive = orderbook_Refusal_quantity_not_positive,
+  too_large = orderbook_Refusal_too_large,
+};
+
+// Thrown for a request that the book refuses. The book is then as it was.
+class Refused : public std::runtime_error {
+ public:
+  explicit Refused(orderbook_Refusal code)
+      : std::runtime_error(describe(Refusal{code})), reason(Refusal{code}) {}
+
+  Refusal reason;
+
+ private:
+  static const char* describe(Refusal reason) {
+    switch (reason) {
+      case Refusal::quantity_not_positive: return "a quantity has to be at least 1";
+      case Refusal::too_large: return "a total wouldn't fit in 64 bits";
+    }
+    return "the request was refused";
+  }
+};
+
+// Owns a list that the library made. It stays valid whatever happens to the book.
+template <class Raw>
+class List {
+ public:
+  explicit List(Raw raw) : raw_(raw) {}
+  List(List&& other) noexcept : raw_(std::exchange(other.raw_, Raw{})) {}
+  List& operator=(List&& other) noexcept {
+    std::swap(raw_, other.raw_);
+    return *this;
+  }
+  ~List() {
+    if (raw_.capacity > 0) drop(&raw_);
+  }
+
+  std::size_t size() const { return raw_.size; }
+  bool empty() const { return raw_.size == 0; }
+  const auto* begin() const { return raw_.data; }
+  const auto* end() const { return raw_.data + raw_.size; }
+  const auto& operator[](std::size_t index) const { return raw_.data[index]; }
+
+ private:
+  static void drop(orderbook_TradeList* list) { orderbook_drop_TradeList(list); }
+  static void drop(orderbook_DepthLevelList* list) { orderbook_drop_DepthLevelList(list); }
+
+  Raw raw_;
+};
+
+using Trade = orderbook_Trade;
+using DepthLevel = orderbook_DepthLevel;
+using Trades = List<orderbook_TradeList>;
+using Depth = List<orderbook_DepthLevelList>;
+
+struct Status {
+  Side side;
+  Price price;
+  Quantity quantity, filled, canceled, remaining;
+};
+
+struct Receipt {
+  OrderId id;
+  Status status;
+  Trades trades;
+};
+
+// Several threads may call the const methods at once. Any other call needs the book to itself.
+class Book {
+ public:
+  Book() { orderbook_Book_new(&raw_); }
+  Book(Book&& other) noexcept : Book() { std::swap(raw_, other.raw_); }
+  Book& operator=(Book&& other) noexcept {
+    std::swap(raw_, other.raw_);
+    return *this;
+  }
+  ~Book() { orderbook_drop_Book(&raw_); }
+
+  Receipt submit(Side side, Price price, Quantity quantity) {
+    orderbook_Order order{orderbook_Side(side), price, quantity};
+    return receipt(orderbook_Book_submit(&raw_, &order));
+  }
+
+  std::optional<Status> status(OrderId id) const {
+    auto found = orderbook_Book_status(&raw_, id);
+    if (!found.is_some) return std::nullopt;
+    return convert(found.value);
+  }
+
+  Depth depth(Side side, std::int64_t count = INT64_MAX) const {
+    return Depth(orderbook_Book_depth(&raw_, orderbook_Side(side), count));
+  }
+
+ private:
+  static Status convert(const orderbook_Status& raw) {
+    return {Side{raw.side}, raw.price, raw.quantity, raw.filled, raw.canceled, raw.remaining};
+  }
+
+  static Receipt receipt(const orderbook_ReceiptOrRefusal& result) {
+    if (result.kind == orderbook_ReceiptOrRefusal_failed) throw Refused(result.failed);
+    return {result.ok.id, convert(result.ok.status), Trades(result.ok.trades)};
+  }
+
+  orderbook_Book raw_;
+};
+
+}  // namespace orderbook

@@ -1,0 +1,62 @@
+// Tests each call as C++ sees it. The matching rules have their own tests, in Stet.
+#include <vector>
+
+#include "check.hpp"
+#include "orderbook.hpp"
+
+using namespace orderbook;
+
+template <class Request>
+static std::optional<Refusal> refusal_of(Request request) {
+  try {
+    request();
+    return std::nullopt;
+  } catch (const Refused& refused) {
+    return refused.reason;
+  }
+}
+
+static void orders_trade_and_rest() {
+  Book book;
+  OrderId offer = book.submit(Side::sell, 100, 10).id;
+  Receipt bid = book.submit(Side::buy, 101, 25);
+  CHECK(bid.trades.size() == 1);
+  CHECK(bid.trades[0].maker == offer && bid.trades[0].taker == bid.id);
+  CHECK(bid.trades[0].price == 100 && bid.trades[0].quantity == 10);
+  CHECK(bid.status.side == Side::buy && bid.status.price == 101 && bid.status.quantity == 25);
+  CHECK(bid.status.filled == 10 && bid.status.canceled == 0 && bid.status.remaining == 15);
+  CHECK(book.status(offer)->side == Side::sell && book.status(offer)->filled == 10);
+  CHECK(!book.status(0) && !book.status(3));
+
+  Depth bids = book.depth(Side::buy);
+  CHECK(bids.size() == 1 && bids[0].price == 101 && bids[0].visible == 15 && bids[0].orders == 1);
+  CHECK(book.depth(Side::sell).empty() && book.depth(Side::buy, 0).empty());
+}
+
+static void bad_orders_throw() {
+  Book book;
+  book.submit(Side::buy, 100, INT64_MAX);
+  CHECK(refusal_of([&] { book.submit(Side::buy, 100, -1); }) == Refusal::quantity_not_positive);
+  CHECK(refusal_of([&] { book.submit(Side::buy, 100, 1); }) == Refusal::too_large);
+}
+
+static void books_and_receipts_can_move() {
+  std::vector<Receipt> receipts;
+  {
+    std::vector<Book> books;
+    for (Price price = 0; price < 20; price++) books.emplace_back().submit(Side::sell, price, 2);
+    books.erase(books.begin());
+    for (Book& book : books) receipts.push_back(book.submit(Side::buy, 50, 1));
+  }
+
+  receipts.erase(receipts.begin());
+  Price expected = 2;
+  for (const Receipt& receipt : receipts) CHECK(receipt.trades[0].price == expected++);
+}
+
+int main() {
+  orders_trade_and_rest();
+  bad_orders_throw();
+  books_and_receipts_can_move();
+  std::puts("The C++ tests passed.");
+}

@@ -1,0 +1,17 @@
+#!/bin/sh
+# Builds the library, and runs the C++ programs that call it. It runs in the package's folder.
+set -eu
+
+stet build --lib c orderbook.stet -o dist/c
+
+compile() {
+  name=$1
+  shift
+  c++ -std=c++17 -O2 -Wall -Wextra -Werror -Idist/c "hosts/cpp/$name.cpp" "$@" \
+    dist/c/liborderbook.a -pthread -o "dist/$name"
+}
+
+# The sanitizers catch a list or a book that's leaked, freed twice or used after it's freed.
+cc -O2 -fsanitize=address,undefined -c dist/c/orderbook_rt.c -o dist/sanitized_rt.o
+compile tests -fsanitize=address,undefined -fno-sanitize-recover=all dist/sanitized_rt.o
+dist/tests
