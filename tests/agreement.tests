@@ -1,0 +1,80 @@
+// Runs the same requests through the book and the plain model, and compares all that a caller sees.
+
+import random
+import ../core/market { Side, Trade }
+import ../orderbook { Book, Order, Receipt, Refusal }
+import ./model { Model }
+
+// With so few prices, orders often meet or share a queue.
+type FewPrices = Int where -2 <= it <= 2
+type SmallQuantity = Int where 0 <= it <= 30
+
+type Step = submit(Side, FewPrices, SmallQuantity)
+type Answer = accepted(Receipt) | refused(Refusal)
+
+type Pair { book: Book = Book.new(), model: Model = Model.new(), trades: List<Trade> = [] }
+
+fn answer(request: fn() -> Receipt fails Refusal) -> Answer {
+  Answer.accepted(request()) catch refusal { :refused(refusal) }
+}
+
+fn Pair.take_step(edit self, step: Step) {
+  (actual, expected) = match step {
+    :submit(side, price, quantity) => {
+      order = Order { side, price, quantity }
+      (answer(() => @book.submit(order)), answer(() => @model.submit(order)))
+    }
+  }
+
+  expect actual == expected
+  if actual is :accepted(receipt) { @trades.extend(receipt.trades) }
+  @expect_same_answers()
+  @expect_no_harm()
+}
+
+fn Pair.expect_same_answers(self) {
+  for side in Side.all {
+    expect @book.depth(side, 99) == @model.depth(side)
+    expect @book.depth(side, 2) == @model.depth(side).first_items(2)
+  }
+
+  for id in 0..=@model.order_count() + 1 { expect @book.status(id) == @model.status(id) }
+}
+
+// These don't use the model, so they hold even if it has misread the spec.
+fn Pair.expect_no_harm(self) {
+  var traded = List.filled(@model.order_count() + 1, 0)
+  for trade in @trades {
+    expect trade.quantity > 0 and @book.status(trade.maker)?.side != @book.status(trade.taker)?.side
+    traded[trade.maker] += trade.quantity
+    traded[trade.taker] += trade.quantity
+  }
+
+  for id in 1..=@model.order_count() {
+    status = @book.status(id) else panic("order {id} was lost")
+    expect status.quantity == status.filled + status.canceled + status.remaining
+    expect status.filled == traded[id]
+  }
+
+  if @book.depth(:buy, 1) is [bid] and @book.depth(:sell, 1) is [offer] {
+    expect bid.price < offer.price
+  }
+}
+
+test "the book agrees with the model" (steps: List<Step>) {
+  var pair = Pair {}
+  for step in steps { pair.take_step(step) }
+}
+
+// Generated lists are short, so this builds up long queues, by mostly keeping the sides apart.
+test "the book agrees with the model over a long day" {
+  var pair = Pair {}, rng = random.new(u64(each(0..8)))
+  for _ in 0..200 { pair.take_step(random_step(edit rng)) }
+}
+
+fn random_step(edit rng: random.Rng) -> Step {
+  side = Side.all[rng.below(2)]
+  away = if rng.below(4) == 0 { -rng.below(3) } else { 1 + rng.below(2) }
+  price = if side is :buy { -away } else { away }
+  :submit(side, price, rng.below(31))
+}

@@ -1,0 +1,89 @@
+// A slow, plain book, written from SPEC.md and NOTES.md. It shares only types with the real one,
+// and has to stay that way, or one slip would change both.
+
+import ../core/market { DepthLevel, OrderId, Side, Status, Trade }
+import ../orderbook { Order, Receipt, Refusal }
+
+// Of two orders at one price, the one with the lower ticket is ahead.
+type Entry { id: OrderId, status: Status, ticket: Int }
+
+pub type Model { entries: List<Entry> = [], tickets_given: Int = 0 }
+
+pub fn Model.new() -> Model { Model {} }
+
+pub fn Model.order_count(self) -> Int { @entries.size }
+
+pub fn Model.status(self, id: OrderId) -> Status? { @entries.get(id - 1)?.status }
+
+// Returns the orders that rest on one side, in the order that they would trade.
+fn Model.resting(self, side: Side) -> List<Entry> {
+  @entries
+    .filter(entry => entry.status.side == side and entry.status.remaining > 0)
+    .sorted_by(entry => (entry.status.price * (if side is :buy { -1 } else { 1 }), entry.ticket))
+}
+
+// Returns the resting orders that an order at this price meets.
+fn Model.met_by(self, side: Side, price: Int) -> List<Entry> {
+  match side {
+    :buy => @resting(:sell).filter(offer => offer.status.price <= price)
+    :sell => @resting(:buy).filter(bid => bid.status.price >= price)
+  }
+}
+
+fn Model.send_to_back(edit self, id: OrderId) {
+  @tickets_given += 1
+  @entries[id - 1].ticket = @tickets_given
+}
+
+// Trades an order one unit at a time, and queues what's left.
+fn Model.enter(edit self, id: OrderId) -> Receipt {
+  var trades = List<Trade>()
+  loop {
+    status = @entries[id - 1].status
+    if status.remaining == 0 { break }
+    maker = @met_by(status.side, status.price).first() else break
+
+    for each_id in [id, maker.id] {
+      @entries[each_id - 1].status.remaining -= 1
+      @entries[each_id - 1].status.filled += 1
+    }
+
+    if edit trades.first_where(trade => trade.maker == maker.id) is some(trade) {
+      trade.quantity += 1
+    } else {
+      trades.push(Trade { maker: maker.id, taker: id, price: maker.status.price, quantity: 1 })
+    }
+  }
+
+  @send_to_back(id)
+  Receipt { id, status: @entries[id - 1].status, trades }
+}
+
+pub fn Model.submit(edit self, order: Order) -> Receipt {
+  if order.quantity <= 0 { fail Refusal.quantity_not_positive }
+
+  id = @entries.size + 1
+  status = Status {
+    side: order.side,
+    price: order.price,
+    quantity: order.quantity,
+    filled: 0,
+    canceled: 0,
+    remaining: order.quantity,
+  }
+
+  @entries.push(Entry { id, status, ticket: 0 })
+  @enter(id)
+}
+
+pub fn Model.depth(self, side: Side) -> List<DepthLevel> {
+  var depth = List<DepthLevel>()
+  for entry in @resting(side) {
+    price = entry.status.price
+    if depth.last()?.price != price { depth.push(DepthLevel { price, visible: 0, orders: 0 }) }
+    depth[depth.size - 1].visible += entry.status.remaining
+    depth[depth.size - 1].orders += 1
+  }
+
+  depth
+}
