@@ -11,7 +11,7 @@ pub data Order { side: Side, price: Price, quantity: Int }
 pub data Receipt { id: OrderId, status: Status, trades: List<Trade> }
 
 // Why a request was refused. A request that's refused changes nothing.
-pub type Refusal = quantity_not_positive | too_large
+pub type Refusal = quantity_not_positive | too_large | unknown_order
 
 // The orders for one thing that's traded.
 pub type Book { bids: Ladder, offers: Ladder, ledger: Ledger }
@@ -28,6 +28,18 @@ export fn Book.submit(edit self, order: Order) -> Receipt fails Refusal {
   id = @ledger.open(order.side, order.price, order.quantity)
   trades = @enter(id)
   Receipt { id, status: @ledger.status(id), trades }
+}
+
+// Cancels all that remains of an order, and returns how much that was. A trader can't know that an
+// order has just filled, so canceling a finished one isn't refused, and returns 0.
+export fn Book.cancel(edit self, id: OrderId) -> Quantity fails Refusal {
+  order = @status(id) else fail :unknown_order
+  if order.remaining > 0 {
+    @ladder(order.side).reduce(order.price, @ledger.slot(id), order.remaining)
+    @ledger.cancel(id, order.remaining)
+  }
+
+  order.remaining
 }
 
 // Returns where an order stands, even a finished one, or none if there has been no such order.

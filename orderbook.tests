@@ -63,3 +63,22 @@ test "the total at one price has to fit in 64 bits" {
   _ = book.sell(Int.max_value(), 101)
   expect book.buy(Int.max_value(), 101).fills() == [(1, Int.max_value() - 1, 100), (2, 1, 100)]
 }
+
+test "canceling takes what remains out of the queue, and keeps what has filled" {
+  var book = Book.new()
+  for _ in 0..4 { _ = book.sell(10, 100) }
+  _ = book.buy(4, 100)
+  expect book.cancel(1) == 6 and book.cancel(3) == 10
+  expect book.account(1) == [10, 4, 6, 0]
+  expect book.buy(15, 100).fills() == [(2, 10, 100), (4, 5, 100)]
+  expect book.cancel(4) == 5 and book.shown(:sell) == []
+}
+
+test "canceling a finished order doesn't touch the one that has taken its slot" {
+  var book = Book.new()
+  for _ in 0..2 { _ = book.sell(10, 100) }
+  if each(true, false) { _ = book.cancel(1) } else { _ = book.buy(10, 100) }
+  _ = book.sell(7, 100)
+  expect book.cancel(1) == 0 and book.shown(:sell) == [(17, 100)]
+  expect book.cancel(each(0, 9)) fails :unknown_order
+}

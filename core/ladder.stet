@@ -35,6 +35,14 @@ pub fn Ladder.add(edit self, id: OrderId, price: Price, quantity: Quantity) -> S
   slot
 }
 
+// Takes some or all of a resting order's quantity away.
+pub fn Ladder.reduce(edit self, price: Price, slot: Slot, amount: Quantity) {
+  key = rank(@side, price)
+  edit level = @levels.get(key) else panic("a resting order's price has a level")
+  level.reduce(slot, amount)
+  if level.total == 0 { _ = @levels.remove(key) }
+}
+
 // Trades as much of `wanted` as rests at `limit` or better, best price first, and returns how much
 // that was.
 pub fn Ladder.trade(

@@ -15,6 +15,8 @@ pub fn Ledger.has(self, id: OrderId) -> Bool { 1 <= id <= @accounts.size }
 
 pub fn Ledger.status(self, id: OrderId) -> Status { @accounts[id - 1].status }
 
+pub fn Ledger.slot(self, id: OrderId) -> Slot { @accounts[id - 1].slot }
+
 pub fn Ledger.set_slot(edit self, id: OrderId, slot: Slot) { @accounts[id - 1].slot = slot }
 
 // Opens an account for a new order, all of which remains.
@@ -22,6 +24,13 @@ pub fn Ledger.open(edit self, side: Side, price: Price, quantity: Quantity) -> O
   status = Status { side, price, quantity, filled: 0, canceled: 0, remaining: quantity }
   @accounts.push(Account { status, slot: 0 })
   @accounts.size
+}
+
+// Cancels some or all of what remains of an order.
+pub fn Ledger.cancel(edit self, id: OrderId, quantity: Quantity) {
+  edit status = @accounts[id - 1].status
+  status.remaining -= quantity
+  status.canceled += quantity
 }
 
 // Fills both orders of each trade.

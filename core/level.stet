@@ -23,6 +23,17 @@ pub fn Level.add(edit self, id: OrderId, quantity: Quantity) -> Slot {
   @queue.push(Resting { id, remaining: quantity })
 }
 
+// Takes some or all of an order's quantity away. If any remains, the order keeps its place.
+pub fn Level.reduce(edit self, slot: Slot, amount: Quantity) {
+  order = @queue.get(slot)
+  @total -= amount
+  if amount == order.remaining {
+    @queue.remove(slot)
+  } else {
+    @queue.set(slot, Resting { ..order, remaining: order.remaining - amount })
+  }
+}
+
 // Trades as much of `wanted` as the level has, from the front of the queue, and returns how much
 // that was.
 pub fn Level.trade(
@@ -39,13 +50,8 @@ pub fn Level.trade(
     quantity = min(left, order.remaining)
     trades.push(Trade { maker: order.id, taker, price: @price, quantity })
     left -= quantity
-    if quantity == order.remaining {
-      @queue.remove(slot)
-    } else {
-      @queue.set(slot, Resting { ..order, remaining: order.remaining - quantity })
-    }
+    @reduce(slot, quantity)
   }
 
-  @total -= traded
   traded
 }

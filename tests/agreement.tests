@@ -9,20 +9,29 @@ import ./model { Model }
 type FewPrices = Int where -2 <= it <= 2
 type SmallQuantity = Int where 0 <= it <= 30
 
-type Step = submit(Side, FewPrices, SmallQuantity)
-type Answer = accepted(Receipt) | refused(Refusal)
+// Counts back from the newest order. At 0, or past the oldest, it names an order that doesn't
+// exist.
+type Age = Int where 0 <= it <= 12
+
+type Step = submit(Side, FewPrices, SmallQuantity) | cancel(Age)
+type Answer = accepted(Receipt) | canceled(Int) | refused(Refusal)
 
 type Pair { book: Book = Book.new(), model: Model = Model.new(), trades: List<Trade> = [] }
 
-fn answer(request: fn() -> Receipt fails Refusal) -> Answer {
-  Answer.accepted(request()) catch refusal { :refused(refusal) }
+fn answer(request: fn() -> Answer fails Refusal) -> Answer {
+  request() catch refusal { :refused(refusal) }
 }
 
 fn Pair.take_step(edit self, step: Step) {
+  next_id = @model.order_count() + 1
   (actual, expected) = match step {
     :submit(side, price, quantity) => {
       order = Order { side, price, quantity }
-      (answer(() => @book.submit(order)), answer(() => @model.submit(order)))
+      (answer(() => :accepted(@book.submit(order))), answer(() => :accepted(@model.submit(order))))
+    }
+    :cancel(age) => {
+      id = next_id - age
+      (answer(() => :canceled(@book.cancel(id))), answer(() => :canceled(@model.cancel(id))))
     }
   }
 
@@ -76,5 +85,8 @@ fn random_step(edit rng: random.Rng) -> Step {
   side = Side.all[rng.below(2)]
   away = if rng.below(4) == 0 { -rng.below(3) } else { 1 + rng.below(2) }
   price = if side is :buy { -away } else { away }
-  :submit(side, price, rng.below(31))
+  match rng.below(10) {
+    0 | 1 => :cancel(rng.below(13))
+    else => :submit(side, price, rng.below(31))
+  }
 }

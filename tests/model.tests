@@ -76,6 +76,13 @@ pub fn Model.submit(edit self, order: Order) -> Receipt {
   @enter(id)
 }
 
+pub fn Model.cancel(edit self, id: OrderId) -> Int {
+  edit entry = @entries.get(id - 1) else fail Refusal.unknown_order
+  canceled = replace(edit entry.status.remaining, 0)
+  entry.status.canceled += canceled
+  canceled
+}
+
 pub fn Model.depth(self, side: Side) -> List<DepthLevel> {
   var depth = List<DepthLevel>()
   for entry in @resting(side) {

@@ -25,6 +25,7 @@ enum class Side : orderbook_Side { buy = orderbook_Side_buy, sell = orderbook_Si
 enum class Refusal : orderbook_Refusal {
   quantity_not_positive = orderbook_Refusal_quantity_not_positive,
   too_large = orderbook_Refusal_too_large,
+  unknown_order = orderbook_Refusal_unknown_order,
 };
 
 // Thrown for a request that the book refuses. The book is then as it was.
@@ -40,6 +41,7 @@ class Refused : public std::runtime_error {
     switch (reason) {
       case Refusal::quantity_not_positive: return "a quantity has to be at least 1";
       case Refusal::too_large: return "a total wouldn't fit in 64 bits";
+      case Refusal::unknown_order: return "there has been no such order";
     }
     return "the request was refused";
   }
@@ -103,6 +105,12 @@ class Book {
   Receipt submit(Side side, Price price, Quantity quantity) {
     orderbook_Order order{orderbook_Side(side), price, quantity};
     return receipt(orderbook_Book_submit(&raw_, &order));
+  }
+
+  Quantity cancel(OrderId id) {
+    auto result = orderbook_Book_cancel(&raw_, id);
+    if (result.kind == orderbook_IntOrRefusal_failed) throw Refused(result.failed);
+    return result.ok;
   }
 
   std::optional<Status> status(OrderId id) const {

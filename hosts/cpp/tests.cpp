@@ -40,6 +40,13 @@ static void bad_orders_throw() {
   CHECK(refusal_of([&] { book.submit(Side::buy, 100, 1); }) == Refusal::too_large);
 }
 
+static void orders_can_be_canceled() {
+  Book book;
+  OrderId id = book.submit(Side::buy, 100, 10).id;
+  CHECK(book.cancel(id) == 10 && book.cancel(id) == 0 && book.status(id)->canceled == 10);
+  CHECK(refusal_of([&] { book.cancel(id + 1); }) == Refusal::unknown_order);
+}
+
 static void books_and_receipts_can_move() {
   std::vector<Receipt> receipts;
   {
@@ -57,6 +64,7 @@ static void books_and_receipts_can_move() {
 int main() {
   orders_trade_and_rest();
   bad_orders_throw();
+  orders_can_be_canceled();
   books_and_receipts_can_move();
   std::puts("The C++ tests passed.");
 }
