@@ -11,7 +11,7 @@ pub data Order { side: Side, price: Price, quantity: Int }
 pub data Receipt { id: OrderId, status: Status, trades: List<Trade> }
 
 // Why a request was refused. A request that's refused changes nothing.
-pub type Refusal = quantity_not_positive | too_large | unknown_order
+pub type Refusal = quantity_not_positive | too_large | unknown_order | order_finished
 
 // The orders for one thing that's traded.
 pub type Book { bids: Ladder, offers: Ladder, ledger: Ledger }
@@ -30,13 +30,34 @@ export fn Book.submit(edit self, order: Order) -> Receipt fails Refusal {
   Receipt { id, status: @ledger.status(id), trades }
 }
 
+// Changes a resting order's price, or how much of it remains. It keeps its place only if its price
+// stays and its size doesn't grow. Otherwise it trades and queues as a new order would.
+export fn Book.amend(edit self, id: OrderId, price: Price, remaining: Int) -> Receipt
+    fails Refusal {
+  order = @status(id) else fail :unknown_order
+  if order.remaining == 0 { fail :order_finished }
+  if remaining < 1 { fail :quantity_not_positive }
+
+  growth = max(remaining - order.remaining, 0)
+  joining = if price == order.price { growth } else { remaining }
+  if growth > Int.max_value() - order.quantity { fail :too_large }
+  if not @has_room(order.side, price, joining) { fail :too_large }
+
+  keeps_place = price == order.price and growth == 0
+  leaving = if keeps_place { order.remaining - remaining } else { order.remaining }
+  @ladder(order.side).reduce(order.price, @ledger.slot(id), leaving)
+  @ledger.amend(id, price, remaining)
+  trades = if keeps_place { List<Trade>() } else { @enter(id) }
+  Receipt { id, status: @ledger.status(id), trades }
+}
+
 // Cancels all that remains of an order, and returns how much that was. A trader can't know that an
 // order has just filled, so canceling a finished one isn't refused, and returns 0.
 export fn Book.cancel(edit self, id: OrderId) -> Quantity fails Refusal {
   order = @status(id) else fail :unknown_order
   if order.remaining > 0 {
     @ladder(order.side).reduce(order.price, @ledger.slot(id), order.remaining)
-    @ledger.cancel(id, order.remaining)
+    @ledger.amend(id, order.price, 0)
   }
 
   order.remaining

@@ -82,3 +82,54 @@ test "canceling a finished order doesn't touch the one that has taken its slot" 
   expect book.cancel(1) == 0 and book.shown(:sell) == [(17, 100)]
   expect book.cancel(each(0, 9)) fails :unknown_order
 }
+
+test "an order that shrinks, or stays the same, keeps its place" {
+  var book = Book.new()
+  for _ in 0..2 { _ = book.sell(10, 100) }
+  remaining = each(4, 10)
+  expect book.amend(1, 100, remaining).trades == []
+  expect book.account(1) == [10, 0, 10 - remaining, remaining]
+  expect book.buy(99, 100).fills() == [(1, remaining, 100), (2, 10, 100)]
+}
+
+test "an order that grows goes to the back, even if it's no larger than it once was" {
+  var book = Book.new()
+  for _ in 0..2 { _ = book.sell(10, 100) }
+  _ = book.buy(4, 100)
+  _ = book.amend(1, 100, 7)
+  expect book.account(1) == [11, 4, 0, 7]
+  expect book.buy(99, 100).fills() == [(2, 10, 100), (1, 7, 100)]
+}
+
+test "an order that moves to another price goes to the back there, even if it shrinks" {
+  var book = Book.new()
+  for price in [101, 100] { _ = book.sell(10, price) }
+  _ = book.amend(1, 100, 3)
+  expect book.shown(:sell) == [(13, 100)]
+  expect book.buy(99, 101).fills() == [(2, 10, 100), (1, 3, 100)]
+}
+
+test "an order that's moved to meet another trades as the taker" {
+  var book = Book.new()
+  _ = book.buy(10, 98)
+  _ = book.sell(4, 100)
+  expect book.amend(1, 101, 10).trades == [Trade { maker: 2, taker: 1, price: 100, quantity: 4 }]
+  expect book.shown(:buy) == [(6, 101)] and book.shown(:sell) == []
+}
+
+test "a refused amendment changes nothing" {
+  var book = Book.new()
+  for price in [100, 100, 101] { _ = book.sell(10, price) }
+  _ = book.buy(11, 100)
+  _ = book.sell(Int.max_value() - 10, 101)
+  before = copy book
+  expect book.amend(9, 100, 5) fails :unknown_order
+  expect book.amend(1, 100, 5) fails :order_finished
+  expect book.amend(2, 100, each(0, Int.min_value())) fails :quantity_not_positive
+  expect book.amend(2, 100, Int.max_value()) fails :too_large  // With what has filled, it's 1 over.
+  expect book.amend(2, 101, 1) fails :too_large
+  expect book.amend(3, 101, 11) fails :too_large
+  expect book.amend(3, 101, 10).status == before.status(3)
+  for id in 1..=5 { expect book.status(id) == before.status(id) }
+  expect book.shown(:sell) == before.shown(:sell)
+}

@@ -26,11 +26,18 @@ pub fn Ledger.open(edit self, side: Side, price: Price, quantity: Quantity) -> O
   @accounts.size
 }
 
-// Cancels some or all of what remains of an order.
-pub fn Ledger.cancel(edit self, id: OrderId, quantity: Quantity) {
+// Sets an order's price and what remains of it. What's taken away counts as canceled, and what's
+// added counts toward the order's quantity.
+pub fn Ledger.amend(edit self, id: OrderId, price: Price, remaining: Quantity) {
   edit status = @accounts[id - 1].status
-  status.remaining -= quantity
-  status.canceled += quantity
+  if remaining > status.remaining {
+    status.quantity += remaining - status.remaining
+  } else {
+    status.canceled += status.remaining - remaining
+  }
+
+  status.price = price
+  status.remaining = remaining
 }
 
 // Fills both orders of each trade.

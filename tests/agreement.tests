@@ -13,7 +13,12 @@ type SmallQuantity = Int where 0 <= it <= 30
 // exist.
 type Age = Int where 0 <= it <= 12
 
-type Step = submit(Side, FewPrices, SmallQuantity) | cancel(Age)
+type Step =
+  | submit(Side, FewPrices, SmallQuantity)
+  | cancel(Age)
+  // With no price, the order stays at its own.
+  | amend(Age, FewPrices?, SmallQuantity)
+
 type Answer = accepted(Receipt) | canceled(Int) | refused(Refusal)
 
 type Pair { book: Book = Book.new(), model: Model = Model.new(), trades: List<Trade> = [] }
@@ -28,6 +33,14 @@ fn Pair.take_step(edit self, step: Step) {
     :submit(side, price, quantity) => {
       order = Order { side, price, quantity }
       (answer(() => :accepted(@book.submit(order))), answer(() => :accepted(@model.submit(order))))
+    }
+    :amend(age, new_price, remaining) => {
+      id = next_id - age
+      price = new_price else @model.status(id)?.price else 0
+      (
+        answer(() => :accepted(@book.amend(id, price, remaining))),
+        answer(() => :accepted(@model.amend(id, price, remaining))),
+      )
     }
     :cancel(age) => {
       id = next_id - age
@@ -87,6 +100,8 @@ fn random_step(edit rng: random.Rng) -> Step {
   price = if side is :buy { -away } else { away }
   match rng.below(10) {
     0 | 1 => :cancel(rng.below(13))
+    2 => :amend(rng.below(13), none, rng.below(31))
+    3 => :amend(rng.below(13), price, rng.below(31))
     else => :submit(side, price, rng.below(31))
   }
 }

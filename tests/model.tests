@@ -76,6 +76,24 @@ pub fn Model.submit(edit self, order: Order) -> Receipt {
   @enter(id)
 }
 
+pub fn Model.amend(edit self, id: OrderId, price: Int, remaining: Int) -> Receipt {
+  was = @status(id) else fail Refusal.unknown_order
+  if was.remaining == 0 { fail Refusal.order_finished }
+  if remaining <= 0 { fail Refusal.quantity_not_positive }
+
+  status = Status {
+    ..was,
+    price,
+    remaining,
+    quantity: was.quantity + max(remaining - was.remaining, 0),
+    canceled: was.canceled + max(was.remaining - remaining, 0),
+  }
+
+  @entries[id - 1].status = status
+  if price != was.price or remaining > was.remaining { return @enter(id) }
+  Receipt { id, status, trades: [] }
+}
+
 pub fn Model.cancel(edit self, id: OrderId) -> Int {
   edit entry = @entries.get(id - 1) else fail Refusal.unknown_order
   canceled = replace(edit entry.status.remaining, 0)

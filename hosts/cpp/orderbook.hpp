@@ -26,6 +26,7 @@ enum class Refusal : orderbook_Refusal {
   quantity_not_positive = orderbook_Refusal_quantity_not_positive,
   too_large = orderbook_Refusal_too_large,
   unknown_order = orderbook_Refusal_unknown_order,
+  order_finished = orderbook_Refusal_order_finished,
 };
 
 // Thrown for a request that the book refuses. The book is then as it was.
@@ -42,6 +43,7 @@ class Refused : public std::runtime_error {
       case Refusal::quantity_not_positive: return "a quantity has to be at least 1";
       case Refusal::too_large: return "a total wouldn't fit in 64 bits";
       case Refusal::unknown_order: return "there has been no such order";
+      case Refusal::order_finished: return "nothing remains of the order";
     }
     return "the request was refused";
   }
@@ -105,6 +107,10 @@ class Book {
   Receipt submit(Side side, Price price, Quantity quantity) {
     orderbook_Order order{orderbook_Side(side), price, quantity};
     return receipt(orderbook_Book_submit(&raw_, &order));
+  }
+
+  Receipt amend(OrderId id, Price price, Quantity remaining) {
+    return receipt(orderbook_Book_amend(&raw_, id, price, remaining));
   }
 
   Quantity cancel(OrderId id) {

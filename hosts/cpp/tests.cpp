@@ -47,6 +47,15 @@ static void orders_can_be_canceled() {
   CHECK(refusal_of([&] { book.cancel(id + 1); }) == Refusal::unknown_order);
 }
 
+static void orders_can_be_amended() {
+  Book book;
+  OrderId offer = book.submit(Side::sell, 100, 3).id;
+  Receipt bid = book.amend(book.submit(Side::buy, 99, 10).id, 101, 8);
+  CHECK(bid.trades.size() == 1 && bid.trades[0].maker == offer && bid.status.price == 101);
+  CHECK(bid.status.filled == 3 && bid.status.canceled == 2 && bid.status.remaining == 5);
+  CHECK(refusal_of([&] { book.amend(offer, 100, 1); }) == Refusal::order_finished);
+}
+
 static void books_and_receipts_can_move() {
   std::vector<Receipt> receipts;
   {
@@ -65,6 +74,7 @@ int main() {
   orders_trade_and_rest();
   bad_orders_throw();
   orders_can_be_canceled();
+  orders_can_be_amended();
   books_and_receipts_can_move();
   std::puts("The C++ tests passed.");
 }
