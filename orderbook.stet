@@ -3,15 +3,29 @@
 import ./core/ladder { Ladder }
 import ./core/ledger { Ledger }
 import ./core/market { DepthLevel, OrderId, Price, Quantity, Side, Status, Trade }
+import ./core/resting { Resting }
+
+pub type Terms =
+  // It shows all that remains of it.
+  | plain
+  // It shows at most this much (its peak) at a time. When that has traded, it shows the next slice
+  // from the back of the queue.
+  | iceberg(Int)
 
 // An offer to buy or sell `quantity` at `price` or better.
-pub data Order { side: Side, price: Price, quantity: Int }
+pub data Order { side: Side, price: Price, quantity: Int, terms: Terms = :plain }
 
-// What became of an order, with the trades that it has just made, in the order that they happened.
+// What became of an order, with the trades that it has just made. There's one for each order that
+// it met, in the order that it met them.
 pub data Receipt { id: OrderId, status: Status, trades: List<Trade> }
 
 // Why a request was refused. A request that's refused changes nothing.
-pub type Refusal = quantity_not_positive | too_large | unknown_order | order_finished
+pub type Refusal =
+  | quantity_not_positive
+  | peak_not_positive
+  | too_large
+  | unknown_order
+  | order_finished
 
 // The orders for one thing that's traded.
 pub type Book { bids: Ladder, offers: Ladder, ledger: Ledger }
@@ -23,9 +37,11 @@ export fn Book.new() -> Book {
 // Trades a new order with those that it meets, and queues what's left of it.
 export fn Book.submit(edit self, order: Order) -> Receipt fails Refusal {
   if order.quantity < 1 { fail :quantity_not_positive }
+  peak = if order.terms is :iceberg(most) { most } else { Int.max_value() }
+  if peak < 1 { fail :peak_not_positive }
   if not @has_room(order.side, order.price, order.quantity) { fail :too_large }
 
-  id = @ledger.open(order.side, order.price, order.quantity)
+  id = @ledger.open(order.side, order.price, order.quantity, peak)
   trades = @enter(id)
   Receipt { id, status: @ledger.status(id), trades }
 }
@@ -89,7 +105,8 @@ fn Book.enter(edit self, id: OrderId) -> List<Trade> {
   traded = @ladder(order.side.opposite()).trade(id, order.price, order.remaining, edit trades)
   @ledger.settle(trades)
   if traded < order.remaining {
-    slot = @ladder(order.side).add(id, order.price, order.remaining - traded)
+    resting = Resting.new(id, order.remaining - traded, @ledger.peak(id))
+    slot = @ladder(order.side).add(order.price, resting)
     @ledger.set_slot(id, slot)
   }
 

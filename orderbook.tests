@@ -133,3 +133,47 @@ test "a refused amendment changes nothing" {
   for id in 1..=5 { expect book.status(id) == before.status(id) }
   expect book.shown(:sell) == before.shown(:sell)
 }
+
+fn Book.sell_iceberg(edit self, quantity: Int, price: Price, peak: Int) -> Receipt {
+  @submit(Order { side: :sell, price, quantity, terms: :iceberg(peak) })
+}
+
+test "an iceberg shows one slice, and goes to the back for the next" {
+  var book = Book.new()
+  _ = book.sell_iceberg(25, 100, 10)
+  _ = book.sell(5, 100)
+  expect book.shown(:sell) == [(15, 100)]
+  expect book.buy(4, 100).fills() == [(1, 4, 100)] and book.shown(:sell) == [(11, 100)]
+  expect book.buy(6, 100).fills() == [(1, 6, 100)] and book.shown(:sell) == [(15, 100)]
+  expect book.buy(15, 100).fills() == [(2, 5, 100), (1, 10, 100)]
+  expect book.shown(:sell) == [(5, 100)]
+}
+
+test "hidden quantity trades before a worse price, in one trade" {
+  var book = Book.new()
+  _ = book.sell(5, 101)
+  _ = book.sell_iceberg(25, 100, 2)
+  expect book.buy(26, 101).fills() == [(2, 25, 100), (1, 1, 101)]
+}
+
+test "an arriving iceberg trades with its whole size, and then shows a full slice" {
+  var book = Book.new()
+  _ = book.buy(23, 100)
+  expect book.sell_iceberg(50, 100, 10).fills() == [(1, 23, 100)]
+  expect book.shown(:sell) == [(10, 100)]
+}
+
+test "an iceberg shrinks by its hidden part first, and keeps its peak when it grows or moves" {
+  var book = Book.new()
+  _ = book.sell_iceberg(50, 100, 10)
+  _ = book.buy(3, 100)
+  for (price, remaining, visible) in [(100, 8, 7), (100, 5, 5), (100, 40, 10), (101, 30, 10)] {
+    _ = book.amend(1, price, remaining)
+    expect book.shown(:sell) == [(visible, price)]
+  }
+}
+
+test "an iceberg has to show something" {
+  var book = Book.new()
+  expect book.sell_iceberg(5, 100, each(0, -1)) fails :peak_not_positive
+}

@@ -54,3 +54,10 @@ pub fn Chain.remove(edit self, slot: Slot) {
   @first_vacant = slot
   @size -= 1
 }
+
+// Moves an item to the back. It keeps its slot.
+pub fn Chain.move_to_back(edit self, slot: Slot) {
+  item = @get(slot)
+  @remove(slot)
+  _ = @push(item)
+}

@@ -1,5 +1,5 @@
 // A step names an item by its position, which wraps around.
-type Step = push(u8) | remove(u8) | set(u8, u8)
+type Step = push(u8) | remove(u8) | set(u8, u8) | move_to_back(u8)
 
 fn Chain.listed(self) -> List<(Slot, T)> {
   var items = List<(Slot, T)>(), slot = @first
@@ -22,7 +22,12 @@ test "a chain agrees with a plain list, and grows only when it's full" (steps: L
         entry.1 = item
         chain.set(entry.0, item)
       }
-      :remove(_) | :set(_, _) => {}
+      :move_to_back(at) if model.size > 0 => {
+        entry = model.remove(Int(at) % model.size)
+        model.push(entry)
+        chain.move_to_back(entry.0)
+      }
+      :remove(_) | :set(_, _) | :move_to_back(_) => {}
     }
 
     largest_size = max(largest_size, model.size)

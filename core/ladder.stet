@@ -4,6 +4,7 @@ import sorted { SortedMap }
 import ./chain { Slot }
 import ./level { Level }
 import ./market { DepthLevel, OrderId, Price, Quantity, Side, Trade }
+import ./resting { Resting }
 
 // The levels are keyed by `rank`, and none of them is empty.
 pub type Ladder { pub readonly side: Side, levels: SortedMap<Int, Level> }
@@ -19,18 +20,18 @@ fn rank(side: Side, price: Price) -> Int {
 
 pub fn Ladder.new(side: Side) -> Ladder { Ladder { side, levels: SortedMap.new() } }
 
-// Returns all that rests at a price.
+// Returns all that rests at a price, including what's hidden.
 pub fn Ladder.total_at(self, price: Price) -> Quantity {
   @levels.get(rank(@side, price))?.total else 0
 }
 
 // Puts an order at the back of the queue at its price, and returns its slot there.
-pub fn Ladder.add(edit self, id: OrderId, price: Price, quantity: Quantity) -> Slot {
+pub fn Ladder.add(edit self, price: Price, order: Resting) -> Slot {
   key = rank(@side, price)
-  if edit @levels.get(key) is some(level) { return level.add(id, quantity) }
+  if edit @levels.get(key) is some(level) { return level.add(order) }
 
   var level = Level.new(price)
-  slot = level.add(id, quantity)
+  slot = level.add(order)
   _ = @levels.put(key, level)
   slot
 }
@@ -71,7 +72,11 @@ pub fn Ladder.depth(self, count: Int) -> List<DepthLevel> {
   for entry in @levels.iter().descending() {
     if depth.size >= count { break }
     level = entry.value
-    depth.push(DepthLevel { price: level.price, visible: level.total, orders: level.order_count() })
+    depth.push(DepthLevel {
+      price: level.price,
+      visible: level.visible,
+      orders: level.order_count(),
+    })
   }
 
   depth

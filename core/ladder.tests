@@ -1,7 +1,7 @@
 // Returns a ladder with an order for 10 at each price, numbered from 1.
 fn ladder_of(side: Side, prices: [Price]) -> Ladder {
   var ladder = Ladder.new(side)
-  for index, price in prices { _ = ladder.add(index + 1, price, 10) }
+  for index, price in prices { _ = ladder.add(price, Resting.new(index + 1, 10, 10)) }
   ladder
 }
 

@@ -1,10 +1,10 @@
 // The account of every order that the book has accepted, including those that are finished.
 
 import ./chain { Slot }
-import ./market { OrderId, Price, Quantity, Side, Status, Trade }
+import ./market { OrderId, Peak, Price, Quantity, Side, Status, Trade }
 
 // The slot is the order's in the queue at its price, and means nothing once nothing remains.
-type Account { status: Status, slot: Slot }
+type Account { status: Status, peak: Peak, slot: Slot }
 
 // Order n's account is at n - 1, so that a zeroed id in C++ names no order.
 pub type Ledger { accounts: List<Account> }
@@ -15,14 +15,16 @@ pub fn Ledger.has(self, id: OrderId) -> Bool { 1 <= id <= @accounts.size }
 
 pub fn Ledger.status(self, id: OrderId) -> Status { @accounts[id - 1].status }
 
+pub fn Ledger.peak(self, id: OrderId) -> Peak { @accounts[id - 1].peak }
+
 pub fn Ledger.slot(self, id: OrderId) -> Slot { @accounts[id - 1].slot }
 
 pub fn Ledger.set_slot(edit self, id: OrderId, slot: Slot) { @accounts[id - 1].slot = slot }
 
 // Opens an account for a new order, all of which remains.
-pub fn Ledger.open(edit self, side: Side, price: Price, quantity: Quantity) -> OrderId {
+pub fn Ledger.open(edit self, side: Side, price: Price, quantity: Quantity, peak: Peak) -> OrderId {
   status = Status { side, price, quantity, filled: 0, canceled: 0, remaining: quantity }
-  @accounts.push(Account { status, slot: 0 })
+  @accounts.push(Account { status, peak, slot: 0 })
   @accounts.size
 }
 

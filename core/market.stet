@@ -14,6 +14,9 @@ pub type Price = Int
 
 pub type Quantity = Int where it >= 0
 
+// The most that an order shows at a time.
+pub type Peak = Int where it >= 1
+
 // A book numbers its orders from 1, as they arrive.
 pub type OrderId = Int
 
@@ -21,7 +24,7 @@ pub type OrderId = Int
 // taker). The price is the maker's.
 pub data Trade { maker: OrderId, taker: OrderId, price: Price, quantity: Quantity }
 
-// What one side of the book shows at one price.
+// What one side of the book shows at one price. `visible` leaves out what's hidden.
 pub data DepthLevel { price: Price, visible: Quantity, orders: Int }
 
 // Where an order stands. Its `quantity` is always `filled + canceled + remaining`, and it rests in

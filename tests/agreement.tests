@@ -8,6 +8,7 @@ import ./model { Model }
 // With so few prices, orders often meet or share a queue.
 type FewPrices = Int where -2 <= it <= 2
 type SmallQuantity = Int where 0 <= it <= 30
+type SmallPeak = Int where 0 <= it <= 8
 
 // Counts back from the newest order. At 0, or past the oldest, it names an order that doesn't
 // exist.
@@ -15,6 +16,7 @@ type Age = Int where 0 <= it <= 12
 
 type Step =
   | submit(Side, FewPrices, SmallQuantity)
+  | submit_iceberg(Side, FewPrices, SmallQuantity, SmallPeak)
   | cancel(Age)
   // With no price, the order stays at its own.
   | amend(Age, FewPrices?, SmallQuantity)
@@ -27,13 +29,16 @@ fn answer(request: fn() -> Answer fails Refusal) -> Answer {
   request() catch refusal { :refused(refusal) }
 }
 
+fn Pair.submit(edit self, order: Order) -> (Answer, Answer) {
+  (answer(() => :accepted(@book.submit(order))), answer(() => :accepted(@model.submit(order))))
+}
+
 fn Pair.take_step(edit self, step: Step) {
   next_id = @model.order_count() + 1
   (actual, expected) = match step {
-    :submit(side, price, quantity) => {
-      order = Order { side, price, quantity }
-      (answer(() => :accepted(@book.submit(order))), answer(() => :accepted(@model.submit(order))))
-    }
+    :submit(side, price, quantity) => @submit(Order { side, price, quantity })
+    :submit_iceberg(side, price, quantity, peak) =>
+      @submit(Order { side, price, quantity, terms: :iceberg(peak) })
     :amend(age, new_price, remaining) => {
       id = next_id - age
       price = new_price else @model.status(id)?.price else 0
@@ -102,6 +107,7 @@ fn random_step(edit rng: random.Rng) -> Step {
     0 | 1 => :cancel(rng.below(13))
     2 => :amend(rng.below(13), none, rng.below(31))
     3 => :amend(rng.below(13), price, rng.below(31))
+    4..=6 => :submit_iceberg(side, price, rng.below(31), rng.below(9))
     else => :submit(side, price, rng.below(31))
   }
 }

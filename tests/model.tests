@@ -2,10 +2,10 @@
 // and has to stay that way, or one slip would change both.
 
 import ../core/market { DepthLevel, OrderId, Side, Status, Trade }
-import ../orderbook { Order, Receipt, Refusal }
+import ../orderbook { Order, Receipt, Refusal, Terms }
 
 // Of two orders at one price, the one with the lower ticket is ahead.
-type Entry { id: OrderId, status: Status, ticket: Int }
+type Entry { id: OrderId, status: Status, terms: Terms, visible: Int, ticket: Int }
 
 pub type Model { entries: List<Entry> = [], tickets_given: Int = 0 }
 
@@ -32,7 +32,10 @@ fn Model.met_by(self, side: Side, price: Int) -> List<Entry> {
 
 fn Model.send_to_back(edit self, id: OrderId) {
   @tickets_given += 1
-  @entries[id - 1].ticket = @tickets_given
+  edit entry = @entries[id - 1]
+  entry.ticket = @tickets_given
+  entry.visible = entry.status.remaining
+  if entry.terms is :iceberg(peak) and peak < entry.visible { entry.visible = peak }
 }
 
 // Trades an order one unit at a time, and queues what's left.
@@ -48,6 +51,9 @@ fn Model.enter(edit self, id: OrderId) -> Receipt {
       @entries[each_id - 1].status.filled += 1
     }
 
+    @entries[maker.id - 1].visible -= 1
+    if @entries[maker.id - 1].visible == 0 { @send_to_back(maker.id) }
+
     if edit trades.first_where(trade => trade.maker == maker.id) is some(trade) {
       trade.quantity += 1
     } else {
@@ -61,6 +67,7 @@ fn Model.enter(edit self, id: OrderId) -> Receipt {
 
 pub fn Model.submit(edit self, order: Order) -> Receipt {
   if order.quantity <= 0 { fail Refusal.quantity_not_positive }
+  if order.terms is :iceberg(peak) and peak <= 0 { fail Refusal.peak_not_positive }
 
   id = @entries.size + 1
   status = Status {
@@ -72,7 +79,7 @@ pub fn Model.submit(edit self, order: Order) -> Receipt {
     remaining: order.quantity,
   }
 
-  @entries.push(Entry { id, status, ticket: 0 })
+  @entries.push(Entry { id, status, terms: order.terms, visible: 0, ticket: 0 })
   @enter(id)
 }
 
@@ -91,6 +98,7 @@ pub fn Model.amend(edit self, id: OrderId, price: Int, remaining: Int) -> Receip
 
   @entries[id - 1].status = status
   if price != was.price or remaining > was.remaining { return @enter(id) }
+  @entries[id - 1].visible = min(@entries[id - 1].visible, remaining)
   Receipt { id, status, trades: [] }
 }
 
@@ -106,7 +114,7 @@ pub fn Model.depth(self, side: Side) -> List<DepthLevel> {
   for entry in @resting(side) {
     price = entry.status.price
     if depth.last()?.price != price { depth.push(DepthLevel { price, visible: 0, orders: 0 }) }
-    depth[depth.size - 1].visible += entry.status.remaining
+    depth[depth.size - 1].visible += entry.visible
     depth[depth.size - 1].orders += 1
   }
 

@@ -24,10 +24,17 @@ enum class Side : orderbook_Side { buy = orderbook_Side_buy, sell = orderbook_Si
 
 enum class Refusal : orderbook_Refusal {
   quantity_not_positive = orderbook_Refusal_quantity_not_positive,
+  peak_not_positive = orderbook_Refusal_peak_not_positive,
   too_large = orderbook_Refusal_too_large,
   unknown_order = orderbook_Refusal_unknown_order,
   order_finished = orderbook_Refusal_order_finished,
 };
+
+// Make an order's terms with one of the functions below.
+using Terms = orderbook_Terms;
+
+inline Terms plain() { return {orderbook_Terms_plain, {}}; }
+inline Terms iceberg(Quantity peak) { return {orderbook_Terms_iceberg, {peak}}; }
 
 // Thrown for a request that the book refuses. The book is then as it was.
 class Refused : public std::runtime_error {
@@ -41,6 +48,7 @@ class Refused : public std::runtime_error {
   static const char* describe(Refusal reason) {
     switch (reason) {
       case Refusal::quantity_not_positive: return "a quantity has to be at least 1";
+      case Refusal::peak_not_positive: return "an iceberg has to show at least 1";
       case Refusal::too_large: return "a total wouldn't fit in 64 bits";
       case Refusal::unknown_order: return "there has been no such order";
       case Refusal::order_finished: return "nothing remains of the order";
@@ -104,8 +112,8 @@ class Book {
   }
   ~Book() { orderbook_drop_Book(&raw_); }
 
-  Receipt submit(Side side, Price price, Quantity quantity) {
-    orderbook_Order order{orderbook_Side(side), price, quantity};
+  Receipt submit(Side side, Price price, Quantity quantity, Terms terms = plain()) {
+    orderbook_Order order{orderbook_Side(side), price, quantity, terms};
     return receipt(orderbook_Book_submit(&raw_, &order));
   }
 

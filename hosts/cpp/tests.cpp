@@ -56,6 +56,14 @@ static void orders_can_be_amended() {
   CHECK(refusal_of([&] { book.amend(offer, 100, 1); }) == Refusal::order_finished);
 }
 
+static void icebergs_show_their_peak() {
+  Book book;
+  book.submit(Side::sell, 100, 50, iceberg(8));
+  CHECK(book.depth(Side::sell)[0].visible == 8);
+  CHECK(refusal_of([&] { book.submit(Side::sell, 100, 5, iceberg(0)); }) ==
+        Refusal::peak_not_positive);
+}
+
 static void books_and_receipts_can_move() {
   std::vector<Receipt> receipts;
   {
@@ -75,6 +83,7 @@ int main() {
   bad_orders_throw();
   orders_can_be_canceled();
   orders_can_be_amended();
+  icebergs_show_their_peak();
   books_and_receipts_can_move();
   std::puts("The C++ tests passed.");
 }

@@ -1,0 +1,39 @@
+// An order in a queue. It shows a slice of at most `peak`, and when that has traded, the next one.
+
+import ./market { OrderId, Peak, Quantity }
+
+pub type Resting {
+  pub readonly id: OrderId,
+  peak: Peak,
+  // What's left of the current slice.
+  pub readonly visible: Quantity,
+  // All that's left, whether it's visible or hidden.
+  pub readonly remaining: Quantity,
+}
+
+pub fn Resting.new(id: OrderId, quantity: Quantity, peak: Peak) -> Resting {
+  Resting { id, peak, visible: min(quantity, peak), remaining: quantity }
+}
+
+// Returns the quantity in the order's next `count` slices, starting with the current one.
+pub fn Resting.in_slices(self, count: Quantity) -> Quantity {
+  if count == 0 { return 0 }
+  Int(min(i128(@visible) + i128(count - 1) * i128(@peak), i128(@remaining)))
+}
+
+// Returns the order once it has traded some of its quantity, which may be many slices.
+pub fn Resting.after_trading(self, quantity: Quantity) -> Resting {
+  remaining = @remaining - quantity
+  if quantity < @visible {
+    return Resting { ..self, visible: @visible - quantity, remaining }
+  }
+
+  gone_from_slice = (quantity - @visible) % @peak
+  Resting { ..self, visible: min(@peak - gone_from_slice, remaining), remaining }
+}
+
+// Returns the order with some of its quantity canceled. What's hidden goes first.
+pub fn Resting.after_canceling(self, quantity: Quantity) -> Resting {
+  remaining = @remaining - quantity
+  Resting { ..self, visible: min(@visible, remaining), remaining }
+}
