@@ -11,6 +11,8 @@ pub type Terms =
   // It shows at most this much (its peak) at a time. When that has traded, it shows the next slice
   // from the back of the queue.
   | iceberg(Int)
+  // It fills completely as it arrives, or else it's canceled with no trade. It never rests.
+  | fill_or_kill
 
 // An offer to buy or sell `quantity` at `price` or better.
 pub data Order { side: Side, price: Price, quantity: Int, terms: Terms = :plain }
@@ -39,10 +41,17 @@ export fn Book.submit(edit self, order: Order) -> Receipt fails Refusal {
   if order.quantity < 1 { fail :quantity_not_positive }
   peak = if order.terms is :iceberg(most) { most } else { Int.max_value() }
   if peak < 1 { fail :peak_not_positive }
-  if not @has_room(order.side, order.price, order.quantity) { fail :too_large }
+  may_rest = order.terms is not :fill_or_kill
+  if may_rest and not @has_room(order.side, order.price, order.quantity) { fail :too_large }
 
   id = @ledger.open(order.side, order.price, order.quantity, peak)
-  trades = @enter(id)
+  var trades = List<Trade>()
+  if may_rest or @ladder(order.side.opposite()).can_fill(order.price, order.quantity) {
+    trades = @enter(id)
+  } else {
+    @ledger.amend(id, order.price, 0)
+  }
+
   Receipt { id, status: @ledger.status(id), trades }
 }
 

@@ -177,3 +177,27 @@ test "an iceberg has to show something" {
   var book = Book.new()
   expect book.sell_iceberg(5, 100, each(0, -1)) fails :peak_not_positive
 }
+
+fn Book.buy_all_or_none(edit self, quantity: Int, price: Price) -> Receipt {
+  @submit(Order { side: :buy, price, quantity, terms: :fill_or_kill })
+}
+
+test "an order that demands a complete fill counts hidden quantity, as far as its limit" {
+  var book = Book.new()
+  _ = book.sell(5, 100)
+  _ = book.sell_iceberg(20, 101, 2)
+  _ = book.sell(50, 102)
+
+  expect book.buy_all_or_none(26, 101).trades == [] and book.account(4) == [26, 0, 26, 0]
+  expect book.shown(:buy) == [] and book.shown(:sell) == [(5, 100), (2, 101), (50, 102)]
+
+  expect book.buy_all_or_none(25, 101).fills() == [(1, 5, 100), (2, 20, 101)]
+  expect book.account(5) == [25, 25, 0, 0]
+}
+
+test "a complete fill can be found among more than 64 bits of offers" {
+  var book = Book.new()
+  _ = book.sell(Int.max_value() - 1, 100)
+  _ = book.sell(Int.max_value(), 101)
+  expect book.buy_all_or_none(Int.max_value(), 101).status.filled == Int.max_value()
+}

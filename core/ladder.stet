@@ -66,6 +66,17 @@ pub fn Ladder.trade(
   wanted - left
 }
 
+// Whether at least `wanted` rests at `limit` or better, including what's hidden.
+pub fn Ladder.can_fill(self, limit: Price, wanted: Quantity) -> Bool {
+  var left = wanted
+  for entry in @levels.iter().descending() {
+    if left == 0 or entry.key < rank(@side, limit) { break }
+    left -= min(left, entry.value.total)
+  }
+
+  left == 0
+}
+
 // Returns the best `count` levels, best first, or all of them if there are fewer.
 pub fn Ladder.depth(self, count: Int) -> List<DepthLevel> {
   var depth = List<DepthLevel>()

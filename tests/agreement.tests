@@ -17,6 +17,7 @@ type Age = Int where 0 <= it <= 12
 type Step =
   | submit(Side, FewPrices, SmallQuantity)
   | submit_iceberg(Side, FewPrices, SmallQuantity, SmallPeak)
+  | submit_fill_or_kill(Side, FewPrices, SmallQuantity)
   | cancel(Age)
   // With no price, the order stays at its own.
   | amend(Age, FewPrices?, SmallQuantity)
@@ -39,6 +40,8 @@ fn Pair.take_step(edit self, step: Step) {
     :submit(side, price, quantity) => @submit(Order { side, price, quantity })
     :submit_iceberg(side, price, quantity, peak) =>
       @submit(Order { side, price, quantity, terms: :iceberg(peak) })
+    :submit_fill_or_kill(side, price, quantity) =>
+      @submit(Order { side, price, quantity, terms: :fill_or_kill })
     :amend(age, new_price, remaining) => {
       id = next_id - age
       price = new_price else @model.status(id)?.price else 0
@@ -103,11 +106,12 @@ fn random_step(edit rng: random.Rng) -> Step {
   side = Side.all[rng.below(2)]
   away = if rng.below(4) == 0 { -rng.below(3) } else { 1 + rng.below(2) }
   price = if side is :buy { -away } else { away }
-  match rng.below(10) {
+  match rng.below(12) {
     0 | 1 => :cancel(rng.below(13))
     2 => :amend(rng.below(13), none, rng.below(31))
     3 => :amend(rng.below(13), price, rng.below(31))
     4..=6 => :submit_iceberg(side, price, rng.below(31), rng.below(9))
+    7 => :submit_fill_or_kill(side, rng.below(5) - 2, rng.below(31))
     else => :submit(side, price, rng.below(31))
   }
 }

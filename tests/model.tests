@@ -80,7 +80,13 @@ pub fn Model.submit(edit self, order: Order) -> Receipt {
   }
 
   @entries.push(Entry { id, status, terms: order.terms, visible: 0, ticket: 0 })
-  @enter(id)
+  if order.terms is not :fill_or_kill { return @enter(id) }
+
+  // Try it, and go back if it doesn't fill.
+  var trial = copy self
+  if trial.enter(id).status.remaining == 0 { return @enter(id) }
+  _ = @cancel(id)
+  Receipt { id, status: @entries[id - 1].status, trades: [] }
 }
 
 pub fn Model.amend(edit self, id: OrderId, price: Int, remaining: Int) -> Receipt {

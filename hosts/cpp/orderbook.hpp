@@ -35,6 +35,7 @@ using Terms = orderbook_Terms;
 
 inline Terms plain() { return {orderbook_Terms_plain, {}}; }
 inline Terms iceberg(Quantity peak) { return {orderbook_Terms_iceberg, {peak}}; }
+inline Terms fill_or_kill() { return {orderbook_Terms_fill_or_kill, {}}; }
 
 // Thrown for a request that the book refuses. The book is then as it was.
 class Refused : public std::runtime_error {

@@ -64,6 +64,13 @@ static void icebergs_show_their_peak() {
         Refusal::peak_not_positive);
 }
 
+static void fill_or_kill_is_all_or_nothing() {
+  Book book;
+  book.submit(Side::sell, 100, 5);
+  CHECK(book.submit(Side::buy, 100, 6, fill_or_kill()).status.canceled == 6);
+  CHECK(book.submit(Side::buy, 100, 5, fill_or_kill()).status.filled == 5);
+}
+
 static void books_and_receipts_can_move() {
   std::vector<Receipt> receipts;
   {
@@ -84,6 +91,7 @@ int main() {
   orders_can_be_canceled();
   orders_can_be_amended();
   icebergs_show_their_peak();
+  fill_or_kill_is_all_or_nothing();
   books_and_receipts_can_move();
   std::puts("The C++ tests passed.");
 }
