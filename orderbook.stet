@@ -2,7 +2,7 @@
 
 import ./core/ladder { Ladder }
 import ./core/ledger { Ledger }
-import ./core/market { DepthLevel, OrderId, Price, Quantity, Side, Status, Trade }
+import ./core/market { Counting, DepthLevel, OrderId, Price, Quantity, Quote, Side, Status, Trade }
 import ./core/resting { Resting }
 
 pub type Terms =
@@ -96,6 +96,12 @@ export fn Book.status(self, id: OrderId) -> Status? {
 // Returns the best `count` prices on one side, best first, or all of them if there are fewer.
 export fn Book.depth(self, side: Side, count: Int) -> List<DepthLevel> {
   @ladder(side).depth(count)
+}
+
+// Returns what it would cost to buy `quantity` now, or what selling it would bring.
+export fn Book.quote(self, side: Side, quantity: Int, counting: Counting) -> Quote fails Refusal {
+  if quantity < 1 { fail :quantity_not_positive }
+  @ladder(side.opposite()).quote(quantity, counting) else fail :too_large
 }
 
 fn Book.ladder(self, side: Side) -> edit Ladder {

@@ -201,3 +201,22 @@ test "a complete fill can be found among more than 64 bits of offers" {
   _ = book.sell(Int.max_value(), 101)
   expect book.buy_all_or_none(Int.max_value(), 101).status.filled == Int.max_value()
 }
+
+test "a quote walks up the offers, with or without what's hidden" {
+  var book = Book.new()
+  _ = book.sell_iceberg(20, 100, 5)
+  _ = book.sell(10, 103)
+  expect book.quote(:buy, 12, :with_hidden) == Quote { quantity: 12, cost: 1200, worst_price: 100 }
+  expect book.quote(:buy, 12, :visible_only) == Quote { quantity: 12, cost: 1221, worst_price: 103 }
+  expect book.quote(:buy, 99, :with_hidden) == Quote { quantity: 30, cost: 3030, worst_price: 103 }
+  expect book.quote(:sell, 1, :with_hidden) == Quote { quantity: 0, cost: 0, worst_price: none }
+  expect book.quote(:buy, each(0, -1), :with_hidden) fails :quantity_not_positive
+}
+
+test "a quote is refused only if its final cost doesn't fit in 64 bits" {
+  var book = Book.new()
+  for price in [Int.min_value(), Int.max_value()] { _ = book.sell(2, price) }
+  expect book.quote(:buy, 1, :with_hidden).cost == Int.min_value()
+  expect book.quote(:buy, each(2, 3), :with_hidden) fails :too_large
+  expect book.quote(:buy, 4, :with_hidden).cost == -2
+}

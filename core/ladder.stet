@@ -3,7 +3,7 @@
 import sorted { SortedMap }
 import ./chain { Slot }
 import ./level { Level }
-import ./market { DepthLevel, OrderId, Price, Quantity, Side, Trade }
+import ./market { Counting, DepthLevel, OrderId, Price, Quantity, Quote, Side, Trade }
 import ./resting { Resting }
 
 // The levels are keyed by `rank`, and none of them is empty.
@@ -75,6 +75,22 @@ pub fn Ladder.can_fill(self, limit: Price, wanted: Quantity) -> Bool {
   }
 
   left == 0
+}
+
+// Prices the best `wanted` of this side, or returns none if the cost doesn't fit in 64 bits.
+pub fn Ladder.quote(self, wanted: Quantity, counting: Counting) -> Quote? {
+  // Negative and positive prices can cancel out, so only the final cost has to fit.
+  var left = wanted, cost = i128(0), worst_price: Price? = none
+  for entry in @levels.iter().descending() {
+    if left == 0 { break }
+    level = entry.value
+    quantity = min(left, if counting is :with_hidden { level.total } else { level.visible })
+    left -= quantity
+    cost += i128(quantity) * i128(level.price)
+    worst_price = level.price
+  }
+
+  Quote { quantity: wanted - left, cost: try Int.of(cost), worst_price }
 }
 
 // Returns the best `count` levels, best first, or all of them if there are fewer.

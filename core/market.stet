@@ -37,3 +37,16 @@ pub data Status {
   canceled: Quantity,
   remaining: Quantity,
 }
+
+// Which quantity a quote counts.
+pub type Counting = with_hidden | visible_only
+
+// What an order with no limit on its price would get now.
+pub data Quote {
+  // This is less than was asked for if the book runs out.
+  quantity: Quantity,
+  // The sum of price times quantity, which a buyer would pay or a seller would receive.
+  cost: Int,
+  // The last price that it would reach, or none if there's nothing to trade with.
+  worst_price: Price?,
+}

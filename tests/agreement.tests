@@ -1,7 +1,7 @@
 // Runs the same requests through the book and the plain model, and compares all that a caller sees.
 
 import random
-import ../core/market { Side, Trade }
+import ../core/market { Counting, Side, Trade }
 import ../orderbook { Book, Order, Receipt, Refusal }
 import ./model { Model }
 
@@ -66,6 +66,11 @@ fn Pair.expect_same_answers(self) {
   for side in Side.all {
     expect @book.depth(side, 99) == @model.depth(side)
     expect @book.depth(side, 2) == @model.depth(side).first_items(2)
+    for counting in Counting.all {
+      for quantity in [1, 25, 9999] {
+        expect @book.quote(side, quantity, counting) == @model.quote(side, quantity, counting)
+      }
+    }
   }
 
   for id in 0..=@model.order_count() + 1 { expect @book.status(id) == @model.status(id) }
@@ -94,6 +99,17 @@ fn Pair.expect_no_harm(self) {
 test "the book agrees with the model" (steps: List<Step>) {
   var pair = Pair {}
   for step in steps { pair.take_step(step) }
+}
+
+test "an order then gets just what it was quoted" (steps: List<Step>, side: Side, extra: u8) {
+  var pair = Pair {}
+  for step in steps { pair.take_step(step) }
+
+  quantity = Int(extra) + 1
+  quote = pair.book.quote(side, quantity, :with_hidden)
+  receipt = pair.book.submit(Order { side, price: quote.worst_price else 0, quantity })
+  expect receipt.status.filled == quote.quantity
+  expect receipt.trades.sum(trade => trade.price * trade.quantity) == quote.cost
 }
 
 // Generated lists are short, so this builds up long queues, by mostly keeping the sides apart.

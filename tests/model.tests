@@ -1,7 +1,7 @@
 // A slow, plain book, written from SPEC.md and NOTES.md. It shares only types with the real one,
 // and has to stay that way, or one slip would change both.
 
-import ../core/market { DepthLevel, OrderId, Side, Status, Trade }
+import ../core/market { Counting, DepthLevel, OrderId, Quote, Side, Status, Trade }
 import ../orderbook { Order, Receipt, Refusal, Terms }
 
 // Of two orders at one price, the one with the lower ticket is ahead.
@@ -125,4 +125,15 @@ pub fn Model.depth(self, side: Side) -> List<DepthLevel> {
   }
 
   depth
+}
+
+pub fn Model.quote(self, side: Side, quantity: Int, counting: Counting) -> Quote {
+  var unit_prices = List<Int>()
+  for entry in @resting(if side is :buy { :sell } else { :buy }) {
+    units = if counting is :visible_only { entry.visible } else { entry.status.remaining }
+    unit_prices.grow_by(units, entry.status.price)
+  }
+
+  best = unit_prices.first_items(quantity)
+  Quote { quantity: best.size, cost: best.sum(), worst_price: best.last() }
 }

@@ -22,6 +22,11 @@ using Quantity = std::int64_t;
 
 enum class Side : orderbook_Side { buy = orderbook_Side_buy, sell = orderbook_Side_sell };
 
+enum class Counting : orderbook_Counting {
+  with_hidden = orderbook_Counting_with_hidden,
+  visible_only = orderbook_Counting_visible_only,
+};
+
 enum class Refusal : orderbook_Refusal {
   quantity_not_positive = orderbook_Refusal_quantity_not_positive,
   peak_not_positive = orderbook_Refusal_peak_not_positive,
@@ -102,6 +107,12 @@ struct Receipt {
   Trades trades;
 };
 
+struct Quote {
+  Quantity quantity;
+  std::int64_t cost;
+  std::optional<Price> worst_price;
+};
+
 // Several threads may call the const methods at once. Any other call needs the book to itself.
 class Book {
  public:
@@ -136,6 +147,15 @@ class Book {
 
   Depth depth(Side side, std::int64_t count = INT64_MAX) const {
     return Depth(orderbook_Book_depth(&raw_, orderbook_Side(side), count));
+  }
+
+  Quote quote(Side side, Quantity quantity, Counting counting) const {
+    auto result =
+        orderbook_Book_quote(&raw_, orderbook_Side(side), quantity, orderbook_Counting(counting));
+    if (result.kind == orderbook_QuoteOrRefusal_failed) throw Refused(result.failed);
+    Quote quote{result.ok.quantity, result.ok.cost, std::nullopt};
+    if (result.ok.worst_price.is_some) quote.worst_price = result.ok.worst_price.value;
+    return quote;
   }
 
  private:

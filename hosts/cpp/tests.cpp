@@ -71,6 +71,17 @@ static void fill_or_kill_is_all_or_nothing() {
   CHECK(book.submit(Side::buy, 100, 5, fill_or_kill()).status.filled == 5);
 }
 
+static void quotes_give_a_cost() {
+  Book book;
+  book.submit(Side::sell, 100, 50, iceberg(8));
+  Quote quote = book.quote(Side::buy, 10, Counting::with_hidden);
+  CHECK(quote.quantity == 10 && quote.cost == 1000 && quote.worst_price == 100);
+  CHECK(book.quote(Side::buy, 10, Counting::visible_only).quantity == 8);
+  CHECK(!book.quote(Side::sell, 10, Counting::with_hidden).worst_price);
+  CHECK(refusal_of([&] { book.quote(Side::buy, 0, Counting::with_hidden); }) ==
+        Refusal::quantity_not_positive);
+}
+
 static void books_and_receipts_can_move() {
   std::vector<Receipt> receipts;
   {
@@ -92,6 +103,7 @@ int main() {
   orders_can_be_amended();
   icebergs_show_their_peak();
   fill_or_kill_is_all_or_nothing();
+  quotes_give_a_cost();
   books_and_receipts_can_move();
   std::puts("The C++ tests passed.");
 }
