@@ -2,7 +2,9 @@
 
 import ./core/ladder { Ladder }
 import ./core/ledger { Ledger }
-import ./core/market { Counting, DepthLevel, OrderId, Price, Quantity, Quote, Side, Status, Trade }
+import ./core/market {
+  Counting, DepthLevel, OrderId, Price, Quantity, QueuePosition, Quote, Side, Status, Trade,
+}
 import ./core/resting { Resting }
 
 pub type Terms =
@@ -91,6 +93,13 @@ export fn Book.cancel(edit self, id: OrderId) -> Quantity fails Refusal {
 // Returns where an order stands, even a finished one, or none if there has been no such order.
 export fn Book.status(self, id: OrderId) -> Status? {
   if @ledger.has(id) { @ledger.status(id) } else { none }
+}
+
+// Returns where an order is in the queue at its price, or none if it isn't resting.
+export fn Book.queue_position(self, id: OrderId) -> QueuePosition? {
+  order = try @status(id)
+  if order.remaining == 0 { return none }
+  @ladder(order.side).position(order.price, @ledger.slot(id))
 }
 
 // Returns the best `count` prices on one side, best first, or all of them if there are fewer.

@@ -220,3 +220,17 @@ test "a quote is refused only if its final cost doesn't fit in 64 bits" {
   expect book.quote(:buy, each(2, 3), :with_hidden) fails :too_large
   expect book.quote(:buy, 4, :with_hidden).cost == -2
 }
+
+test "a queue position counts what's shown ahead at the same price" {
+  var book = Book.new()
+  _ = book.sell_iceberg(50, 100, 10)
+  _ = book.sell(7, 100)
+  _ = book.sell(3, 100)
+  _ = book.sell(1, 99)
+  expect book.queue_position(3) == QueuePosition { orders_ahead: 2, visible_ahead: 17, visible: 3 }
+
+  _ = book.buy(13, 100)
+  expect book.queue_position(3) == QueuePosition { orders_ahead: 1, visible_ahead: 5, visible: 3 }
+  expect book.queue_position(1) == QueuePosition { orders_ahead: 2, visible_ahead: 8, visible: 10 }
+  expect book.queue_position(each(0, 4, 5, 6)) is none
+}

@@ -3,7 +3,9 @@
 import sorted { SortedMap }
 import ./chain { Slot }
 import ./level { Level }
-import ./market { Counting, DepthLevel, OrderId, Price, Quantity, Quote, Side, Trade }
+import ./market {
+  Counting, DepthLevel, OrderId, Price, Quantity, QueuePosition, Quote, Side, Trade,
+}
 import ./resting { Resting }
 
 // The levels are keyed by `rank`, and none of them is empty.
@@ -23,6 +25,11 @@ pub fn Ladder.new(side: Side) -> Ladder { Ladder { side, levels: SortedMap.new()
 // Returns all that rests at a price, including what's hidden.
 pub fn Ladder.total_at(self, price: Price) -> Quantity {
   @levels.get(rank(@side, price))?.total else 0
+}
+
+pub fn Ladder.position(self, price: Price, slot: Slot) -> QueuePosition {
+  level = @levels.get(rank(@side, price)) else panic("a resting order's price has a level")
+  level.position(slot)
 }
 
 // Puts an order at the back of the queue at its price, and returns its slot there.

@@ -1,7 +1,7 @@
 // The queue of orders that rest at one price.
 
 import ./chain { Chain, Slot }
-import ./market { OrderId, Price, Quantity, Trade }
+import ./market { OrderId, Price, Quantity, QueuePosition, Trade }
 import ./resting { Resting }
 
 pub type Level {
@@ -17,6 +17,22 @@ pub fn Level.new(price: Price) -> Level {
 }
 
 pub fn Level.order_count(self) -> Size { @queue.size }
+
+// This takes a step for each order that's ahead.
+pub fn Level.position(self, slot: Slot) -> QueuePosition {
+  var visible_ahead = 0, ahead = @queue.first
+  for orders_ahead in 0..@queue.size {
+    visible = @queue.get(ahead).visible
+    if ahead == slot {
+      return QueuePosition { orders_ahead, visible_ahead, visible }
+    }
+
+    visible_ahead += visible
+    ahead = @queue.after(ahead)
+  }
+
+  panic("a resting order is in its queue")
+}
 
 // Puts an order at the back of the queue. It keeps the slot that's returned for as long as it
 // rests.

@@ -50,3 +50,13 @@ pub data Quote {
   // The last price that it would reach, or none if there's nothing to trade with.
   worst_price: Price?,
 }
+
+// Where an order is in the queue at its price. Better prices aren't counted.
+pub data QueuePosition {
+  // This is 0 at the front.
+  orders_ahead: Int,
+  // What those orders show, which is just what has to trade at this price before this order does.
+  visible_ahead: Quantity,
+  // What this order shows.
+  visible: Quantity,
+}

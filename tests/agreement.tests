@@ -73,7 +73,10 @@ fn Pair.expect_same_answers(self) {
     }
   }
 
-  for id in 0..=@model.order_count() + 1 { expect @book.status(id) == @model.status(id) }
+  for id in 0..=@model.order_count() + 1 {
+    expect @book.status(id) == @model.status(id)
+    expect @book.queue_position(id) == @model.queue_position(id)
+  }
 }
 
 // These don't use the model, so they hold even if it has misread the spec.

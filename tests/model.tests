@@ -1,7 +1,7 @@
 // A slow, plain book, written from SPEC.md and NOTES.md. It shares only types with the real one,
 // and has to stay that way, or one slip would change both.
 
-import ../core/market { Counting, DepthLevel, OrderId, Quote, Side, Status, Trade }
+import ../core/market { Counting, DepthLevel, OrderId, QueuePosition, Quote, Side, Status, Trade }
 import ../orderbook { Order, Receipt, Refusal, Terms }
 
 // Of two orders at one price, the one with the lower ticket is ahead.
@@ -136,4 +136,18 @@ pub fn Model.quote(self, side: Side, quantity: Int, counting: Counting) -> Quote
 
   best = unit_prices.first_items(quantity)
   Quote { quantity: best.size, cost: best.sum(), worst_price: best.last() }
+}
+
+pub fn Model.queue_position(self, id: OrderId) -> QueuePosition? {
+  own = try @entries.get(id - 1)
+  if own.status.remaining == 0 { return none }
+
+  ahead = @entries.filter(
+    other => other.status.remaining > 0
+      and other.status.side == own.status.side
+      and other.status.price == own.status.price
+      and other.ticket < own.ticket
+  )
+  visible_ahead = ahead.sum(other => other.visible)
+  QueuePosition { orders_ahead: ahead.size, visible_ahead, visible: own.visible }
 }

@@ -92,6 +92,7 @@ class List {
 
 using Trade = orderbook_Trade;
 using DepthLevel = orderbook_DepthLevel;
+using QueuePosition = orderbook_QueuePosition;
 using Trades = List<orderbook_TradeList>;
 using Depth = List<orderbook_DepthLevelList>;
 
@@ -143,6 +144,12 @@ class Book {
     auto found = orderbook_Book_status(&raw_, id);
     if (!found.is_some) return std::nullopt;
     return convert(found.value);
+  }
+
+  std::optional<QueuePosition> queue_position(OrderId id) const {
+    auto found = orderbook_Book_queue_position(&raw_, id);
+    if (!found.is_some) return std::nullopt;
+    return found.value;
   }
 
   Depth depth(Side side, std::int64_t count = INT64_MAX) const {

@@ -82,6 +82,16 @@ static void quotes_give_a_cost() {
         Refusal::quantity_not_positive);
 }
 
+static void resting_orders_have_a_position() {
+  Book book;
+  book.submit(Side::sell, 100, 50, iceberg(8));
+  OrderId id = book.submit(Side::sell, 100, 3).id;
+  QueuePosition position = book.queue_position(id).value();
+  CHECK(position.orders_ahead == 1 && position.visible_ahead == 8 && position.visible == 3);
+  book.cancel(id);
+  CHECK(!book.queue_position(id));
+}
+
 static void books_and_receipts_can_move() {
   std::vector<Receipt> receipts;
   {
@@ -104,6 +114,7 @@ int main() {
   icebergs_show_their_peak();
   fill_or_kill_is_all_or_nothing();
   quotes_give_a_cost();
+  resting_orders_have_a_position();
   books_and_receipts_can_move();
   std::puts("The C++ tests passed.");
 }
