@@ -15,3 +15,9 @@ compile() {
 cc -O2 -fsanitize=address,undefined -c dist/c/orderbook_rt.c -o dist/sanitized_rt.o
 compile tests -fsanitize=address,undefined -fno-sanitize-recover=all dist/sanitized_rt.o
 dist/tests
+
+compile simulator
+dist/simulator
+
+compile load
+dist/load
