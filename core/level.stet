@@ -1,8 +1,9 @@
 // The queue of orders that rest at one price.
 
-import ./chain { Chain, Slot }
+import ./chain { Chain, Link, Slot, index_of }
 import ./market { OrderId, Price, Quantity, QueuePosition, Trade }
-import ./resting { Resting }
+import ./resting { Resting, slices }
+import ./rules { Queued, given, has_no_newcomer, held, is_in_queue_order, keeps_waiting }
 
 pub type Level {
   pub readonly price: Price,
@@ -11,8 +12,15 @@ pub type Level {
   pub readonly visible: Quantity,
   pub readonly total: Quantity,
 }
+  claim @visible == @queue.links.sum(link => link.item.visible)
+  claim @total == @queue.links.sum(link => link.item.remaining)
+
+// The orders, from front to back.
+pub spec fn Level.orders(self) -> [Queued] { @queue.links }
 
 pub fn Level.new(price: Price) -> Level {
+  claim result.price == price and result.orders().is_empty()
+
   Level { price, queue: Chain.new(), visible: 0, total: 0 }
 }
 
@@ -20,8 +28,16 @@ pub fn Level.order_count(self) -> Size { @queue.size }
 
 // This takes a step for each order that's ahead.
 pub fn Level.position(self, slot: Slot) -> QueuePosition {
+  spec at = index_of(@orders(), slot)
+  proved require at < @orders().size
+  claim result.orders_ahead == at and result.visible == @orders()[at].item.visible
+  claim result.visible_ahead == @orders()[..at].sum(link => link.item.visible)
+
   var visible_ahead = 0, ahead = @queue.first
   for orders_ahead in 0..@queue.size {
+    invariant orders_ahead <= at and ahead == @orders()[orders_ahead].slot
+    invariant visible_ahead == @orders()[..orders_ahead].sum(link => link.item.visible)
+
     visible = @queue.get(ahead).visible
     if ahead == slot {
       return QueuePosition { orders_ahead, visible_ahead, visible }
@@ -37,6 +53,8 @@ pub fn Level.position(self, slot: Slot) -> QueuePosition {
 // Puts an order at the back of the queue. It keeps the slot that's returned for as long as it
 // rests.
 pub fn Level.add(edit self, order: Resting) -> Slot {
+  claim @orders() == (old self).orders() + [Link { slot: result, item: order }]
+
   @total += order.remaining
   @visible += order.visible
   @queue.push(order)
@@ -44,6 +62,16 @@ pub fn Level.add(edit self, order: Resting) -> Slot {
 
 // Takes some or all of an order's quantity away. If any remains, the order keeps its place.
 pub fn Level.reduce(edit self, slot: Slot, amount: Quantity) {
+  spec was = (old self).orders()
+  spec at = index_of(was, slot)
+  proved require at < was.size and amount <= was[at].item.remaining
+  claim @orders()
+    == if amount == was[at].item.remaining {
+      was.without(at)
+    } else {
+      was.with_item_at(at, Link { slot, item: was[at].item.after_canceling(amount) })
+    }
+
   order = @queue.get(slot)
   if amount == order.remaining {
     @remove(slot)
@@ -63,10 +91,58 @@ pub fn Level.trade(
   wanted: Quantity,
   edit trades: List<Trade>,
 ) -> Quantity {
+  spec was = (old self).orders()
+  spec start = old trades.size
+  claim result == min(wanted, old @total) and @total == old @total - result and @price == old @price
+  claim trades.size >= start and trades[..start] == old trades
+  claim trades[start..].sum(trade => trade.quantity) == result
+  claim every trade in trades[start..] {
+    trade.taker == taker and trade.price == @price and trade.quantity >= 1
+  }
+
+  claim every id: Int {
+    held(@orders(), id) + given(trades[start..], @price, id) == held(was, id)
+  }
+
+  claim has_no_newcomer(@orders(), was)
+  claim is_in_queue_order(trades[start..], was)
+  claim keeps_waiting(@orders(), was, trades.size - start)
+
   traded = min(wanted, @total)
   rounds = @whole_rounds(traded)
   var left = traded, left_in_last_round = traded - @in_rounds(rounds), slot = @queue.first
+
+  // This many orders have traded, and the next to trade is at this position.
+  spec var done = 0
+  spec var at = 0
   while left > 0 {
+    invariant 0 <= at <= done <= was.size and at + was.size - done <= @orders().size
+    invariant every i in done..was.size { @orders()[at + i - done] == was[i] }
+    invariant done == was.size or slot == was[done].slot
+    invariant rounds > 0
+      or at == 0
+      or (left == 0 and at == 1 and @orders()[0].item.id == was[done - 1].item.id)
+    invariant left == all_slices(was[done..], rounds) + left_in_last_round
+    invariant 0 <= left_in_last_round and left <= all_slices(was[done..], rounds + 1)
+    invariant @total == old @total - traded + left and @price == old @price
+    invariant trades.size == start + done and trades[..start] == old trades
+    invariant trades[start..].sum(trade => trade.quantity) == traded - left
+    invariant every trade in trades[start..] {
+      trade.taker == taker and trade.price == @price and trade.quantity >= 1
+    }
+
+    invariant every id: Int {
+      held(@orders(), id) + given(trades[start..], @price, id) == held(was, id)
+    }
+
+    invariant has_no_newcomer(@orders(), was)
+    invariant every i, trade in trades[start..] {
+      trade.maker == was[i].item.id
+        and (rounds > 0 or trade.quantity <= was[i].item.visible)
+        and (trade.quantity >= was[i].item.visible or (rounds == 0 and left == 0 and i == done - 1))
+    }
+
+    prove done < was.size and @orders()[at] == was[done] and index_of(@orders(), slot) == at
     order = @queue.get(slot)
     next = @queue.after(slot)
     from_whole_rounds = order.in_slices(rounds)
@@ -76,27 +152,69 @@ pub fn Level.trade(
     trades.push(Trade { maker: order.id, taker, price: @price, quantity })
 
     // Whole rounds leave the queue in the order that it had, so only the last one moves anybody.
-    if quantity == order.remaining {
-      @remove(slot)
-    } else {
-      @update(slot, order.after_trading(quantity))
-      if from_last_round == last_slice { @queue.move_to_back(slot) }
-    }
+    keeps_place = from_last_round < last_slice
+    @fill(slot, quantity, keeps_place)
 
     left -= quantity
     left_in_last_round -= from_last_round
     slot = next
+    spec done += 1
+    spec at += Int(keeps_place)
   }
 
   traded
 }
 
+fn Level.fill(edit self, slot: Slot, quantity: Quantity, keeps_place: Bool) {
+  spec was = (old self).orders()
+  spec at = index_of(was, slot)
+  proved require at < was.size and quantity + Int(keeps_place) <= was[at].item.remaining
+  claim @total == old @total - quantity and @price == old @price
+  claim every id: Int {
+    held(@orders(), id) == held(was, id) - (if id == was[at].item.id { Int(quantity) } else { 0 })
+  }
+
+  claim has_no_newcomer(@orders(), was)
+  claim @orders().size >= was.size - 1 + Int(keeps_place)
+  claim if keeps_place { @orders()[at].item.id == was[at].item.id }
+  claim every i in at + 1..was.size { @orders()[i - 1 + Int(keeps_place)] == was[i] }
+
+  order = @queue.get(slot)
+  if quantity == order.remaining {
+    @remove(slot)
+  } else {
+    @update(slot, order.after_trading(quantity))
+    prove index_of(@orders(), slot) == at
+    proof held_after_move_to_back(@orders(), at)
+    if not keeps_place { @queue.move_to_back(slot) }
+  }
+}
+
+proof fn held_after_move_to_back(queue: [Queued], at: Int) {
+  require 0 <= at < queue.size
+  claim every id: Int { held(queue.without(at) + [queue[at]], id) == held(queue, id) }
+}
+
+// The quantity that would trade if every order in a queue gave this many slices.
+spec fn all_slices(queue: [Queued], count: Int) -> Int {
+  claim if count < 1 { result == 0 } else { result >= queue.size }
+
+  queue.sum(link => slices(link.item, count))
+}
+
 // Returns how many whole rounds of the queue come before the round in which `quantity` is reached.
 fn Level.whole_rounds(self, quantity: Quantity) -> Quantity {
+  proved require quantity <= @total
+  claim all_slices(@orders(), result) <= quantity <= all_slices(@orders(), result + 1)
+  claim result < Int.max_value()
+
   if quantity <= @visible { return 0 }
 
   var too_few = 1, enough = quantity  // Each round gives at least 1.
   while enough - too_few > 1 {
+    invariant 1 <= too_few < enough
+    invariant all_slices(@orders(), too_few) < quantity <= all_slices(@orders(), enough)
+
     middle = too_few + (enough - too_few) / 2
     if @in_rounds(middle) < quantity { too_few = middle } else { enough = middle }
   }
@@ -104,12 +222,16 @@ fn Level.whole_rounds(self, quantity: Quantity) -> Quantity {
   too_few
 }
 
-// Returns the quantity that would trade if every order gave this many slices.
 fn Level.in_rounds(self, rounds: Quantity) -> Quantity {
+  claim result == all_slices(@orders(), rounds)
+
   if rounds == 0 { return 0 }
 
   var sum = 0, slot = @queue.first
-  for _ in 0..@queue.size {
+  for at in 0..@queue.size {
+    invariant at == @queue.size or slot == @orders()[at].slot
+    invariant sum == all_slices(@orders()[..at], rounds)
+
     sum += @queue.get(slot).in_slices(rounds)
     slot = @queue.after(slot)
   }
@@ -118,6 +240,10 @@ fn Level.in_rounds(self, rounds: Quantity) -> Quantity {
 }
 
 fn Level.update(edit self, slot: Slot, order: Resting) {
+  proved require @queue.has(slot)
+  claim @orders() == (old self).orders()
+    .with_item_at(index_of((old self).orders(), slot), Link { slot, item: order })
+
   was = @queue.get(slot)
   @visible += order.visible - was.visible
   @total += order.remaining - was.remaining
@@ -125,6 +251,9 @@ fn Level.update(edit self, slot: Slot, order: Resting) {
 }
 
 fn Level.remove(edit self, slot: Slot) {
+  proved require @queue.has(slot)
+  claim @orders() == (old self).orders().without(index_of((old self).orders(), slot))
+
   was = @queue.get(slot)
   @visible -= was.visible
   @total -= was.remaining

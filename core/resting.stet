@@ -4,25 +4,44 @@ import ./market { OrderId, Peak, Quantity }
 
 pub type Resting {
   pub readonly id: OrderId,
-  peak: Peak,
+  pub readonly peak: Peak,
   // What's left of the current slice.
   pub readonly visible: Quantity,
   // All that's left, whether it's visible or hidden.
   pub readonly remaining: Quantity,
 }
+  // An order always shows something, and never more than its peak.
+  claim 1 <= @visible <= min(@peak, @remaining)
 
 pub fn Resting.new(id: OrderId, quantity: Quantity, peak: Peak) -> Resting {
+  proved require quantity >= 1
+
   Resting { id, peak, visible: min(quantity, peak), remaining: quantity }
 }
 
-// Returns the quantity in the order's next `count` slices, starting with the current one.
+// The quantity in an order's next `count` slices, starting with the current one.
+pub spec fn slices(order: Resting, count: Int) -> Int {
+  claim 0 <= result <= order.remaining
+  claim count < 1 or result >= max(order.visible, min(count, order.remaining))
+
+  if count < 1 {
+    0
+  } else {
+    min(order.visible + (count - 1) * order.peak, order.remaining)
+  }
+}
+
 pub fn Resting.in_slices(self, count: Quantity) -> Quantity {
+  claim result == slices(self, count)
+
   if count == 0 { return 0 }
   Int(min(i128(@visible) + i128(count - 1) * i128(@peak), i128(@remaining)))
 }
 
 // Returns the order once it has traded some of its quantity, which may be many slices.
 pub fn Resting.after_trading(self, quantity: Quantity) -> Resting {
+  proved require quantity < @remaining
+
   remaining = @remaining - quantity
   if quantity < @visible {
     return Resting { ..self, visible: @visible - quantity, remaining }
@@ -34,6 +53,8 @@ pub fn Resting.after_trading(self, quantity: Quantity) -> Resting {
 
 // Returns the order with some of its quantity canceled. What's hidden goes first.
 pub fn Resting.after_canceling(self, quantity: Quantity) -> Resting {
+  proved require quantity < @remaining
+
   remaining = @remaining - quantity
   Resting { ..self, visible: min(@visible, remaining), remaining }
 }

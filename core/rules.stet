@@ -1,0 +1,52 @@
+// The terms in which the book's claims are written. None of this is compiled.
+
+import ./chain { Link }
+import ./market { Trade }
+import ./resting { Resting }
+
+// An order in a queue, with its slot.
+pub type Queued = Link<Resting>
+
+// How much of an order a queue holds.
+pub spec fn held(queue: [Queued], id: Int) -> Int {
+  queue.sum(link => if link.item.id == id { Int(link.item.remaining) } else { 0 })
+}
+
+// How much an order gave in some trades, as the maker at one price.
+pub spec fn given(trades: [Trade], price: Int, id: Int) -> Int {
+  trades.sum(trade => if trade.maker == id and trade.price == price {
+    Int(trade.quantity)
+  } else {
+    0
+  })
+}
+
+// Whether every order in a queue was there earlier, in the same slot.
+pub spec fn has_no_newcomer(queue: [Queued], earlier: [Queued]) -> Bool {
+  every link in queue {
+    any was in earlier { was.slot == link.slot and was.item.id == link.item.id }
+  }
+}
+
+// Whether the trades at one price went to the front of its queue, in order. An order trades only if
+// those ahead of it gave all that they showed, and gives what it hid only if everyone did.
+pub spec fn is_in_queue_order(trades: [Trade], queue: [Queued]) -> Bool {
+  trades.size <= queue.size and every i, trade in trades {
+    trade.maker == queue[i].item.id and every k, other in queue {
+      if k < i or trade.quantity > queue[i].item.visible {
+        k < trades.size and trades[k].quantity >= other.item.visible
+      }
+    }
+  }
+}
+
+// Whether, after the first `served` orders of a queue have traded, the others are as they were, in
+// the same order, and at the front. Only the last order that traded may still be ahead of them.
+pub spec fn keeps_waiting(queue: [Queued], earlier: [Queued], served: Int) -> Bool {
+  0 <= served <= earlier.size
+    and (earlier[served..].is_prefix_of(queue)
+      or (served > 0
+        and queue.size > 0
+        and queue[0].item.id == earlier[served - 1].item.id
+        and earlier[served..].is_prefix_of(queue[1..])))
+}
