@@ -125,11 +125,11 @@ fn Book.has_room(self, side: Side, price: Price, more: Quantity) -> Bool {
 // Trades what remains of an order that isn't in a queue, and then queues what's left of it.
 fn Book.enter(edit self, id: OrderId) -> List<Trade> {
   order = @ledger.status(id)
-  var trades = List<Trade>()
-  traded = @ladder(order.side.opposite()).trade(id, order.price, order.remaining, edit trades)
+  trades = @ladder(order.side.opposite()).trade(id, order.price, order.remaining)
   @ledger.settle(trades)
-  if traded < order.remaining {
-    resting = Resting.new(id, order.remaining - traded, @ledger.peak(id))
+  left = @ledger.status(id).remaining
+  if left > 0 {
+    resting = Resting.new(id, left, @ledger.peak(id))
     slot = @ladder(order.side).add(order.price, resting)
     @ledger.set_slot(id, slot)
   }

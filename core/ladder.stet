@@ -1,15 +1,38 @@
 // One side of the book: its levels, in order of price.
 
-import sorted { SortedMap }
-import ./chain { Slot }
+import sorted { Entry, SortedMap }
+import ./chain { Link, Slot, index_of }
 import ./level { Level }
 import ./market {
   Counting, DepthLevel, OrderId, Price, Quantity, QueuePosition, Quote, Side, Trade,
 }
 import ./resting { Resting }
+import ./rules {
+  Queued, at_price, given, has_no_newcomer, held, is_better, is_fairly_served, is_in_queue_order,
+  keeps_waiting,
+}
 
-// The levels are keyed by `rank`, and none of them is empty.
 pub type Ladder { pub readonly side: Side, levels: SortedMap<Int, Level> }
+  claim @levels.is_valid()
+  claim every entry in @levels.entries() {
+    entry.key == rank(@side, entry.value.price) and entry.value.total > 0
+  }
+
+// The orders at a price, from front to back.
+pub spec fn Ladder.queue(self, price: Price) -> [Queued] {
+  orders_under(@levels, rank(@side, price))
+}
+
+// All that rests at `limit` or better.
+pub spec fn Ladder.available(self, limit: Price) -> Int {
+  total_from(@levels.entries(), rank(@side, limit))
+}
+
+spec fn total_from(entries: [Entry<Int, Level>], lowest_key: Int) -> Int {
+  claim result >= 0
+
+  entries.sum(entry => if entry.key >= lowest_key { Int(entry.value.total) } else { 0 })
+}
 
 // Returns a number that's higher for a better price. That puts the busiest levels at the end of
 // the map, where it's cheapest to add and remove them. Unlike `-price`, it can't overflow.
@@ -20,20 +43,35 @@ fn rank(side: Side, price: Price) -> Int {
   }
 }
 
-pub fn Ladder.new(side: Side) -> Ladder { Ladder { side, levels: SortedMap.new() } }
+pub fn Ladder.new(side: Side) -> Ladder {
+  claim result.side == side and every price: Price { result.queue(price).is_empty() }
+
+  Ladder { side, levels: SortedMap.new() }
+}
 
 // Returns all that rests at a price, including what's hidden.
 pub fn Ladder.total_at(self, price: Price) -> Quantity {
+  claim result == @queue(price).sum(link => link.item.remaining)
+
   @levels.get(rank(@side, price))?.total else 0
 }
 
 pub fn Ladder.position(self, price: Price, slot: Slot) -> QueuePosition {
+  spec at = index_of(@queue(price), slot)
+  proved require at < @queue(price).size
+  claim result.orders_ahead == at and result.visible == @queue(price)[at].item.visible
+  claim result.visible_ahead == @queue(price)[..at].sum(link => link.item.visible)
+
   level = @levels.get(rank(@side, price)) else panic("a resting order's price has a level")
   level.position(slot)
 }
 
 // Puts an order at the back of the queue at its price, and returns its slot there.
 pub fn Ladder.add(edit self, price: Price, order: Resting) -> Slot {
+  claim @side == old @side
+  claim @queue(price) == (old self).queue(price) + [Link { slot: result, item: order }]
+  claim every other: Price { other == price or @queue(other) == (old self).queue(other) }
+
   key = rank(@side, price)
   if edit @levels.get(key) is some(level) { return level.add(order) }
 
@@ -45,38 +83,182 @@ pub fn Ladder.add(edit self, price: Price, order: Resting) -> Slot {
 
 // Takes some or all of a resting order's quantity away.
 pub fn Ladder.reduce(edit self, price: Price, slot: Slot, amount: Quantity) {
+  spec was = (old self).queue(price)
+  spec at = index_of(was, slot)
+  proved require at < was.size and amount <= was[at].item.remaining
+  claim @side == old @side
+  claim @queue(price)
+    == if amount == was[at].item.remaining {
+      was.without(at)
+    } else {
+      was.with_item_at(at, Link { slot, item: was[at].item.after_canceling(amount) })
+    }
+
+  claim every other: Price { other == price or @queue(other) == (old self).queue(other) }
+
   key = rank(@side, price)
   edit level = @levels.get(key) else panic("a resting order's price has a level")
   level.reduce(slot, amount)
-  if level.total == 0 { _ = @levels.remove(key) }
+  if level.total == 0 { remove_empty(edit @levels, key) }
 }
 
-// Trades as much of `wanted` as rests at `limit` or better, best price first, and returns how much
-// that was.
-pub fn Ladder.trade(
+// Trades as much of `wanted` as rests at `limit` or better, best price first.
+pub fn Ladder.trade(edit self, taker: OrderId, limit: Price, wanted: Quantity) -> List<Trade> {
+  spec traded = result.sum(trade => trade.quantity)
+  claim @side == old @side
+  claim traded == min(wanted, (old self).available(limit))
+  claim traded == wanted
+    or every price: Price { is_better(@side, limit, price) or @queue(price).is_empty() }
+  claim every trade in result {
+    trade.taker == taker and trade.quantity >= 1 and not is_better(@side, limit, trade.price)
+  }
+
+  claim every trade in result {
+    every price: Price {
+      if is_better(@side, price, trade.price) { @queue(price).is_empty() }
+    }
+  }
+
+  claim every j in 0..result.size {
+    every i in 0..j { not is_better(@side, result[j].price, result[i].price) }
+  }
+
+  claim every price: Price, id: Int {
+    held(@queue(price), id) + given(result, price, id) == held((old self).queue(price), id)
+  }
+
+  claim every price: Price { has_no_newcomer(@queue(price), (old self).queue(price)) }
+  claim every price: Price {
+    is_fairly_served(@queue(price), (old self).queue(price), result, price)
+  }
+
+  var trades = List<Trade>(), left = wanted
+  while left > 0 {
+    invariant @side == old @side and trades.sum(trade => trade.quantity) == wanted - left
+    invariant @available(limit) == (old self).available(limit) - (wanted - left)
+    invariant every trade in trades {
+      trade.taker == taker and trade.quantity >= 1 and not is_better(@side, limit, trade.price)
+    }
+
+    invariant every trade in trades {
+      every price: Price {
+        if is_better(@side, price, trade.price) or (price == trade.price and left > 0) {
+          @queue(price).is_empty()
+        }
+      }
+    }
+
+    invariant every j in 0..trades.size {
+      every i in 0..j { not is_better(@side, trades[j].price, trades[i].price) }
+    }
+
+    invariant every price: Price, id: Int {
+      held(@queue(price), id) + given(trades, price, id) == held((old self).queue(price), id)
+    }
+
+    invariant every price: Price { has_no_newcomer(@queue(price), (old self).queue(price)) }
+    invariant every price: Price {
+      is_fairly_served(@queue(price), (old self).queue(price), trades, price)
+    }
+
+    price = @best_price() else break
+    if rank(@side, price) < rank(@side, limit) { break }
+    spec earlier = trades
+    left -= @trade_at(price, taker, left, edit trades)
+    proof at_new_price(trades, earlier, price)
+  }
+
+  trades
+}
+
+proof fn at_new_price(trades: [Trade], earlier: [Trade], price: Int) {
+  require trades.size >= earlier.size and trades[..earlier.size] == earlier
+  require every trade in earlier { trade.price != price }
+  require every trade in trades[earlier.size..] { trade.price == price }
+  claim at_price(earlier, price).is_empty() and at_price(trades, price) == trades[earlier.size..]
+  claim every other: Int {
+    other == price or at_price(trades, other) == at_price(earlier, other)
+  }
+}
+
+fn Ladder.best_price(self) -> Price? {
+  claim if result is some(best) { not @queue(best).is_empty() }
+  claim every price: Price {
+    @queue(price).is_empty() or (result is some(best) and not is_better(@side, price, best))
+  }
+
+  claim every limit: Price {
+    @available(limit) == 0 or (result is some(best) and not is_better(@side, limit, best))
+  }
+
+  @levels.last()?.value.price
+}
+
+fn Ladder.trade_at(
   edit self,
+  price: Price,
   taker: OrderId,
-  limit: Price,
   wanted: Quantity,
   edit trades: List<Trade>,
 ) -> Quantity {
-  var left = wanted
-  while left > 0 {
-    key = @levels.last()?.key else break
-    if key < rank(@side, limit) { break }
-
-    edit level = @levels.get(key) else panic("the last key is in the map")
-    left -= level.trade(taker, left, edit trades)
-    if level.total == 0 { _ = @levels.remove(key) }
+  spec was = (old self).queue(price)
+  spec start = old trades.size
+  proved require not was.is_empty()
+  claim @side == old @side and result <= wanted and (result == wanted or @queue(price).is_empty())
+  claim every other: Price { other == price or @queue(other) == (old self).queue(other) }
+  claim every limit: Price {
+    is_better(@side, limit, price) or @available(limit) == (old self).available(limit) - result
   }
 
-  wanted - left
+  claim trades.size >= start and trades[..start] == old trades
+  claim trades[start..].sum(trade => trade.quantity) == result
+  claim every trade in trades[start..] {
+    trade.taker == taker and trade.price == price and trade.quantity >= 1
+  }
+
+  claim every id: Int {
+    held(@queue(price), id) + given(trades[start..], price, id) == held(was, id)
+  }
+
+  claim has_no_newcomer(@queue(price), was)
+  claim is_in_queue_order(trades[start..], was)
+  claim keeps_waiting(@queue(price), was, trades.size - start)
+
+  key = rank(@side, price)
+  edit level = @levels.get(key) else panic("the best price has a level")
+  traded = level.trade(taker, wanted, edit trades)
+  if level.total == 0 { remove_empty(edit @levels, key) }
+  traded
+}
+
+fn remove_empty(edit levels: SortedMap<Int, Level>, key: Int) {
+  proved require levels.is_valid() and levels.get(key)?.total == 0
+  claim levels.is_valid() and not levels.has(key)
+  claim every other: Int {
+    orders_under(levels, other) == orders_under(old levels, other)
+  }
+
+  claim every lowest: Int {
+    total_from(levels.entries(), lowest) == total_from((old levels).entries(), lowest)
+  }
+
+  _ = levels.remove(key)
+}
+
+spec fn orders_under(levels: SortedMap<Int, Level>, key: Int) -> [Queued] {
+  if levels.get(key) is some(level) { level.orders() } else { [] }
 }
 
 // Whether at least `wanted` rests at `limit` or better, including what's hidden.
 pub fn Ladder.can_fill(self, limit: Price, wanted: Quantity) -> Bool {
+  claim result == (wanted <= @available(limit))
+
   var left = wanted
   for entry in @levels.iter().descending() {
+    invariant _rest.is_valid() and _rest.is_reversed()
+    invariant 0 <= left
+      and (wanted <= @available(limit)) == (left <= total_from(_rest.entries(), rank(@side, limit)))
+
     if left == 0 or entry.key < rank(@side, limit) { break }
     left -= min(left, entry.value.total)
   }
@@ -102,16 +284,56 @@ pub fn Ladder.quote(self, wanted: Quantity, counting: Counting) -> Quote? {
 
 // Returns the best `count` levels, best first, or all of them if there are fewer.
 pub fn Ladder.depth(self, count: Int) -> List<DepthLevel> {
+  claim result.size <= max(count, 0)
+  claim every shown in result {
+    shown.orders == @queue(shown.price).size
+      and shown.orders > 0
+      and shown.visible == @queue(shown.price).sum(link => link.item.visible)
+  }
+
+  claim every j in 0..result.size {
+    every i in 0..j { is_better(@side, result[i].price, result[j].price) }
+  }
+
+  claim every price: Price {
+    @queue(price).is_empty()
+      or (any shown in result { shown.price == price })
+      or (result.size >= count and every shown in result { is_better(@side, shown.price, price) })
+  }
+
   var depth = List<DepthLevel>()
   for entry in @levels.iter().descending() {
+    invariant _rest.is_valid() and _rest.is_reversed()
+    invariant depth.size <= max(count, 0) and depth.size <= @levels.size
+    invariant identical(_rest.entries(), @levels.entries()[..@levels.size - depth.size])
+    invariant every i, shown in depth {
+      shown == @levels.entries()[@levels.size - 1 - i].value.summary()
+    }
+
     if depth.size >= count { break }
-    level = entry.value
-    depth.push(DepthLevel {
-      price: level.price,
-      visible: level.visible,
-      orders: level.order_count(),
-    })
+    depth.push(entry.value.summary())
+  }
+
+  proof levels_in_order(self)
+  spec all = @levels.entries()
+  prove every i in all.size - depth.size..all.size {
+    depth[all.size - 1 - i].price == all[i].value.price
   }
 
   depth
+}
+
+proof fn levels_in_order(ladder: Ladder) {
+  spec all = ladder.levels.entries()
+  claim every j in 0..all.size {
+    every i in 0..j {
+      is_better(ladder.side, all[j].value.price, all[i].value.price)
+    }
+  }
+
+  claim every price: Price {
+    ladder.queue(price).is_empty() or any entry in all { entry.value.price == price }
+  }
+
+  prove sorted.is_ascending(all)
 }

@@ -6,10 +6,7 @@ fn ladder_of(side: Side, prices: [Price]) -> Ladder {
 }
 
 fn Ladder.makers(edit self, limit: Price, wanted: Quantity) -> List<OrderId> {
-  var trades = List<Trade>()
-  traded = @trade(99, limit, wanted, edit trades)
-  expect traded == trades.sum(trade => trade.quantity)
-  trades.map(trade => trade.maker)
+  @trade(99, limit, wanted).map(trade => trade.maker)
 }
 
 test "the lowest offers trade first, as far as the limit" {

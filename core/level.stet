@@ -1,7 +1,7 @@
 // The queue of orders that rest at one price.
 
 import ./chain { Chain, Link, Slot, index_of }
-import ./market { OrderId, Price, Quantity, QueuePosition, Trade }
+import ./market { DepthLevel, OrderId, Price, Quantity, QueuePosition, Trade }
 import ./resting { Resting, slices }
 import ./rules { Queued, given, has_no_newcomer, held, is_in_queue_order, keeps_waiting }
 
@@ -14,6 +14,7 @@ pub type Level {
 }
   claim @visible == @queue.links.sum(link => link.item.visible)
   claim @total == @queue.links.sum(link => link.item.remaining)
+  claim (@total == 0) == (@queue.size == 0)
 
 // The orders, from front to back.
 pub spec fn Level.orders(self) -> [Queued] { @queue.links }
@@ -24,7 +25,9 @@ pub fn Level.new(price: Price) -> Level {
   Level { price, queue: Chain.new(), visible: 0, total: 0 }
 }
 
-pub fn Level.order_count(self) -> Size { @queue.size }
+pub fn Level.summary(self) -> DepthLevel {
+  DepthLevel { price: @price, visible: @visible, orders: @queue.size }
+}
 
 // This takes a step for each order that's ahead.
 pub fn Level.position(self, slot: Slot) -> QueuePosition {

@@ -20,14 +20,14 @@ fn Level.fills(edit self, wanted: Quantity) -> List<(Int, Int)> {
 test "orders trade from the front, and one that's partly filled stays there" {
   var level = level_of([5, 7, 9])
   expect level.fills(8) == [(1, 5), (2, 3)]
-  expect level.total == 13 and level.order_count() == 2
+  expect level.total == 13 and level.summary().orders == 2
   expect level.fills(5) == [(2, 4), (3, 1)]
 }
 
 test "a level gives no more than it has" {
   var level = level_of([5, 7])
   expect level.fills(each(12, 13, Int.max_value())) == [(1, 5), (2, 7)]
-  expect level.total == 0 and level.order_count() == 0
+  expect level.total == 0 and level.summary().orders == 0
 }
 
 // Returns each order in the queue, with what it shows.

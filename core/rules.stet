@@ -1,11 +1,16 @@
 // The terms in which the book's claims are written. None of this is compiled.
 
 import ./chain { Link }
-import ./market { Trade }
+import ./market { Side, Trade }
 import ./resting { Resting }
 
 // An order in a queue, with its slot.
 pub type Queued = Link<Resting>
+
+// Whether an order on this side at price `a` should trade before one at `b`.
+pub spec fn is_better(side: Side, a: Int, b: Int) -> Bool {
+  if side is :buy { a > b } else { a < b }
+}
 
 // How much of an order a queue holds.
 pub spec fn held(queue: [Queued], id: Int) -> Int {
@@ -49,4 +54,19 @@ pub spec fn keeps_waiting(queue: [Queued], earlier: [Queued], served: Int) -> Bo
         and queue.size > 0
         and queue[0].item.id == earlier[served - 1].item.id
         and earlier[served..].is_prefix_of(queue[1..])))
+}
+
+pub spec fn at_price(trades: [Trade], price: Int) -> [Trade] {
+  trades.filter(trade => trade.price == price)
+}
+
+// Whether `queue` is a fair outcome of some trades for the queue at one price, which was `earlier`.
+pub spec fn is_fairly_served(
+  queue: [Queued],
+  earlier: [Queued],
+  trades: [Trade],
+  price: Int,
+) -> Bool {
+  here = at_price(trades, price)
+  is_in_queue_order(here, earlier) and keeps_waiting(queue, earlier, here.size)
 }
