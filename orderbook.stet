@@ -54,7 +54,7 @@ export fn Book.submit(edit self, order: Order) -> Receipt fails Refusal {
     @ledger.amend(id, order.price, 0)
   }
 
-  Receipt { id, status: @ledger.status(id), trades }
+  Receipt { id, status: @ledger.account(id).status, trades }
 }
 
 // Changes a resting order's price, or how much of it remains. It keeps its place only if its price
@@ -72,10 +72,10 @@ export fn Book.amend(edit self, id: OrderId, price: Price, remaining: Int) -> Re
 
   keeps_place = price == order.price and growth == 0
   leaving = if keeps_place { order.remaining - remaining } else { order.remaining }
-  @ladder(order.side).reduce(order.price, @ledger.slot(id), leaving)
+  @ladder(order.side).reduce(order.price, @ledger.account(id).slot, leaving)
   @ledger.amend(id, price, remaining)
   trades = if keeps_place { List<Trade>() } else { @enter(id) }
-  Receipt { id, status: @ledger.status(id), trades }
+  Receipt { id, status: @ledger.account(id).status, trades }
 }
 
 // Cancels all that remains of an order, and returns how much that was. A trader can't know that an
@@ -83,7 +83,7 @@ export fn Book.amend(edit self, id: OrderId, price: Price, remaining: Int) -> Re
 export fn Book.cancel(edit self, id: OrderId) -> Quantity fails Refusal {
   order = @status(id) else fail :unknown_order
   if order.remaining > 0 {
-    @ladder(order.side).reduce(order.price, @ledger.slot(id), order.remaining)
+    @ladder(order.side).reduce(order.price, @ledger.account(id).slot, order.remaining)
     @ledger.amend(id, order.price, 0)
   }
 
@@ -92,14 +92,14 @@ export fn Book.cancel(edit self, id: OrderId) -> Quantity fails Refusal {
 
 // Returns where an order stands, even a finished one, or none if there has been no such order.
 export fn Book.status(self, id: OrderId) -> Status? {
-  if @ledger.has(id) { @ledger.status(id) } else { none }
+  if @ledger.has(id) { @ledger.account(id).status } else { none }
 }
 
 // Returns where an order is in the queue at its price, or none if it isn't resting.
 export fn Book.queue_position(self, id: OrderId) -> QueuePosition? {
   order = try @status(id)
   if order.remaining == 0 { return none }
-  @ladder(order.side).position(order.price, @ledger.slot(id))
+  @ladder(order.side).position(order.price, @ledger.account(id).slot)
 }
 
 // Returns the best `count` prices on one side, best first, or all of them if there are fewer.
@@ -124,12 +124,12 @@ fn Book.has_room(self, side: Side, price: Price, more: Quantity) -> Bool {
 
 // Trades what remains of an order that isn't in a queue, and then queues what's left of it.
 fn Book.enter(edit self, id: OrderId) -> List<Trade> {
-  order = @ledger.status(id)
+  order = @ledger.account(id).status
   trades = @ladder(order.side.opposite()).trade(id, order.price, order.remaining)
   @ledger.settle(trades)
-  left = @ledger.status(id).remaining
+  left = @ledger.account(id).status.remaining
   if left > 0 {
-    resting = Resting.new(id, left, @ledger.peak(id))
+    resting = Resting.new(id, left, @ledger.account(id).peak)
     slot = @ladder(order.side).add(order.price, resting)
     @ledger.set_slot(id, slot)
   }

@@ -2,35 +2,73 @@
 
 import ./chain { Slot }
 import ./market { OrderId, Peak, Price, Quantity, Side, Status, Trade }
+import ./rules { is_amended, traded_by }
 
 // The slot is the order's in the queue at its price, and means nothing once nothing remains.
-type Account { status: Status, peak: Peak, slot: Slot }
+pub data Account { status: Status, peak: Peak, slot: Slot }
 
 // Order n's account is at n - 1, so that a zeroed id in C++ names no order.
 pub type Ledger { accounts: List<Account> }
+  // No quantity is lost or made up.
+  claim every account in @accounts {
+    account.status.quantity
+      == account.status.filled + account.status.canceled + account.status.remaining
+  }
 
 pub fn Ledger.new() -> Ledger { Ledger { accounts: [] } }
 
+pub fn Ledger.size(self) -> Size { @accounts.size }
+
 pub fn Ledger.has(self, id: OrderId) -> Bool { 1 <= id <= @accounts.size }
 
-pub fn Ledger.status(self, id: OrderId) -> Status { @accounts[id - 1].status }
+pub fn Ledger.get(self, id: OrderId) -> Account? {
+  if @has(id) { @accounts[id - 1] } else { none }
+}
 
-pub fn Ledger.peak(self, id: OrderId) -> Peak { @accounts[id - 1].peak }
+pub fn Ledger.account(self, id: OrderId) -> Account {
+  proved require @has(id)
 
-pub fn Ledger.slot(self, id: OrderId) -> Slot { @accounts[id - 1].slot }
+  @accounts[id - 1]
+}
 
-pub fn Ledger.set_slot(edit self, id: OrderId, slot: Slot) { @accounts[id - 1].slot = slot }
+// Whether every account but one is as it was.
+pub spec fn Ledger.differs_only_at(self, earlier: Ledger, id: OrderId) -> Bool {
+  every other: OrderId { other == id or @get(other) == earlier.get(other) }
+}
 
 // Opens an account for a new order, all of which remains.
 pub fn Ledger.open(edit self, side: Side, price: Price, quantity: Quantity, peak: Peak) -> OrderId {
+  claim result == (old self).size() + 1 and @size() == result and @differs_only_at(old self, result)
+  claim @get(result) == Account {
+    status: Status { side, price, quantity, filled: 0, canceled: 0, remaining: quantity },
+    peak,
+    slot: 0,
+  }
+
   status = Status { side, price, quantity, filled: 0, canceled: 0, remaining: quantity }
   @accounts.push(Account { status, peak, slot: 0 })
   @accounts.size
 }
 
+pub fn Ledger.set_slot(edit self, id: OrderId, slot: Slot) {
+  proved require @has(id)
+  claim @size() == (old self).size() and @differs_only_at(old self, id)
+  claim @get(id) == Account { ..(old self).account(id), slot }
+
+  @accounts[id - 1].slot = slot
+}
+
 // Sets an order's price and what remains of it. What's taken away counts as canceled, and what's
 // added counts toward the order's quantity.
 pub fn Ledger.amend(edit self, id: OrderId, price: Price, remaining: Quantity) {
+  proved require @has(id)
+  claim @size() == (old self).size() and @differs_only_at(old self, id)
+  claim @get(id) is some(now)
+    and (old self).get(id) is some(was)
+    and now.peak == was.peak
+    and now.slot == was.slot
+    and is_amended(now.status, was.status, price, remaining, 0)
+
   edit status = @accounts[id - 1].status
   if remaining > status.remaining {
     status.quantity += remaining - status.remaining
@@ -44,14 +82,40 @@ pub fn Ledger.amend(edit self, id: OrderId, price: Price, remaining: Quantity) {
 
 // Fills both orders of each trade.
 pub fn Ledger.settle(edit self, trades: [Trade]) {
-  for trade in trades {
+  proved require every trade in trades { @has(trade.maker) and @has(trade.taker) }
+  claim @size() == (old self).size()
+  claim every id: OrderId {
+    if (old self).get(id) is some(was) {
+      @get(id) is some(now) and is_filled(now, was, traded_by(trades, id))
+    }
+  }
+
+  for at, trade in trades {
+    invariant @size() == (old self).size()
+    invariant every id: OrderId {
+      if (old self).get(id) is some(was) {
+        @get(id) is some(now) and is_filled(now, was, traded_by(trades[..at], id))
+      }
+    }
+
     @fill(trade.maker, trade.quantity)
     @fill(trade.taker, trade.quantity)
   }
 }
 
 fn Ledger.fill(edit self, id: OrderId, quantity: Quantity) {
+  proved require @has(id)
+  claim @size() == (old self).size() and @differs_only_at(old self, id)
+  claim @get(id) is some(now) and is_filled(now, (old self).account(id), quantity)
+
   edit status = @accounts[id - 1].status
   status.remaining -= quantity
   status.filled += quantity
+}
+
+// Whether an account differs from what it was only in that this much more has filled.
+pub spec fn is_filled(now: Account, was: Account, quantity: Int) -> Bool {
+  now.peak == was.peak
+    and now.slot == was.slot
+    and is_amended(now.status, was.status, was.status.price, was.status.remaining, quantity)
 }

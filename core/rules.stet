@@ -1,7 +1,7 @@
 // The terms in which the book's claims are written. None of this is compiled.
 
 import ./chain { Link }
-import ./market { Side, Trade }
+import ./market { Side, Status, Trade }
 import ./resting { Resting }
 
 // An order in a queue, with its slot.
@@ -26,10 +26,30 @@ pub spec fn given(trades: [Trade], price: Int, id: Int) -> Int {
   })
 }
 
-// Whether every order in a queue was there earlier, in the same slot.
+// How much an order traded in some trades, as maker or taker.
+pub spec fn traded_by(trades: [Trade], id: Int) -> Int {
+  trades.sum(
+    trade => (if trade.maker == id { Int(trade.quantity) } else { 0 })
+      + (if trade.taker == id { Int(trade.quantity) } else { 0 })
+  )
+}
+
+// Whether an order was given a price and a remaining size, and then had `traded` filled.
+pub spec fn is_amended(now: Status, was: Status, price: Int, remaining: Int, traded: Int) -> Bool {
+  now.side == was.side
+    and now.price == price
+    and now.quantity == was.quantity + max(remaining - was.remaining, 0)
+    and now.canceled == was.canceled + max(was.remaining - remaining, 0)
+    and now.filled == was.filled + traded
+    and now.remaining == remaining - traded
+}
+
+// Whether every order in a queue was there earlier, in the same slot and with the same peak.
 pub spec fn has_no_newcomer(queue: [Queued], earlier: [Queued]) -> Bool {
   every link in queue {
-    any was in earlier { was.slot == link.slot and was.item.id == link.item.id }
+    any was in earlier {
+      was.slot == link.slot and was.item.id == link.item.id and was.item.peak == link.item.peak
+    }
   }
 }
 
@@ -69,4 +89,9 @@ pub spec fn is_fairly_served(
 ) -> Bool {
   here = at_price(trades, price)
   is_in_queue_order(here, earlier) and keeps_waiting(queue, earlier, here.size)
+}
+
+// A queue without one of its orders.
+pub spec fn others(queue: [Queued], id: Int) -> [Queued] {
+  queue.filter(link => link.item.id != id)
 }
