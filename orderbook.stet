@@ -1,11 +1,9 @@
 // A limit order book, for a trading simulator in C++.
 
-import ./core/ladder { Ladder }
-import ./core/ledger { Ledger }
+import ./core/engine { Engine }
 import ./core/market {
   Counting, DepthLevel, OrderId, Price, Quantity, QueuePosition, Quote, Side, Status, Trade,
 }
-import ./core/resting { Resting }
 
 pub type Terms =
   // It shows all that remains of it.
@@ -32,11 +30,9 @@ pub type Refusal =
   | order_finished
 
 // The orders for one thing that's traded.
-pub type Book { bids: Ladder, offers: Ladder, ledger: Ledger }
+pub type Book { engine: Engine }
 
-export fn Book.new() -> Book {
-  Book { bids: Ladder.new(:buy), offers: Ladder.new(:sell), ledger: Ledger.new() }
-}
+export fn Book.new() -> Book { Book { engine: Engine.new() } }
 
 // Trades a new order with those that it meets, and queues what's left of it.
 export fn Book.submit(edit self, order: Order) -> Receipt fails Refusal {
@@ -46,15 +42,13 @@ export fn Book.submit(edit self, order: Order) -> Receipt fails Refusal {
   may_rest = order.terms is not :fill_or_kill
   if may_rest and not @has_room(order.side, order.price, order.quantity) { fail :too_large }
 
-  id = @ledger.open(order.side, order.price, order.quantity, peak)
-  var trades = List<Trade>()
-  if may_rest or @ladder(order.side.opposite()).can_fill(order.price, order.quantity) {
-    trades = @enter(id)
-  } else {
-    @ledger.amend(id, order.price, 0)
-  }
+  is_killed =
+    not may_rest and not @engine.ladder(order.side.opposite()).can_fill(order.price, order.quantity)
 
-  Receipt { id, status: @ledger.account(id).status, trades }
+  id = @engine.open(order.side, order.price, order.quantity, peak)
+  var trades = List<Trade>()
+  if is_killed { @engine.restate(id, order.price, 0) } else { trades = @engine.enter(id) }
+  @receipt(id, trades)
 }
 
 // Changes a resting order's price, or how much of it remains. It keeps its place only if its price
@@ -70,12 +64,16 @@ export fn Book.amend(edit self, id: OrderId, price: Price, remaining: Int) -> Re
   if growth > Int.max_value() - order.quantity { fail :too_large }
   if not @has_room(order.side, price, joining) { fail :too_large }
 
-  keeps_place = price == order.price and growth == 0
-  leaving = if keeps_place { order.remaining - remaining } else { order.remaining }
-  @ladder(order.side).reduce(order.price, @ledger.account(id).slot, leaving)
-  @ledger.amend(id, price, remaining)
-  trades = if keeps_place { List<Trade>() } else { @enter(id) }
-  Receipt { id, status: @ledger.account(id).status, trades }
+  var trades = List<Trade>()
+  if price == order.price and growth == 0 {
+    @engine.shrink(id, remaining)
+  } else {
+    @engine.lift(id)
+    @engine.restate(id, price, remaining)
+    trades = @engine.enter(id)
+  }
+
+  @receipt(id, trades)
 }
 
 // Cancels all that remains of an order, and returns how much that was. A trader can't know that an
@@ -83,56 +81,39 @@ export fn Book.amend(edit self, id: OrderId, price: Price, remaining: Int) -> Re
 export fn Book.cancel(edit self, id: OrderId) -> Quantity fails Refusal {
   order = @status(id) else fail :unknown_order
   if order.remaining > 0 {
-    @ladder(order.side).reduce(order.price, @ledger.account(id).slot, order.remaining)
-    @ledger.amend(id, order.price, 0)
+    @engine.lift(id)
+    @engine.restate(id, order.price, 0)
   }
 
   order.remaining
 }
 
 // Returns where an order stands, even a finished one, or none if there has been no such order.
-export fn Book.status(self, id: OrderId) -> Status? {
-  if @ledger.has(id) { @ledger.account(id).status } else { none }
-}
+export fn Book.status(self, id: OrderId) -> Status? { @engine.ledger.get(id)?.status }
 
 // Returns where an order is in the queue at its price, or none if it isn't resting.
 export fn Book.queue_position(self, id: OrderId) -> QueuePosition? {
   order = try @status(id)
   if order.remaining == 0 { return none }
-  @ladder(order.side).position(order.price, @ledger.account(id).slot)
+  @engine.ladder(order.side).position(order.price, @engine.ledger.account(id).slot)
 }
 
 // Returns the best `count` prices on one side, best first, or all of them if there are fewer.
 export fn Book.depth(self, side: Side, count: Int) -> List<DepthLevel> {
-  @ladder(side).depth(count)
+  @engine.ladder(side).depth(count)
 }
 
 // Returns what it would cost to buy `quantity` now, or what selling it would bring.
 export fn Book.quote(self, side: Side, quantity: Int, counting: Counting) -> Quote fails Refusal {
   if quantity < 1 { fail :quantity_not_positive }
-  @ladder(side.opposite()).quote(quantity, counting) else fail :too_large
-}
-
-fn Book.ladder(self, side: Side) -> edit Ladder {
-  if side is :buy { @bids } else { @offers }
+  @engine.ladder(side.opposite()).quote(quantity, counting) else fail :too_large
 }
 
 // Whether the total at a price would still fit in 64 bits with this much more.
 fn Book.has_room(self, side: Side, price: Price, more: Quantity) -> Bool {
-  more <= Int.max_value() - @ladder(side).total_at(price)
+  more <= Int.max_value() - @engine.ladder(side).total_at(price)
 }
 
-// Trades what remains of an order that isn't in a queue, and then queues what's left of it.
-fn Book.enter(edit self, id: OrderId) -> List<Trade> {
-  order = @ledger.account(id).status
-  trades = @ladder(order.side.opposite()).trade(id, order.price, order.remaining)
-  @ledger.settle(trades)
-  left = @ledger.account(id).status.remaining
-  if left > 0 {
-    resting = Resting.new(id, left, @ledger.account(id).peak)
-    slot = @ladder(order.side).add(order.price, resting)
-    @ledger.set_slot(id, slot)
-  }
-
-  trades
+fn Book.receipt(self, id: OrderId, take trades: List<Trade>) -> Receipt {
+  Receipt { id, status: @engine.ledger.account(id).status, trades }
 }
