@@ -1,6 +1,6 @@
 // A limit order book, for a trading simulator in C++.
 
-import ./core/engine { Engine }
+import ./core/engine { Engine, no_order, slot_leads_to_order }
 import ./core/market {
   Counting, DepthLevel, OrderId, Price, Quantity, QueuePosition, Quote, Side, Status, Trade,
 }
@@ -31,6 +31,8 @@ pub type Refusal =
 
 // The orders for one thing that's traded.
 pub type Book { engine: Engine }
+  // The queues hold exactly what the accounts say remains, and every bid is below every offer.
+  claim @engine.is_sound(no_order)
 
 export fn Book.new() -> Book { Book { engine: Engine.new() } }
 
@@ -95,6 +97,7 @@ export fn Book.status(self, id: OrderId) -> Status? { @engine.ledger.get(id)?.st
 export fn Book.queue_position(self, id: OrderId) -> QueuePosition? {
   order = try @status(id)
   if order.remaining == 0 { return none }
+  proof slot_leads_to_order(@engine.ladder(order.side), @engine.ledger, id)
   @engine.ladder(order.side).position(order.price, @engine.ledger.account(id).slot)
 }
 
@@ -115,5 +118,7 @@ fn Book.has_room(self, side: Side, price: Price, more: Quantity) -> Bool {
 }
 
 fn Book.receipt(self, id: OrderId, take trades: List<Trade>) -> Receipt {
+  proved require @engine.ledger.has(id)
+
   Receipt { id, status: @engine.ledger.account(id).status, trades }
 }

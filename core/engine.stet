@@ -1,14 +1,58 @@
 // The steps that requests are made of. Between steps, one order may be "in hand": it has an
 // account, but isn't in a queue.
 
+part proofs/engine
+
+import ./chain { has_distinct_slots, index_of }
 import ./ladder { Ladder }
 import ./ledger { Ledger }
 import ./market { OrderId, Peak, Price, Quantity, Side, Trade }
 import ./resting { Resting }
+import ./rules { Queued, given, held, is_better, traded_by }
 
 pub type Engine { bids: Ladder, offers: Ladder, pub readonly ledger: Ledger }
 
+pub const no_order = 0
+
+// What holds between steps. Between requests, `in_hand` is `no_order`.
+pub spec fn Engine.is_sound(self, in_hand: OrderId) -> Bool {
+  @bids.side is :buy
+    and @offers.side is :sell
+    and agrees(@bids, @ledger, in_hand)
+    and agrees(@offers, @ledger, in_hand)
+    and is_uncrossed(@bids, @offers)
+}
+
+// Whether a side's queues hold exactly what the ledger says remains, where the ledger says it is.
+pub spec fn agrees(ladder: Ladder, ledger: Ledger, in_hand: OrderId) -> Bool {
+  (every price: Price, id: OrderId {
+    held(ladder.queue(price), id)
+      == if id == in_hand { 0 } else { remaining_at(ledger, ladder.side, price, id) }
+  })
+    and every price: Price {
+      every link in ladder.queue(price) {
+        ledger.get(link.item.id) is some(account)
+          and account.slot == link.slot
+          and account.peak == link.item.peak
+      }
+    }
+}
+
+spec fn remaining_at(ledger: Ledger, side: Side, price: Price, id: OrderId) -> Int {
+  order = ledger.get(id)?.status else return 0
+  if order.side == side and order.price == price { order.remaining } else { 0 }
+}
+
+// Whether every bid is below every offer.
+spec fn is_uncrossed(bids: Ladder, offers: Ladder) -> Bool {
+  every bid: Price, offer: Price {
+    bid < offer or bids.queue(bid).is_empty() or offers.queue(offer).is_empty()
+  }
+}
+
 pub fn Engine.new() -> Engine {
+  claim result.is_sound(no_order) and result.ledger.size() == 0
+
   Engine { bids: Ladder.new(:buy), offers: Ladder.new(:sell), ledger: Ledger.new() }
 }
 
@@ -18,11 +62,20 @@ pub fn Engine.ladder(self, side: Side) -> edit Ladder {
 
 // Takes a new order in hand.
 pub fn Engine.open(edit self, side: Side, price: Price, quantity: Quantity, peak: Peak) -> OrderId {
+  proved require @is_sound(no_order)
+  claim @is_sound(result) and @ledger.has(result)
+
   @ledger.open(side, price, quantity, peak)
 }
 
 // Takes a resting order out of its queue, and in hand.
 pub fn Engine.lift(edit self, id: OrderId) {
+  proved require @is_sound(no_order)
+    and @ledger.has(id)
+    and @ledger.account(id).status.remaining > 0
+  claim @is_sound(id) and @ledger.has(id)
+
+  proof slot_leads_to_order(@ladder(@ledger.account(id).status.side), @ledger, id)
   account = @ledger.account(id)
   order = account.status
   @ladder(order.side).reduce(order.price, account.slot, order.remaining)
@@ -30,11 +83,20 @@ pub fn Engine.lift(edit self, id: OrderId) {
 
 // Sets the price of the order in hand, and what remains of it. With nothing left, it's finished.
 pub fn Engine.restate(edit self, id: OrderId, price: Price, remaining: Quantity) {
+  proved require @is_sound(id) and @ledger.has(id)
+  claim @is_sound(id) and @ledger.has(id) and (remaining > 0 or @is_sound(no_order))
+
   @ledger.amend(id, price, remaining)
 }
 
 // Cancels part of a resting order, which keeps its place.
 pub fn Engine.shrink(edit self, id: OrderId, remaining: Quantity) {
+  proved require @is_sound(no_order)
+    and @ledger.has(id)
+    and 1 <= remaining <= @ledger.account(id).status.remaining
+  claim @is_sound(no_order) and @ledger.has(id)
+
+  proof slot_leads_to_order(@ladder(@ledger.account(id).status.side), @ledger, id)
   account = @ledger.account(id)
   order = account.status
   @ladder(order.side).reduce(order.price, account.slot, order.remaining - remaining)
@@ -43,22 +105,71 @@ pub fn Engine.shrink(edit self, id: OrderId, remaining: Quantity) {
 
 // Trades the order in hand with those that it meets, and then queues what's left of it.
 pub fn Engine.enter(edit self, id: OrderId) -> List<Trade> {
+  proved require @is_sound(id) and @ledger.has(id)
+  claim @is_sound(no_order) and @ledger.has(id)
+
   trades = @trade(id)
   @rest(id)
   trades
 }
 
+// Whether an order has nothing left, or nothing rests that it could trade with.
+spec fn Engine.meets_nothing(self, id: OrderId) -> Bool {
+  order = @ledger.get(id)?.status else return false
+  other = order.side.opposite()
+  order.remaining == 0 or every price: Price {
+    is_better(other, order.price, price) or @ladder(other).queue(price).is_empty()
+  }
+}
+
 fn Engine.trade(edit self, id: OrderId) -> List<Trade> {
+  proved require @is_sound(id) and @ledger.has(id)
+  claim @is_sound(id) and @meets_nothing(id)
+
   order = @ledger.account(id).status
-  trades = @ladder(order.side.opposite()).trade(id, order.price, order.remaining)
+  other = order.side.opposite()
+  spec ledger = @ledger
+  trades = @ladder(other).trade(id, order.price, order.remaining)
+  proof each_trade_is_given(trades)
+  prove every trade in trades {
+    held((old self).ladder(other).queue(trade.price), trade.maker) >= 1
+  }
+
+  prove has_makers_on(other, trades, ledger)
+  prove every each: OrderId {
+    if ledger.has(each) {
+      traded_by(trades, each)
+        == if each == id {
+          trades.sum(trade => trade.quantity)
+        } else if ledger.account(each).status.side == other {
+          given(trades, ledger.account(each).status.price, each)
+        } else {
+          0
+        }
+    }
+  } by {
+    share_of(each, trades, id, other, ledger)
+  }
+
   @ledger.settle(trades)
+  prove agrees(@ladder(other), @ledger, id)
+  prove agrees(@ladder(order.side), @ledger, id)
   trades
 }
 
 fn Engine.rest(edit self, id: OrderId) {
+  proved require @is_sound(id) and @meets_nothing(id)
+  claim @is_sound(no_order) and @ledger.has(id)
+
   account = @ledger.account(id)
   order = account.status
   if order.remaining == 0 { return }
+
+  prove every side: Side, price: Price {
+    every link in @ladder(side).queue(price) { link.item.id != id }
+  } by {
+    each_link_is_held(@ladder(side).queue(price))
+  }
 
   slot = @ladder(order.side).add(order.price, Resting.new(id, order.remaining, account.peak))
   @ledger.set_slot(id, slot)

@@ -1,7 +1,7 @@
 // One side of the book: its levels, in order of price.
 
 import sorted { Entry, SortedMap }
-import ./chain { Link, Slot, index_of }
+import ./chain { Link, Slot, has_distinct_slots, index_of }
 import ./level { Level }
 import ./market {
   Counting, DepthLevel, OrderId, Price, Quantity, QueuePosition, Quote, Side, Trade,
@@ -20,6 +20,8 @@ pub type Ladder { pub readonly side: Side, levels: SortedMap<Int, Level> }
 
 // The orders at a price, from front to back.
 pub spec fn Ladder.queue(self, price: Price) -> [Queued] {
+  claim has_distinct_slots(result)
+
   orders_under(@levels, rank(@side, price))
 }
 
@@ -227,6 +229,14 @@ fn Ladder.trade_at(
   key = rank(@side, price)
   edit level = @levels.get(key) else panic("the best price has a level")
   traded = level.trade(taker, wanted, edit trades)
+
+  // This step only makes the proof quicker.
+  prove every lowest: Int {
+    lowest > key
+      or total_from(@levels.entries(), lowest)
+        == total_from((old @levels).entries(), lowest) - traded
+  }
+
   if level.total == 0 { remove_empty(edit @levels, key) }
   traded
 }

@@ -14,11 +14,15 @@ pub spec fn is_better(side: Side, a: Int, b: Int) -> Bool {
 
 // How much of an order a queue holds.
 pub spec fn held(queue: [Queued], id: Int) -> Int {
+  claim result >= 0
+
   queue.sum(link => if link.item.id == id { Int(link.item.remaining) } else { 0 })
 }
 
 // How much an order gave in some trades, as the maker at one price.
 pub spec fn given(trades: [Trade], price: Int, id: Int) -> Int {
+  claim result >= 0
+
   trades.sum(trade => if trade.maker == id and trade.price == price {
     Int(trade.quantity)
   } else {
