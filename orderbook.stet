@@ -4,6 +4,8 @@ import ./core/engine { Engine, no_order, slot_leads_to_order }
 import ./core/market {
   Counting, DepthLevel, OrderId, Price, Quantity, QueuePosition, Quote, Side, Status, Trade,
 }
+import ./core/promises { has_traded_fairly, is_at_back, keeps_others }
+import ./core/rules { Queued, is_amended }
 
 pub type Terms =
   // It shows all that remains of it.
@@ -34,10 +36,57 @@ pub type Book { engine: Engine }
   // The queues hold exactly what the accounts say remains, and every bid is below every offer.
   claim @engine.is_sound(no_order)
 
+// The orders at one price, from front to back.
+spec fn Book.queue(self, side: Side, price: Price) -> [Queued] { @engine.ladder(side).queue(price) }
+
+spec fn Book.total_at(self, side: Side, price: Price) -> Int {
+  @queue(side, price).sum(link => link.item.remaining)
+}
+
 export fn Book.new() -> Book { Book { engine: Engine.new() } }
 
 // Trades a new order with those that it meets, and queues what's left of it.
 export fn Book.submit(edit self, order: Order) -> Receipt fails Refusal {
+  spec available = (old @engine).ladder(order.side.opposite()).available(order.price)
+  spec is_all_or_none = order.terms is :fill_or_kill
+  claim fails
+    == (order.quantity < 1
+      or (order.terms is :iceberg(shown) and shown < 1)
+      or (not is_all_or_none
+        and (old self).total_at(order.side, order.price) + order.quantity > Int.max_value()))
+  claim if fails { identical(self, old self) }
+  claim if succeeds {
+    (old self).status(result.id) is none and @status(result.id) == result.status
+  }
+
+  claim if succeeds {
+    result.status.side == order.side
+      and result.status.price == order.price
+      and result.status.quantity == order.quantity
+      and result.status.filled == result.trades.sum(trade => trade.quantity)
+  }
+
+  claim if succeeds and order.terms is :iceberg(shown) {
+    @engine.ledger.account(result.id).peak == shown
+  }
+
+  // It fills as far as it can, unless it demands a complete fill and can't have one.
+  claim if succeeds {
+    if is_all_or_none and available < order.quantity {
+      result.trades.is_empty() and result.status.canceled == order.quantity
+    } else {
+      result.status.filled == min(order.quantity, available) and result.status.canceled == 0
+    }
+  }
+
+  claim if succeeds {
+    has_traded_fairly(@engine, old @engine, result.id, result.trades)
+  }
+
+  claim if succeeds {
+    keeps_others(@engine, old @engine, order.side, result.id) and is_at_back(@engine, result.id)
+  }
+
   if order.quantity < 1 { fail :quantity_not_positive }
   peak = if order.terms is :iceberg(most) { most } else { Int.max_value() }
   if peak < 1 { fail :peak_not_positive }
@@ -57,6 +106,35 @@ export fn Book.submit(edit self, order: Order) -> Receipt fails Refusal {
 // stays and its size doesn't grow. Otherwise it trades and queues as a new order would.
 export fn Book.amend(edit self, id: OrderId, price: Price, remaining: Int) -> Receipt
     fails Refusal {
+  claim succeeds
+    == ((old self).status(id) is some(was)
+      and was.remaining > 0
+      and remaining > 0
+      and was.quantity + remaining - was.remaining <= Int.max_value()
+      and (old self).total_at(was.side, price)
+          + remaining
+          - (if price == was.price { Int(was.remaining) } else { 0 })
+        <= Int.max_value())
+  claim if fails { identical(self, old self) }
+  claim if succeeds { result.id == id and @status(id) == result.status }
+  claim if succeeds and (old self).status(id) is some(was) {
+    is_amended(result.status, was, price, remaining, result.trades.sum(trade => trade.quantity))
+      and @engine.ledger.account(id).peak == (old @engine).ledger.account(id).peak
+      and keeps_others(@engine, old @engine, was.side, id)
+  }
+
+  claim if succeeds { has_traded_fairly(@engine, old @engine, id, result.trades) }
+
+  // An order that grows or moves goes to the back, and any other keeps its place.
+  claim if succeeds and (old self).status(id) is some(was) {
+    if remaining > was.remaining or price != was.price {
+      is_at_back(@engine, id)
+    } else {
+      result.trades.is_empty()
+        and @queue_position(id)?.orders_ahead == (old self).queue_position(id)?.orders_ahead
+    }
+  }
+
   order = @status(id) else fail :unknown_order
   if order.remaining == 0 { fail :order_finished }
   if remaining < 1 { fail :quantity_not_positive }
@@ -81,6 +159,18 @@ export fn Book.amend(edit self, id: OrderId, price: Price, remaining: Int) -> Re
 // Cancels all that remains of an order, and returns how much that was. A trader can't know that an
 // order has just filled, so canceling a finished one isn't refused, and returns 0.
 export fn Book.cancel(edit self, id: OrderId) -> Quantity fails Refusal {
+  claim if (old self).status(id) is some(was) {
+    succeeds
+      and result == was.remaining
+      and @status(id) is some(now)
+      and is_amended(now, was, was.price, 0, 0)
+  } else {
+    fails and identical(self, old self)
+  }
+
+  claim @engine.ledger.differs_only_at(old @engine.ledger, id)
+  claim every side: Side { keeps_others(@engine, old @engine, side, id) }
+
   order = @status(id) else fail :unknown_order
   if order.remaining > 0 {
     @engine.lift(id)
@@ -91,10 +181,28 @@ export fn Book.cancel(edit self, id: OrderId) -> Quantity fails Refusal {
 }
 
 // Returns where an order stands, even a finished one, or none if there has been no such order.
-export fn Book.status(self, id: OrderId) -> Status? { @engine.ledger.get(id)?.status }
+export fn Book.status(self, id: OrderId) -> Status? {
+  claim if result is some(order) {
+    order.quantity == order.filled + order.canceled + order.remaining
+  }
+
+  @engine.ledger.get(id)?.status
+}
 
 // Returns where an order is in the queue at its price, or none if it isn't resting.
 export fn Book.queue_position(self, id: OrderId) -> QueuePosition? {
+  claim (result is not none) == (@status(id) is some(status) and status.remaining > 0)
+  claim if result is some(position) and @status(id) is some(status) {
+    queue = @queue(status.side, status.price)
+    queue.get(position.orders_ahead)?.item is some(own)
+      and own.id == id
+      and own.visible == position.visible
+      and position.visible_ahead == queue[..position.orders_ahead].sum(link => link.item.visible)
+  }
+
+  // An order always shows something, and never more than its peak.
+  claim if result is some(position) { 1 <= position.visible <= @engine.ledger.account(id).peak }
+
   order = try @status(id)
   if order.remaining == 0 { return none }
   proof slot_leads_to_order(@engine.ladder(order.side), @engine.ledger, id)
@@ -103,6 +211,8 @@ export fn Book.queue_position(self, id: OrderId) -> QueuePosition? {
 
 // Returns the best `count` prices on one side, best first, or all of them if there are fewer.
 export fn Book.depth(self, side: Side, count: Int) -> List<DepthLevel> {
+  claim @engine.ladder(side).has_depth(result, count)
+
   @engine.ladder(side).depth(count)
 }
 

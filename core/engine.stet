@@ -5,10 +5,11 @@ part proofs/engine
 
 import ./chain { has_distinct_slots, index_of }
 import ./ladder { Ladder }
-import ./ledger { Ledger }
+import ./ledger { Ledger, is_filled }
 import ./market { OrderId, Peak, Price, Quantity, Side, Trade }
+import ./promises { has_traded_fairly, is_at_back, keeps_others }
 import ./resting { Resting }
-import ./rules { Queued, given, held, is_better, traded_by }
+import ./rules { Queued, given, held, is_amended, is_better, others, traded_by }
 
 pub type Engine { bids: Ladder, offers: Ladder, pub readonly ledger: Ledger }
 
@@ -73,7 +74,10 @@ pub fn Engine.lift(edit self, id: OrderId) {
   proved require @is_sound(no_order)
     and @ledger.has(id)
     and @ledger.account(id).status.remaining > 0
-  claim @is_sound(id) and @ledger.has(id)
+  spec side = (old @ledger).account(id).status.side
+  claim @is_sound(id) and identical(@ledger, old @ledger)
+  claim keeps_others(self, old self, side, id)
+  claim identical(@ladder(side.opposite()), (old self).ladder(side.opposite()))
 
   proof slot_leads_to_order(@ladder(@ledger.account(id).status.side), @ledger, id)
   account = @ledger.account(id)
@@ -94,19 +98,46 @@ pub fn Engine.shrink(edit self, id: OrderId, remaining: Quantity) {
   proved require @is_sound(no_order)
     and @ledger.has(id)
     and 1 <= remaining <= @ledger.account(id).status.remaining
-  claim @is_sound(no_order) and @ledger.has(id)
+  spec was = (old @ledger).account(id)
+  spec side = was.status.side
+  claim @is_sound(no_order) and @ledger.differs_only_at(old @ledger, id)
+  claim @ledger.get(id) is some(now)
+    and now.peak == was.peak
+    and now.slot == was.slot
+    and is_amended(now.status, was.status, was.status.price, remaining, 0)
+  claim keeps_others(self, old self, side, id)
+  claim identical(@ladder(side.opposite()), (old self).ladder(side.opposite()))
+  claim index_of(@ladder(side).queue(was.status.price), was.slot)
+    == index_of((old self).ladder(side).queue(was.status.price), was.slot)
 
   proof slot_leads_to_order(@ladder(@ledger.account(id).status.side), @ledger, id)
   account = @ledger.account(id)
   order = account.status
   @ladder(order.side).reduce(order.price, account.slot, order.remaining - remaining)
+  spec earlier = (old self).ladder(side).queue(order.price)
+  proof others_are_alike(
+    @ladder(side).queue(order.price),
+    earlier,
+    index_of(earlier, account.slot),
+    id,
+  )
   @ledger.amend(id, order.price, remaining)
 }
 
 // Trades the order in hand with those that it meets, and then queues what's left of it.
 pub fn Engine.enter(edit self, id: OrderId) -> List<Trade> {
   proved require @is_sound(id) and @ledger.has(id)
-  claim @is_sound(no_order) and @ledger.has(id)
+  spec was = (old @ledger).account(id)
+  spec order = was.status
+  spec traded = result.sum(trade => trade.quantity)
+  claim @is_sound(no_order) and @ledger.size() == (old @ledger).size()
+  claim @ledger.get(id) is some(now)
+    and now.peak == was.peak
+    and is_amended(now.status, order, order.price, order.remaining, traded)
+  claim traded
+    == min(order.remaining, (old self).ladder(order.side.opposite()).available(order.price))
+  claim has_traded_fairly(self, old self, id, result)
+  claim keeps_others(self, old self, order.side, id) and is_at_back(self, id)
 
   trades = @trade(id)
   @rest(id)
@@ -125,6 +156,17 @@ spec fn Engine.meets_nothing(self, id: OrderId) -> Bool {
 fn Engine.trade(edit self, id: OrderId) -> List<Trade> {
   proved require @is_sound(id) and @ledger.has(id)
   claim @is_sound(id) and @meets_nothing(id)
+  spec was = (old @ledger).account(id)
+  spec traded = result.sum(trade => trade.quantity)
+  claim @ledger.size() == (old @ledger).size()
+    and @ledger.get(id) is some(now)
+    and is_filled(now, was, traded)
+  claim traded == min(
+    was.status.remaining,
+    (old self).ladder(was.status.side.opposite()).available(was.status.price),
+  )
+  claim has_traded_fairly(self, old self, id, result)
+  claim identical(@ladder(was.status.side), (old self).ladder(was.status.side))
 
   order = @ledger.account(id).status
   other = order.side.opposite()
@@ -159,16 +201,23 @@ fn Engine.trade(edit self, id: OrderId) -> List<Trade> {
 
 fn Engine.rest(edit self, id: OrderId) {
   proved require @is_sound(id) and @meets_nothing(id)
-  claim @is_sound(no_order) and @ledger.has(id)
+  spec was = (old @ledger).account(id)
+  spec side = was.status.side
+  claim @is_sound(no_order)
+    and @ledger.size() == (old @ledger).size()
+    and @ledger.differs_only_at(old @ledger, id)
+  claim @ledger.get(id) is some(now) and now.status == was.status and now.peak == was.peak
+  claim keeps_others(self, old self, side, id) and is_at_back(self, id)
+  claim identical(@ladder(side.opposite()), (old self).ladder(side.opposite()))
 
   account = @ledger.account(id)
   order = account.status
   if order.remaining == 0 { return }
 
-  prove every side: Side, price: Price {
-    every link in @ladder(side).queue(price) { link.item.id != id }
+  prove every any_side: Side, price: Price {
+    every link in @ladder(any_side).queue(price) { link.item.id != id }
   } by {
-    each_link_is_held(@ladder(side).queue(price))
+    each_link_is_held(@ladder(any_side).queue(price))
   }
 
   slot = @ladder(order.side).add(order.price, Resting.new(id, order.remaining, account.peak))

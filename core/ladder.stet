@@ -292,24 +292,27 @@ pub fn Ladder.quote(self, wanted: Quantity, counting: Counting) -> Quote? {
   Quote { quantity: wanted - left, cost: try Int.of(cost), worst_price }
 }
 
+// Whether these are the best `count` prices that have orders, best first, each with what it shows.
+pub spec fn Ladder.has_depth(self, depth: [DepthLevel], count: Int) -> Bool {
+  depth.size <= max(count, 0)
+    and (every shown in depth {
+      shown.orders == @queue(shown.price).size
+        and shown.orders > 0
+        and shown.visible == @queue(shown.price).sum(link => link.item.visible)
+    })
+    and (every j in 0..depth.size {
+      every i in 0..j { is_better(@side, depth[i].price, depth[j].price) }
+    })
+    and every price: Price {
+      @queue(price).is_empty()
+        or (any shown in depth { shown.price == price })
+        or (depth.size >= count and every shown in depth { is_better(@side, shown.price, price) })
+    }
+}
+
 // Returns the best `count` levels, best first, or all of them if there are fewer.
 pub fn Ladder.depth(self, count: Int) -> List<DepthLevel> {
-  claim result.size <= max(count, 0)
-  claim every shown in result {
-    shown.orders == @queue(shown.price).size
-      and shown.orders > 0
-      and shown.visible == @queue(shown.price).sum(link => link.item.visible)
-  }
-
-  claim every j in 0..result.size {
-    every i in 0..j { is_better(@side, result[i].price, result[j].price) }
-  }
-
-  claim every price: Price {
-    @queue(price).is_empty()
-      or (any shown in result { shown.price == price })
-      or (result.size >= count and every shown in result { is_better(@side, shown.price, price) })
-  }
+  claim @has_depth(result, count)
 
   var depth = List<DepthLevel>()
   for entry in @levels.iter().descending() {

@@ -3,6 +3,8 @@
 pub type Side = buy | sell
 
 pub fn Side.opposite(self) -> Side {
+  claim result != self
+
   match self {
     :buy => :sell
     :sell => :buy

@@ -52,3 +52,11 @@ proof fn share_of(id: OrderId, trades: [Trade], taker: OrderId, side: Side, ledg
 proof fn each_link_is_held(queue: [Queued]) {
   claim every link in queue { held(queue, link.item.id) >= 1 }
 }
+
+// A change to one order leaves the others alone.
+proof fn others_are_alike(queue: [Queued], earlier: [Queued], at: Int, id: OrderId) {
+  require 0 <= at < earlier.size and queue.size == earlier.size
+  require queue == earlier.with_item_at(at, queue[at])
+  require queue[at].item.id == id and earlier[at].item.id == id
+  claim others(queue, id) == others(earlier, id)
+}
