@@ -1,5 +1,9 @@
 // A limit order book, for a trading simulator in C++.
 
+// A panic would end the simulator that called. This isn't `must not panic` only because a SortedMap
+// panics at 2^48 entries.
+must only panic explicitly
+
 import ./core/engine { Engine, no_order, slot_leads_to_order }
 import ./core/market {
   Counting, DepthLevel, OrderId, Price, Quantity, QueuePosition, Quote, Side, Status, Trade,

@@ -5,7 +5,7 @@ part proofs/engine
 
 import ./chain { has_distinct_slots, index_of }
 import ./ladder { Ladder }
-import ./ledger { Ledger, is_filled }
+import ./ledger { Ledger, can_hold, is_filled }
 import ./market { OrderId, Peak, Price, Quantity, Side, Trade }
 import ./promises { has_traded_fairly, is_at_back, keeps_others }
 import ./resting { Resting }
@@ -76,6 +76,11 @@ pub fn Engine.lift(edit self, id: OrderId) {
     and @ledger.account(id).status.remaining > 0
   spec side = (old @ledger).account(id).status.side
   claim @is_sound(id) and identical(@ledger, old @ledger)
+  claim every price: Price {
+    @ladder(side).total_at(price)
+      == (old self).ladder(side).total_at(price) - remaining_at(@ledger, side, price, id)
+  }
+
   claim keeps_others(self, old self, side, id)
   claim identical(@ladder(side.opposite()), (old self).ladder(side.opposite()))
 
@@ -87,7 +92,9 @@ pub fn Engine.lift(edit self, id: OrderId) {
 
 // Sets the price of the order in hand, and what remains of it. With nothing left, it's finished.
 pub fn Engine.restate(edit self, id: OrderId, price: Price, remaining: Quantity) {
-  proved require @is_sound(id) and @ledger.has(id)
+  proved require @is_sound(id)
+    and @ledger.has(id)
+    and can_hold(@ledger.account(id).status, remaining)
   claim @is_sound(id) and @ledger.has(id) and (remaining > 0 or @is_sound(no_order))
 
   @ledger.amend(id, price, remaining)
@@ -124,9 +131,16 @@ pub fn Engine.shrink(edit self, id: OrderId, remaining: Quantity) {
   @ledger.amend(id, order.price, remaining)
 }
 
+// Whether an order will fill, or else the total at its price has room for it.
+spec fn Engine.can_enter(self, id: OrderId) -> Bool {
+  order = @ledger.get(id)?.status else return false
+  order.remaining <= @ladder(order.side.opposite()).available(order.price)
+    or @ladder(order.side).total_at(order.price) + order.remaining <= Int.max_value()
+}
+
 // Trades the order in hand with those that it meets, and then queues what's left of it.
 pub fn Engine.enter(edit self, id: OrderId) -> List<Trade> {
-  proved require @is_sound(id) and @ledger.has(id)
+  proved require @is_sound(id) and @ledger.has(id) and @can_enter(id)
   spec was = (old @ledger).account(id)
   spec order = was.status
   spec traded = result.sum(trade => trade.quantity)
@@ -201,6 +215,8 @@ fn Engine.trade(edit self, id: OrderId) -> List<Trade> {
 
 fn Engine.rest(edit self, id: OrderId) {
   proved require @is_sound(id) and @meets_nothing(id)
+  proved require @ledger.get(id)?.status is some(own)
+    and @ladder(own.side).total_at(own.price) + own.remaining <= Int.max_value()
   spec was = (old @ledger).account(id)
   spec side = was.status.side
   claim @is_sound(no_order)

@@ -64,12 +64,13 @@ pub fn Ladder.position(self, price: Price, slot: Slot) -> QueuePosition {
   claim result.orders_ahead == at and result.visible == @queue(price)[at].item.visible
   claim result.visible_ahead == @queue(price)[..at].sum(link => link.item.visible)
 
-  level = @levels.get(rank(@side, price)) else panic("a resting order's price has a level")
+  level = @levels.get(rank(@side, price)) else never
   level.position(slot)
 }
 
 // Puts an order at the back of the queue at its price, and returns its slot there.
 pub fn Ladder.add(edit self, price: Price, order: Resting) -> Slot {
+  proved require @total_at(price) + order.remaining <= Int.max_value()
   claim @side == old @side
   claim @queue(price) == (old self).queue(price) + [Link { slot: result, item: order }]
   claim every other: Price { other == price or @queue(other) == (old self).queue(other) }
@@ -99,7 +100,7 @@ pub fn Ladder.reduce(edit self, price: Price, slot: Slot, amount: Quantity) {
   claim every other: Price { other == price or @queue(other) == (old self).queue(other) }
 
   key = rank(@side, price)
-  edit level = @levels.get(key) else panic("a resting order's price has a level")
+  edit level = @levels.get(key) else never
   level.reduce(slot, amount)
   if level.total == 0 { remove_empty(edit @levels, key) }
 }
@@ -227,7 +228,7 @@ fn Ladder.trade_at(
   claim keeps_waiting(@queue(price), was, trades.size - start)
 
   key = rank(@side, price)
-  edit level = @levels.get(key) else panic("the best price has a level")
+  edit level = @levels.get(key) else never
   traded = level.trade(taker, wanted, edit trades)
 
   // This step only makes the proof quicker.
@@ -281,6 +282,9 @@ pub fn Ladder.quote(self, wanted: Quantity, counting: Counting) -> Quote? {
   // Negative and positive prices can cancel out, so only the final cost has to fit.
   var left = wanted, cost = i128(0), worst_price: Price? = none
   for entry in @levels.iter().descending() {
+    invariant 0 <= left <= wanted
+      and -(wanted - left) * (1 << 63) <= cost <= (wanted - left) * (1 << 63)
+
     if left == 0 { break }
     level = entry.value
     quantity = min(left, if counting is :with_hidden { level.total } else { level.visible })

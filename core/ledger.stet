@@ -58,10 +58,15 @@ pub fn Ledger.set_slot(edit self, id: OrderId, slot: Slot) {
   @accounts[id - 1].slot = slot
 }
 
+// Whether an order's quantity would still fit in 64 bits, if this much of it remained.
+pub spec fn can_hold(order: Status, remaining: Int) -> Bool {
+  order.filled + order.canceled + remaining <= Int.max_value()
+}
+
 // Sets an order's price and what remains of it. What's taken away counts as canceled, and what's
 // added counts toward the order's quantity.
 pub fn Ledger.amend(edit self, id: OrderId, price: Price, remaining: Quantity) {
-  proved require @has(id)
+  proved require @has(id) and can_hold(@account(id).status, remaining)
   claim @size() == (old self).size() and @differs_only_at(old self, id)
   claim @get(id) is some(now)
     and (old self).get(id) is some(was)
@@ -83,6 +88,10 @@ pub fn Ledger.amend(edit self, id: OrderId, price: Price, remaining: Quantity) {
 // Fills both orders of each trade.
 pub fn Ledger.settle(edit self, trades: [Trade]) {
   proved require every trade in trades { @has(trade.maker) and @has(trade.taker) }
+  proved require every id: OrderId {
+    if @has(id) { traded_by(trades, id) <= @account(id).status.remaining }
+  }
+
   claim @size() == (old self).size()
   claim every id: OrderId {
     if (old self).get(id) is some(was) {
@@ -98,13 +107,14 @@ pub fn Ledger.settle(edit self, trades: [Trade]) {
       }
     }
 
+    prove every id: OrderId { traded_by(trades[..at + 1], id) <= traded_by(trades, id) }
     @fill(trade.maker, trade.quantity)
     @fill(trade.taker, trade.quantity)
   }
 }
 
 fn Ledger.fill(edit self, id: OrderId, quantity: Quantity) {
-  proved require @has(id)
+  proved require @has(id) and quantity <= @account(id).status.remaining
   claim @size() == (old self).size() and @differs_only_at(old self, id)
   claim @get(id) is some(now) and is_filled(now, (old self).account(id), quantity)
 

@@ -15,6 +15,7 @@ pub type Level {
   claim @visible == @queue.links.sum(link => link.item.visible)
   claim @total == @queue.links.sum(link => link.item.remaining)
   claim (@total == 0) == (@queue.size == 0)
+  claim @visible <= @total
 
 // The orders, from front to back.
 pub spec fn Level.orders(self) -> [Queued] { @queue.links }
@@ -50,12 +51,13 @@ pub fn Level.position(self, slot: Slot) -> QueuePosition {
     ahead = @queue.after(ahead)
   }
 
-  panic("a resting order is in its queue")
+  never
 }
 
 // Puts an order at the back of the queue. It keeps the slot that's returned for as long as it
 // rests.
 pub fn Level.add(edit self, order: Resting) -> Slot {
+  proved require @total + order.remaining <= Int.max_value()
   claim @orders() == (old self).orders() + [Link { slot: result, item: order }]
 
   @total += order.remaining
@@ -244,10 +246,14 @@ fn Level.in_rounds(self, rounds: Quantity) -> Quantity {
 
 fn Level.update(edit self, slot: Slot, order: Resting) {
   proved require @queue.has(slot)
+  proved require order.remaining <= @orders()[index_of(@orders(), slot)].item.remaining
   claim @orders() == (old self).orders()
     .with_item_at(index_of((old self).orders(), slot), Link { slot, item: order })
 
+  spec rest = @orders().without(index_of(@orders(), slot))
+  proof shows_at_most_total(rest)
   was = @queue.get(slot)
+  prove 0 <= @visible - was.visible <= @total - was.remaining
   @visible += order.visible - was.visible
   @total += order.remaining - was.remaining
   @queue.set(slot, order)
@@ -261,4 +267,8 @@ fn Level.remove(edit self, slot: Slot) {
   @visible -= was.visible
   @total -= was.remaining
   @queue.remove(slot)
+}
+
+proof fn shows_at_most_total(queue: [Queued]) {
+  claim 0 <= queue.sum(link => link.item.visible) <= queue.sum(link => link.item.remaining)
 }
