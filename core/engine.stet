@@ -3,7 +3,7 @@
 
 part proofs/engine
 
-import ./chain { has_distinct_slots, index_of }
+import ./chain { index_of }
 import ./ladder { Ladder }
 import ./ledger { Ledger, can_hold, is_filled }
 import ./market { OrderId, Peak, Price, Quantity, Side, Trade }
@@ -88,6 +88,10 @@ pub fn Engine.lift(edit self, id: OrderId) {
   account = @ledger.account(id)
   order = account.status
   @ladder(order.side).reduce(order.price, account.slot, order.remaining)
+
+  // This step only makes the proof quicker.
+  prove others(@ladder(side).queue(order.price), id)
+    == others((old self).ladder(side).queue(order.price), id)
 }
 
 // Sets the price of the order in hand, and what remains of it. With nothing left, it's finished.
@@ -186,6 +190,8 @@ fn Engine.trade(edit self, id: OrderId) -> List<Trade> {
   other = order.side.opposite()
   spec ledger = @ledger
   trades = @ladder(other).trade(id, order.price, order.remaining)
+
+  // Each maker was in a queue, so its account has enough left for the trade.
   proof each_trade_is_given(trades)
   prove every trade in trades {
     held((old self).ladder(other).queue(trade.price), trade.maker) >= 1

@@ -1,5 +1,7 @@
 // One side of the book: its levels, in order of price.
 
+part proofs/ladder
+
 import sorted { Entry, SortedMap }
 import ./chain { Link, Slot, has_distinct_slots, index_of }
 import ./level { Level }
@@ -174,16 +176,6 @@ pub fn Ladder.trade(edit self, taker: OrderId, limit: Price, wanted: Quantity) -
   trades
 }
 
-proof fn at_new_price(trades: [Trade], earlier: [Trade], price: Int) {
-  require trades.size >= earlier.size and trades[..earlier.size] == earlier
-  require every trade in earlier { trade.price != price }
-  require every trade in trades[earlier.size..] { trade.price == price }
-  claim at_price(earlier, price).is_empty() and at_price(trades, price) == trades[earlier.size..]
-  claim every other: Int {
-    other == price or at_price(trades, other) == at_price(earlier, other)
-  }
-}
-
 fn Ladder.best_price(self) -> Price? {
   claim if result is some(best) { not @queue(best).is_empty() }
   claim every price: Price {
@@ -197,6 +189,7 @@ fn Ladder.best_price(self) -> Price? {
   @levels.last()?.value.price
 }
 
+// Trades as much of `wanted` as rests at one price, and returns how much that was.
 fn Ladder.trade_at(
   edit self,
   price: Price,
@@ -242,6 +235,7 @@ fn Ladder.trade_at(
   traded
 }
 
+// This doesn't take the Ladder, whose claims don't hold while it has an empty level.
 fn remove_empty(edit levels: SortedMap<Int, Level>, key: Int) {
   proved require levels.is_valid() and levels.get(key)?.total == 0
   claim levels.is_valid() and not levels.has(key)
@@ -338,19 +332,4 @@ pub fn Ladder.depth(self, count: Int) -> List<DepthLevel> {
   }
 
   depth
-}
-
-proof fn levels_in_order(ladder: Ladder) {
-  spec all = ladder.levels.entries()
-  claim every j in 0..all.size {
-    every i in 0..j {
-      is_better(ladder.side, all[j].value.price, all[i].value.price)
-    }
-  }
-
-  claim every price: Price {
-    ladder.queue(price).is_empty() or any entry in all { entry.value.price == price }
-  }
-
-  prove sorted.is_ascending(all)
 }

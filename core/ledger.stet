@@ -99,15 +99,7 @@ pub fn Ledger.settle(edit self, trades: [Trade]) {
     }
   }
 
-  for at, trade in trades {
-    invariant @size() == (old self).size()
-    invariant every id: OrderId {
-      if (old self).get(id) is some(was) {
-        @get(id) is some(now) and is_filled(now, was, traded_by(trades[..at], id))
-      }
-    }
-
-    prove every id: OrderId { traded_by(trades[..at + 1], id) <= traded_by(trades, id) }
+  for trade in trades {
     @fill(trade.maker, trade.quantity)
     @fill(trade.taker, trade.quantity)
   }

@@ -1,5 +1,7 @@
 // The queue of orders that rest at one price.
 
+part proofs/level
+
 import ./chain { Chain, Link, Slot, index_of }
 import ./market { DepthLevel, OrderId, Price, Quantity, QueuePosition, Trade }
 import ./resting { Resting, slices }
@@ -170,6 +172,7 @@ pub fn Level.trade(
   traded
 }
 
+// Trades some or all of an order. If any remains, it keeps its place or else goes to the back.
 fn Level.fill(edit self, slot: Slot, quantity: Quantity, keeps_place: Bool) {
   spec was = (old self).orders()
   spec at = index_of(was, slot)
@@ -193,11 +196,6 @@ fn Level.fill(edit self, slot: Slot, quantity: Quantity, keeps_place: Bool) {
     proof held_after_move_to_back(@orders(), at)
     if not keeps_place { @queue.move_to_back(slot) }
   }
-}
-
-proof fn held_after_move_to_back(queue: [Queued], at: Int) {
-  require 0 <= at < queue.size
-  claim every id: Int { held(queue.without(at) + [queue[at]], id) == held(queue, id) }
 }
 
 // The quantity that would trade if every order in a queue gave this many slices.
@@ -235,7 +233,6 @@ fn Level.in_rounds(self, rounds: Quantity) -> Quantity {
   var sum = 0, slot = @queue.first
   for at in 0..@queue.size {
     invariant at == @queue.size or slot == @orders()[at].slot
-    invariant sum == all_slices(@orders()[..at], rounds)
 
     sum += @queue.get(slot).in_slices(rounds)
     slot = @queue.after(slot)
@@ -253,7 +250,6 @@ fn Level.update(edit self, slot: Slot, order: Resting) {
   spec rest = @orders().without(index_of(@orders(), slot))
   proof shows_at_most_total(rest)
   was = @queue.get(slot)
-  prove 0 <= @visible - was.visible <= @total - was.remaining
   @visible += order.visible - was.visible
   @total += order.remaining - was.remaining
   @queue.set(slot, order)
@@ -267,8 +263,4 @@ fn Level.remove(edit self, slot: Slot) {
   @visible -= was.visible
   @total -= was.remaining
   @queue.remove(slot)
-}
-
-proof fn shows_at_most_total(queue: [Queued]) {
-  claim 0 <= queue.sum(link => link.item.visible) <= queue.sum(link => link.item.remaining)
 }

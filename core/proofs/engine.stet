@@ -12,11 +12,6 @@ pub proof fn slot_leads_to_order(ladder: Ladder, ledger: Ledger, id: OrderId) {
   claim every i, link in queue { (link.item.id == id) == (i == at) }
 
   prove held(queue, id) == order.remaining
-  prove any link in queue { link.item.id == id }
-  prove has_distinct_slots(queue)
-  prove at < queue.size and queue[at].item.id == id
-  prove every i, link in queue { (link.item.id == id) == (i == at) }
-  prove held(queue.without(at), id) == 0
 }
 
 // Whether each trade's maker has an account on this side, at the trade's price.
