@@ -47,7 +47,11 @@ spec fn Book.total_at(self, side: Side, price: Price) -> Int {
   @queue(side, price).sum(link => link.item.remaining)
 }
 
-export fn Book.new() -> Book { Book { engine: Engine.new() } }
+export fn Book.new() -> Book {
+  claim every id: OrderId { result.status(id) is none }
+
+  Book { engine: Engine.new() }
+}
 
 // Trades a new order with those that it meets, and queues what's left of it.
 export fn Book.submit(edit self, order: Order) -> Receipt fails Refusal {

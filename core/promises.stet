@@ -6,11 +6,14 @@ import ./ledger { is_filled }
 import ./market { OrderId, Price, Side, Trade }
 import ./rules { is_better, is_fairly_served, others, traded_by }
 
-// Every other order has filled by just what it traded, and is otherwise unchanged.
+// Every other order has filled by just what it traded, and is otherwise unchanged. None has been
+// lost or made up.
 pub spec fn has_settled(now: Engine, was: Engine, id: OrderId, trades: [Trade]) -> Bool {
   every other: OrderId {
-    if other != id and was.ledger.get(other) is some(before) {
-      now.ledger.get(other) is some(after) and is_filled(after, before, traded_by(trades, other))
+    other == id or match was.ledger.get(other) {
+      some(before) =>
+        now.ledger.get(other) is some(after) and is_filled(after, before, traded_by(trades, other))
+      none => now.ledger.get(other) is none
     }
   }
 }
