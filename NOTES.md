@@ -12,3 +12,16 @@
 5. **An order that demands a complete fill gets all of it or none.**
 6. **What's hidden stays hidden.** Depth and queue positions count only the quantity that orders show.
 7. **A refused request changes nothing.**
+
+## Other rules
+- A book numbers the orders that it accepts from 1. It knows nothing of traders, so a trader can trade with itself.
+- A request makes one trade with each order that it meets, however many of an iceberg's slices that covers.
+- When an iceberg's slice has traded, it goes to the back of its queue and shows the next: its peak, or all that remains if that's less. So hidden quantity trades after what's shown at its price, and before any worse price.
+- An iceberg that arrives or is amended trades with its whole size, and shows a full slice of what's left.
+- An order that demands a complete fill counts hidden quantity. If it can't fill, it still gets an id, and all of it counts as canceled.
+- An amendment names what should remain, and not the order's total. What it takes away counts as canceled, and comes from the hidden part first. What it adds counts toward the order's quantity. It can't change the side or the peak.
+- Canceling a finished order does nothing, and returns 0.
+- A quote for more than the book has is for all that it has.
+- A depth of fewer than 1 price is empty.
+- A request is refused if its quantity or peak is less than 1, if it amends or cancels an id that was never given, or if it amends a finished order.
+- A request is also refused if an order's quantity, the total that would rest at one price, or a quote's cost wouldn't fit in 64 bits.
