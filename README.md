@@ -62,7 +62,7 @@ These hold for every sequence of requests. The claims are on the calls in orderb
 - An order that demands a complete fill gets one if there's enough within its limit, and otherwise makes no trade and is canceled.
 - Depth and queue positions count just what the orders show, and an iceberg never shows more than its peak.
 - An order, an amendment or a cancellation is refused only for the reasons in NOTES.md, and then changes nothing.
-- No arithmetic overflows, and no index is out of range.
+- No price, quantity or cost overflows, and no index is out of range. Counts of orders and prices, whose limits are far beyond any memory, are checked at run time.
 
 ## What's only tested
 - Just how much an order shows, how hidden quantity is shared among icebergs, and where an iceberg goes once its slice has traded.
