@@ -7,6 +7,7 @@ must only panic explicitly
 import ./core/engine { Engine, no_order, slot_leads_to_order }
 import ./core/market {
   Counting, DepthLevel, OrderId, Price, Quantity, QueuePosition, Quote, Side, Status, Trade,
+  plain_peak,
 }
 import ./core/promises { has_traded_fairly, is_at_back, keeps_others }
 import ./core/rules { Queued, is_amended }
@@ -47,6 +48,9 @@ spec fn Book.total_at(self, side: Side, price: Price) -> Int {
   @queue(side, price).sum(link => link.item.remaining)
 }
 
+// The most that an order may show, which is set when it's submitted.
+spec fn Book.peak(self, id: OrderId) -> Int { @engine.ledger.get(id)?.peak else 0 }
+
 export fn Book.new() -> Book {
   claim every id: OrderId { result.status(id) is none }
 
@@ -74,9 +78,8 @@ export fn Book.submit(edit self, order: Order) -> Receipt fails Refusal {
       and result.status.filled == result.trades.sum(trade => trade.quantity)
   }
 
-  claim if succeeds and order.terms is :iceberg(shown) {
-    @engine.ledger.account(result.id).peak == shown
-  }
+  claim if succeeds and order.terms is :plain { @peak(result.id) == plain_peak }
+  claim if succeeds and order.terms is :iceberg(shown) { @peak(result.id) == shown }
 
   // It fills as far as it can, unless it demands a complete fill and can't have one.
   claim if succeeds {
@@ -96,7 +99,7 @@ export fn Book.submit(edit self, order: Order) -> Receipt fails Refusal {
   }
 
   if order.quantity < 1 { fail :quantity_not_positive }
-  peak = if order.terms is :iceberg(most) { most } else { Int.max_value() }
+  peak = if order.terms is :iceberg(most) { most } else { plain_peak }
   if peak < 1 { fail :peak_not_positive }
   may_rest = order.terms is not :fill_or_kill
   if may_rest and not @has_room(order.side, order.price, order.quantity) { fail :too_large }
@@ -127,7 +130,7 @@ export fn Book.amend(edit self, id: OrderId, price: Price, remaining: Int) -> Re
   claim if succeeds { result.id == id and @status(id) == result.status }
   claim if succeeds and (old self).status(id) is some(was) {
     is_amended(result.status, was, price, remaining, result.trades.sum(trade => trade.quantity))
-      and @engine.ledger.account(id).peak == (old @engine).ledger.account(id).peak
+      and @peak(id) == (old self).peak(id)
       and keeps_others(@engine, old @engine, was.side, id)
   }
 
@@ -209,7 +212,12 @@ export fn Book.queue_position(self, id: OrderId) -> QueuePosition? {
   }
 
   // An order always shows something, and never more than its peak.
-  claim if result is some(position) { 1 <= position.visible <= @engine.ledger.account(id).peak }
+  claim if result is some(position) { 1 <= position.visible <= @peak(id) }
+
+  // A plain order shows all that remains of it.
+  claim if result is some(position) and @peak(id) == plain_peak {
+    position.visible == @status(id)?.remaining
+  }
 
   order = try @status(id)
   if order.remaining == 0 { return none }

@@ -42,6 +42,25 @@ test "an order trades by price and then by arrival, at the makers' prices, and t
   expect book.shown(:buy) == [(5, 102)] and book.shown(:sell) == [(10, 103)]
 }
 
+test "a plain order of any size shows all that remains, and keeps its place until that's gone" {
+  quantity = each(5000, 1 << 32, Int.max_value() - 1)
+  var book = Book.new()
+  _ = book.sell(quantity, 100)
+  _ = book.sell(1, 100)
+  expect book.shown(:sell) == [(quantity + 1, 100)]
+  expect book.buy(1500, 100).fills() == [(1, 1500, 100)]
+  expect book.queue_position(2)?.visible_ahead == quantity - 1500
+  expect book.buy(quantity - 1501, 100).fills() == [(1, quantity - 1501, 100)]
+  expect book.buy(2, 100).fills() == [(1, 1, 100), (2, 1, 100)]
+}
+
+test "a plain order that grows shows its new size" {
+  var book = Book.new()
+  _ = book.sell(1, 100)
+  _ = book.amend(1, 100, Int.max_value())
+  expect book.shown(:sell) == [(Int.max_value(), 100)]
+}
+
 test "prices may be zero or negative" {
   var book = Book.new()
   for price in [-5, 0, Int.min_value()] { _ = book.buy(1, price) }

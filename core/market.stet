@@ -19,6 +19,9 @@ pub type Quantity = Int where it >= 0
 // The most that an order shows at a time.
 pub type Peak = Int where it >= 1
 
+// The peak of an order that hides nothing.
+pub const plain_peak = Int.max_value()
+
 // A book numbers its orders from 1, as they arrive.
 pub type OrderId = Int
 

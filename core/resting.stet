@@ -1,6 +1,6 @@
 // An order in a queue. It shows a slice of at most `peak`, and when that has traded, the next one.
 
-import ./market { OrderId, Peak, Quantity }
+import ./market { OrderId, Peak, Quantity, plain_peak }
 
 pub type Resting {
   pub readonly id: OrderId,
@@ -12,6 +12,8 @@ pub type Resting {
 }
   // An order always shows something, and never more than its peak.
   claim 1 <= @visible <= min(@peak, @remaining)
+  // A plain order shows all that remains of it.
+  claim if @peak == plain_peak { @visible == @remaining }
 
 pub fn Resting.new(id: OrderId, quantity: Quantity, peak: Peak) -> Resting {
   proved require quantity >= 1
