@@ -136,13 +136,17 @@ export fn Book.amend(edit self, id: OrderId, price: Price, remaining: Int) -> Re
 
   claim if succeeds { has_traded_fairly(@engine, old @engine, id, result.trades) }
 
-  // An order that grows or moves goes to the back, and any other keeps its place.
+  // An order that grows or moves goes to the back. Any other keeps its place, and gives up what it
+  // hides before what it shows.
   claim if succeeds and (old self).status(id) is some(was) {
     if remaining > was.remaining or price != was.price {
       is_at_back(@engine, id)
     } else {
       result.trades.is_empty()
-        and @queue_position(id)?.orders_ahead == (old self).queue_position(id)?.orders_ahead
+        and @queue_position(id) is some(now)
+        and (old self).queue_position(id) is some(before)
+        and now.orders_ahead == before.orders_ahead
+        and now.visible == min(before.visible, remaining)
     }
   }
 

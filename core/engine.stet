@@ -118,20 +118,18 @@ pub fn Engine.shrink(edit self, id: OrderId, remaining: Quantity) {
     and is_amended(now.status, was.status, was.status.price, remaining, 0)
   claim keeps_others(self, old self, side, id)
   claim identical(@ladder(side.opposite()), (old self).ladder(side.opposite()))
-  claim index_of(@ladder(side).queue(was.status.price), was.slot)
-    == index_of((old self).ladder(side).queue(was.status.price), was.slot)
+
+  spec earlier = (old self).ladder(side).queue(was.status.price)
+  spec at = index_of(earlier, was.slot)
+  claim index_of(@ladder(side).queue(was.status.price), was.slot) == at
+  claim @ladder(side).queue(was.status.price)[at].item.visible
+    == min(earlier[at].item.visible, remaining)
 
   proof slot_leads_to_order(@ladder(@ledger.account(id).status.side), @ledger, id)
   account = @ledger.account(id)
   order = account.status
   @ladder(order.side).reduce(order.price, account.slot, order.remaining - remaining)
-  spec earlier = (old self).ladder(side).queue(order.price)
-  proof others_are_alike(
-    @ladder(side).queue(order.price),
-    earlier,
-    index_of(earlier, account.slot),
-    id,
-  )
+  proof others_are_alike(@ladder(side).queue(order.price), earlier, at, id)
   @ledger.amend(id, order.price, remaining)
 }
 

@@ -263,4 +263,7 @@ fn Level.remove(edit self, slot: Slot) {
   @visible -= was.visible
   @total -= was.remaining
   @queue.remove(slot)
+
+  // This step only makes the proof quicker.
+  proof shows_at_most_total(@queue.links)
 }

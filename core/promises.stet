@@ -68,8 +68,11 @@ pub spec fn keeps_others(now: Engine, was: Engine, side: Side, id: OrderId) -> B
   }
 }
 
-// If anything remains of this order, it's last in the queue at its price.
+// If anything remains of this order, it's last in the queue at its price, and shows a full slice.
 pub spec fn is_at_back(now: Engine, id: OrderId) -> Bool {
-  order = now.ledger.get(id)?.status else return false
-  order.remaining == 0 or now.ladder(order.side).queue(order.price).last()?.item.id == id
+  account = now.ledger.get(id) else return false
+  order = account.status
+  if order.remaining == 0 { return true }
+  last = now.ladder(order.side).queue(order.price).last()?.item else return false
+  last.id == id and last.visible == min(account.peak, order.remaining)
 }
