@@ -1,4 +1,4 @@
-// Worked examples. tests/agreement.tests compares the book with a plain model.
+// Worked examples. tests/ compares the book with a plain model.
 
 fn Book.buy(edit self, quantity: Int, price: Price) -> Receipt {
   @submit(Order { side: :buy, price, quantity })

@@ -1,9 +1,9 @@
-// Runs the same requests through the book and the plain model, and compares all that a caller sees.
+// Compares the book with the plain model on a small, crowded market. scale.tests has larger ones.
 
 import random
-import ../core/market { Counting, Side, Trade }
-import ../orderbook { Book, Order, Receipt, Refusal }
-import ./model { Model }
+import ../core/market { Side }
+import ../orderbook { Order }
+import ./pair { Pair }
 
 // With so few prices, orders often meet or share a queue.
 type FewPrices = Int where -2 <= it <= 2
@@ -22,81 +22,17 @@ type Step =
   // With no price, the order stays at its own.
   | amend(Age, FewPrices?, SmallQuantity)
 
-type Answer = accepted(Receipt) | canceled(Int) | refused(Refusal)
-
-type Pair { book: Book = Book.new(), model: Model = Model.new(), trades: List<Trade> = [] }
-
-fn answer(request: fn() -> Answer fails Refusal) -> Answer {
-  request() catch refusal { :refused(refusal) }
-}
-
-fn Pair.submit(edit self, order: Order) -> (Answer, Answer) {
-  (answer(() => :accepted(@book.submit(order))), answer(() => :accepted(@model.submit(order))))
-}
-
 fn Pair.take_step(edit self, step: Step) {
   next_id = @model.order_count() + 1
-  (actual, expected) = match step {
-    :submit(side, price, quantity) => @submit(Order { side, price, quantity })
+  @send_and_compare(match step {
+    :submit(side, price, quantity) => :submit(Order { side, price, quantity })
     :submit_iceberg(side, price, quantity, peak) =>
-      @submit(Order { side, price, quantity, terms: :iceberg(peak) })
+      :submit(Order { side, price, quantity, terms: :iceberg(peak) })
     :submit_fill_or_kill(side, price, quantity) =>
-      @submit(Order { side, price, quantity, terms: :fill_or_kill })
-    :amend(age, new_price, remaining) => {
-      id = next_id - age
-      price = new_price else @model.status(id)?.price else 0
-      (
-        answer(() => :accepted(@book.amend(id, price, remaining))),
-        answer(() => :accepted(@model.amend(id, price, remaining))),
-      )
-    }
-    :cancel(age) => {
-      id = next_id - age
-      (answer(() => :canceled(@book.cancel(id))), answer(() => :canceled(@model.cancel(id))))
-    }
-  }
-
-  expect actual == expected
-  if actual is :accepted(receipt) { @trades.extend(receipt.trades) }
-  @expect_same_answers()
-  @expect_no_harm()
-}
-
-fn Pair.expect_same_answers(self) {
-  for side in Side.all {
-    expect @book.depth(side, 99) == @model.depth(side)
-    expect @book.depth(side, 2) == @model.depth(side).first_items(2)
-    for counting in Counting.all {
-      for quantity in [1, 25, 9999] {
-        expect @book.quote(side, quantity, counting) == @model.quote(side, quantity, counting)
-      }
-    }
-  }
-
-  for id in 0..=@model.order_count() + 1 {
-    expect @book.status(id) == @model.status(id)
-    expect @book.queue_position(id) == @model.queue_position(id)
-  }
-}
-
-// These don't use the model, so they hold even if it has misread the spec.
-fn Pair.expect_no_harm(self) {
-  var traded = List.filled(@model.order_count() + 1, 0)
-  for trade in @trades {
-    expect trade.quantity > 0 and @book.status(trade.maker)?.side != @book.status(trade.taker)?.side
-    traded[trade.maker] += trade.quantity
-    traded[trade.taker] += trade.quantity
-  }
-
-  for id in 1..=@model.order_count() {
-    status = @book.status(id) else panic("order {id} was lost")
-    expect status.quantity == status.filled + status.canceled + status.remaining
-    expect status.filled == traded[id]
-  }
-
-  if @book.depth(:buy, 1) is [bid] and @book.depth(:sell, 1) is [offer] {
-    expect bid.price < offer.price
-  }
+      :submit(Order { side, price, quantity, terms: :fill_or_kill })
+    :amend(age, price, remaining) => :amend(next_id - age, price, remaining)
+    :cancel(age) => :cancel(next_id - age)
+  })
 }
 
 test "the book agrees with the model" (steps: List<Step>) {

@@ -13,13 +13,26 @@ pub fn Model.new() -> Model { Model {} }
 
 pub fn Model.order_count(self) -> Int { @entries.size }
 
-pub fn Model.status(self, id: OrderId) -> Status? { @entries.get(id - 1)?.status }
+pub fn Model.status(self, id: OrderId) -> Status? {
+  if id < 1 { none } else { @entries.get(id - 1)?.status }
+}
 
 // Returns the orders that rest on one side, in the order that they would trade.
 fn Model.resting(self, side: Side) -> List<Entry> {
+  sign = if side is :buy { i128(-1) } else { i128(1) }
   @entries
     .filter(entry => entry.status.side == side and entry.status.remaining > 0)
-    .sorted_by(entry => (entry.status.price * (if side is :buy { -1 } else { 1 }), entry.ticket))
+    .sorted_by(entry => (i128(entry.status.price) * sign, entry.ticket))
+}
+
+// Whether the orders at a price, with this much more, would total more than 64 bits can hold.
+fn Model.would_overflow(self, side: Side, price: Int, more: Int) -> Bool {
+  var total = i128(more)
+  for entry in @entries {
+    if entry.status.side == side and entry.status.price == price { total += entry.status.remaining }
+  }
+
+  total > Int.max_value()
 }
 
 // Returns the resting orders that an order at this price meets.
@@ -38,27 +51,52 @@ fn Model.send_to_back(edit self, id: OrderId) {
   if entry.terms is :iceberg(peak) and peak < entry.visible { entry.visible = peak }
 }
 
-// Trades an order one unit at a time, and queues what's left.
+// Fills both orders of a trade, and adds it to any that they have already made.
+fn Model.fill(edit self, taker: OrderId, maker: Entry, quantity: Int, edit trades: List<Trade>) {
+  for id in [taker, maker.id] {
+    @entries[id - 1].status.remaining -= quantity
+    @entries[id - 1].status.filled += quantity
+  }
+
+  if edit trades.first_where(trade => trade.maker == maker.id) is some(trade) {
+    trade.quantity += quantity
+  } else {
+    trades.push(Trade { maker: maker.id, taker, price: maker.status.price, quantity })
+  }
+}
+
+// Returns how many times a taker could go round a queue and leave it looking just the same.
+fn idle_rounds(queue: [Entry], wanted: Int) -> Int {
+  var rounds = wanted / queue.sum(entry => entry.visible)
+  for entry in queue {
+    if entry.terms != :iceberg(entry.visible) { return 0 }
+    rounds = min(rounds, entry.status.remaining / entry.visible - 1)
+  }
+
+  rounds
+}
+
+// Trades an order one slice at a time, and queues what's left.
 fn Model.enter(edit self, id: OrderId) -> Receipt {
   var trades = List<Trade>()
   loop {
     status = @entries[id - 1].status
-    if status.remaining == 0 { break }
-    maker = @met_by(status.side, status.price).first() else break
+    met = @met_by(status.side, status.price)
+    if status.remaining == 0 or met.is_empty() { break }
 
-    for each_id in [id, maker.id] {
-      @entries[each_id - 1].status.remaining -= 1
-      @entries[each_id - 1].status.filled += 1
+    // This shortcut is only for icebergs with more slices than a test has time for.
+    queue = met.filter(entry => entry.status.price == met[0].status.price)
+    rounds = idle_rounds(queue, status.remaining)
+    if rounds > 30 {
+      for maker in queue { @fill(id, maker, rounds * maker.visible, edit trades) }
+      continue
     }
 
-    @entries[maker.id - 1].visible -= 1
-    if @entries[maker.id - 1].visible == 0 { @send_to_back(maker.id) }
-
-    if edit trades.first_where(trade => trade.maker == maker.id) is some(trade) {
-      trade.quantity += 1
-    } else {
-      trades.push(Trade { maker: maker.id, taker: id, price: maker.status.price, quantity: 1 })
-    }
+    maker = met[0]
+    quantity = min(status.remaining, maker.visible)
+    @fill(id, maker, quantity, edit trades)
+    @entries[maker.id - 1].visible -= quantity
+    if quantity == maker.visible { @send_to_back(maker.id) }
   }
 
   @send_to_back(id)
@@ -68,6 +106,9 @@ fn Model.enter(edit self, id: OrderId) -> Receipt {
 pub fn Model.submit(edit self, order: Order) -> Receipt {
   if order.quantity <= 0 { fail Refusal.quantity_not_positive }
   if order.terms is :iceberg(peak) and peak <= 0 { fail Refusal.peak_not_positive }
+  if order.terms is not :fill_or_kill and @would_overflow(order.side, order.price, order.quantity) {
+    fail Refusal.too_large
+  }
 
   id = @entries.size + 1
   status = Status {
@@ -93,6 +134,9 @@ pub fn Model.amend(edit self, id: OrderId, price: Int, remaining: Int) -> Receip
   was = @status(id) else fail Refusal.unknown_order
   if was.remaining == 0 { fail Refusal.order_finished }
   if remaining <= 0 { fail Refusal.quantity_not_positive }
+  if i128(was.filled) + was.canceled + remaining > Int.max_value() { fail Refusal.too_large }
+  joining = if price == was.price { remaining - was.remaining } else { remaining }
+  if @would_overflow(was.side, price, joining) { fail Refusal.too_large }
 
   status = Status {
     ..was,
@@ -109,7 +153,8 @@ pub fn Model.amend(edit self, id: OrderId, price: Int, remaining: Int) -> Receip
 }
 
 pub fn Model.cancel(edit self, id: OrderId) -> Int {
-  edit entry = @entries.get(id - 1) else fail Refusal.unknown_order
+  if @status(id) is none { fail Refusal.unknown_order }
+  edit entry = @entries[id - 1]
   canceled = replace(edit entry.status.remaining, 0)
   entry.status.canceled += canceled
   canceled
@@ -128,20 +173,25 @@ pub fn Model.depth(self, side: Side) -> List<DepthLevel> {
 }
 
 pub fn Model.quote(self, side: Side, quantity: Int, counting: Counting) -> Quote {
-  var unit_prices = List<Int>()
+  if quantity <= 0 { fail Refusal.quantity_not_positive }
+
+  var found = 0, cost = i128(0), worst_price: Int? = none
   for entry in @resting(if side is :buy { :sell } else { :buy }) {
-    units = if counting is :visible_only { entry.visible } else { entry.status.remaining }
-    unit_prices.grow_by(units, entry.status.price)
+    if found == quantity { break }
+    counted = if counting is :visible_only { entry.visible } else { entry.status.remaining }
+    units = min(counted, quantity - found)
+    found += units
+    cost += i128(units) * i128(entry.status.price)
+    worst_price = entry.status.price
   }
 
-  best = unit_prices.first_items(quantity)
-  Quote { quantity: best.size, cost: best.sum(), worst_price: best.last() }
+  Quote { quantity: found, cost: Int.of(cost) else fail Refusal.too_large, worst_price }
 }
 
 pub fn Model.queue_position(self, id: OrderId) -> QueuePosition? {
-  own = try @entries.get(id - 1)
-  if own.status.remaining == 0 { return none }
+  if (try @status(id)).remaining == 0 { return none }
 
+  own = @entries[id - 1]
   ahead = @entries.filter(
     other => other.status.remaining > 0
       and other.status.side == own.status.side

@@ -1,0 +1,87 @@
+// Sends the same requests to the book and the plain model, and compares all that a caller sees.
+
+import ../core/market { Counting, OrderId, Quote, Side, Trade }
+import ../orderbook { Book, Order, Receipt, Refusal }
+import ./model { Model }
+
+pub type Request =
+  | submit(Order)
+  | cancel(OrderId)
+  // With no price, the order stays at its own.
+  | amend(OrderId, Int?, Int)
+
+type Answer = accepted(Receipt) | canceled(Int) | quoted(Quote) | refused(Refusal)
+
+pub data Pair { book: Book = Book.new(), model: Model = Model.new(), trades: List<Trade> = [] }
+
+fn answer(request: fn() -> Answer fails Refusal) -> Answer {
+  request() catch refusal { :refused(refusal) }
+}
+
+// Expects both to give the same answer to a request, and then to every question.
+pub fn Pair.send_and_compare(edit self, request: Request) {
+  @send(request)
+  @compare()
+}
+
+pub fn Pair.send(edit self, request: Request) {
+  (actual, expected) = match request {
+    :submit(order) =>
+      (answer(() => :accepted(@book.submit(order))), answer(() => :accepted(@model.submit(order))))
+    :amend(id, new_price, remaining) => {
+      price = new_price else @model.status(id)?.price else 0
+      (
+        answer(() => :accepted(@book.amend(id, price, remaining))),
+        answer(() => :accepted(@model.amend(id, price, remaining))),
+      )
+    }
+    :cancel(id) =>
+      (answer(() => :canceled(@book.cancel(id))), answer(() => :canceled(@model.cancel(id))))
+  }
+
+  expect actual == expected
+  if actual is :accepted(receipt) { @trades.extend(receipt.trades) }
+}
+
+pub fn Pair.compare(self) {
+  for side in Side.all {
+    depth = @model.depth(side)
+    expect @book.depth(side, Int.max_value()) == depth
+    expect @book.depth(side, 2) == depth.first_items(2)
+
+    // One of these quotes ends just where the best price's visible quantity does.
+    for quantity in [0, 1, 25, 9999, 1 << 32, Int.max_value(), depth.first()?.visible else 1] {
+      for counting in Counting.all {
+        expect answer(() => :quoted(@book.quote(side.opposite(), quantity, counting)))
+          == answer(() => :quoted(@model.quote(side.opposite(), quantity, counting)))
+      }
+    }
+  }
+
+  for id in 0..=@model.order_count() + 1 {
+    expect @book.status(id) == @model.status(id)
+    expect @book.queue_position(id) == @model.queue_position(id)
+  }
+
+  @expect_no_harm()
+}
+
+// These don't use the model, so they hold even if it has misread the spec.
+fn Pair.expect_no_harm(self) {
+  var traded = List.filled(@model.order_count() + 1, 0)
+  for trade in @trades {
+    expect trade.quantity > 0 and @book.status(trade.maker)?.side != @book.status(trade.taker)?.side
+    traded[trade.maker] += trade.quantity
+    traded[trade.taker] += trade.quantity
+  }
+
+  for id in 1..=@model.order_count() {
+    status = @book.status(id) else panic("order {id} was lost")
+    expect status.quantity == status.filled + status.canceled + status.remaining
+    expect status.filled == traded[id]
+  }
+
+  if @book.depth(:buy, 1) is [bid] and @book.depth(:sell, 1) is [offer] {
+    expect bid.price < offer.price
+  }
+}
