@@ -1,5 +1,7 @@
+type Small = Int where 1 <= it <= 20
+
 // Returns a level whose orders are numbered from 1.
-fn level_of(quantities: [Quantity]) -> Level {
+fn level_of(quantities: [Small]) -> Level {
   var level = Level.new(100)
   for index, quantity in quantities {
     _ = level.add(Resting.new(index + 1, quantity, Int.max_value()))
@@ -40,8 +42,6 @@ fn Level.shown(self) -> List<(Int, Int)> {
 
   shown
 }
-
-type Small = Int where 1 <= it <= 20
 
 test "skipping whole rounds is the same as trading one unit at a time" (
   orders: List<(Small, Small)>,
