@@ -238,6 +238,10 @@ export fn Book.depth(self, side: Side, count: Int) -> List<DepthLevel> {
 
 // Returns what it would cost to buy `quantity` now, or what selling it would bring.
 export fn Book.quote(self, side: Side, quantity: Int, counting: Counting) -> Quote fails Refusal {
+  spec deal = @engine.ladder(side.opposite()).best_deal(quantity, counting)
+  claim succeeds == (quantity >= 1 and deal.is_quotable())
+  claim if succeeds { deal.is_quoted_by(result) }
+
   if quantity < 1 { fail :quantity_not_positive }
   @engine.ladder(side.opposite()).quote(quantity, counting) else fail :too_large
 }

@@ -10,8 +10,8 @@ import ./market {
 }
 import ./resting { Resting }
 import ./rules {
-  Queued, at_price, given, has_no_newcomer, held, is_better, is_fairly_served, is_in_queue_order,
-  keeps_waiting,
+  Deal, Queued, at_price, counted, deal_at, given, has_no_newcomer, held, is_better,
+  is_fairly_served, is_in_queue_order, keeps_waiting, no_deal,
 }
 
 pub type Ladder { pub readonly side: Side, levels: SortedMap<Int, Level> }
@@ -271,13 +271,35 @@ pub fn Ladder.can_fill(self, limit: Price, wanted: Quantity) -> Bool {
   left == 0
 }
 
+// The best `wanted` of this side, or all of it if there's less.
+pub spec fn Ladder.best_deal(self, wanted: Int, counting: Counting) -> Deal {
+  best_deal_in(@levels.entries(), wanted, counting)
+}
+
+// Takes what it can at the best price, which is the last, and the rest at the others.
+spec fn best_deal_in(entries: [Entry<Int, Level>], wanted: Int, counting: Counting) -> Deal {
+  if wanted <= 0 or entries.is_empty() { return no_deal() }
+  best = entries[entries.size - 1].value
+  quantity = min(wanted, counted(best.orders(), counting))
+  deal_at(best.price, quantity)
+    .then(best_deal_in(entries[..entries.size - 1], wanted - quantity, counting))
+}
+
 // Prices the best `wanted` of this side, or returns none if the cost doesn't fit in 64 bits.
 pub fn Ladder.quote(self, wanted: Quantity, counting: Counting) -> Quote? {
+  spec deal = @best_deal(wanted, counting)
+  claim (result is not none) == deal.is_quotable()
+  claim if result is some(quote) { deal.is_quoted_by(quote) }
+
   // Negative and positive prices can cancel out, so only the final cost has to fit.
   var left = wanted, cost = i128(0), worst_price: Price? = none
   for entry in @levels.iter().descending() {
     invariant 0 <= left <= wanted
       and -(wanted - left) * (1 << 63) <= cost <= (wanted - left) * (1 << 63)
+    invariant _rest.is_valid() and _rest.is_reversed()
+    invariant deal == Deal { quantity: wanted - left, cost, last_price: worst_price }.then(
+      best_deal_in(_rest.entries(), left, counting)
+    )
 
     if left == 0 { break }
     level = entry.value

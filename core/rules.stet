@@ -1,7 +1,7 @@
 // The terms in which the book's claims are written. None of this is compiled.
 
 import ./chain { Link }
-import ./market { Side, Status, Trade }
+import ./market { Counting, Quote, Side, Status, Trade }
 import ./resting { Resting }
 
 // An order in a queue, with its slot.
@@ -98,4 +98,36 @@ pub spec fn is_fairly_served(
 // A queue without one of its orders.
 pub spec fn others(queue: [Queued], id: Int) -> [Queued] {
   queue.filter(link => link.item.id != id)
+}
+
+// How much of a queue a quote counts.
+pub spec fn counted(queue: [Queued], counting: Counting) -> Int {
+  match counting {
+    :with_hidden => queue.sum(link => link.item.remaining)
+    :visible_only => queue.sum(link => link.item.visible)
+  }
+}
+
+// A purchase or a sale. Unlike a Quote's, its numbers have no limit.
+pub spec data Deal { quantity: Int, cost: Int, last_price: Int? }
+
+pub spec fn no_deal() -> Deal { Deal { quantity: 0, cost: 0, last_price: none } }
+
+pub spec fn deal_at(price: Int, quantity: Int) -> Deal {
+  Deal { quantity, cost: quantity * price, last_price: price }
+}
+
+// This deal, and then another.
+pub spec fn Deal.then(self, next: Deal) -> Deal {
+  Deal {
+    quantity: @quantity + next.quantity,
+    cost: @cost + next.cost,
+    last_price: next.last_price else @last_price,
+  }
+}
+
+pub spec fn Deal.is_quotable(self) -> Bool { Int.min_value() <= @cost <= Int.max_value() }
+
+pub spec fn Deal.is_quoted_by(self, quote: Quote) -> Bool {
+  quote.quantity == @quantity and quote.cost == @cost and quote.worst_price == @last_price
 }
