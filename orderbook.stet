@@ -10,7 +10,7 @@ import ./core/market {
   plain_peak,
 }
 import ./core/promises { has_traded_fairly, is_at_back, keeps_others }
-import ./core/rules { Queued, is_amended }
+import ./core/rules { Queued, deal_of, is_amended }
 
 pub type Terms =
   // It shows all that remains of it.
@@ -92,6 +92,12 @@ export fn Book.submit(edit self, order: Order) -> Receipt fails Refusal {
 
   claim if succeeds {
     has_traded_fairly(@engine, old @engine, result.id, result.trades)
+  }
+
+  // Nobody pays more than they were just quoted, or gets less.
+  claim if succeeds
+      and (old self).quote(order.side, result.status.filled, :with_hidden) returns quote {
+    deal_of(result.trades).is_quoted_by(quote)
   }
 
   claim if succeeds {

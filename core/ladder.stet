@@ -10,7 +10,7 @@ import ./market {
 }
 import ./resting { Resting }
 import ./rules {
-  Deal, Queued, at_price, counted, deal_at, given, has_no_newcomer, held, is_better,
+  Deal, Queued, at_price, counted, deal_at, deal_of, given, has_no_newcomer, held, is_better,
   is_fairly_served, is_in_queue_order, keeps_waiting, no_deal,
 }
 
@@ -112,6 +112,7 @@ pub fn Ladder.trade(edit self, taker: OrderId, limit: Price, wanted: Quantity) -
   spec traded = result.sum(trade => trade.quantity)
   claim @side == old @side
   claim traded == min(wanted, (old self).available(limit))
+  claim deal_of(result) == (old self).best_deal(traded, :with_hidden)
   claim traded == wanted
     or every price: Price { is_better(@side, limit, price) or @queue(price).is_empty() }
   claim every trade in result {
@@ -141,6 +142,11 @@ pub fn Ladder.trade(edit self, taker: OrderId, limit: Price, wanted: Quantity) -
   while left > 0 {
     invariant @side == old @side and trades.sum(trade => trade.quantity) == wanted - left
     invariant @available(limit) == (old self).available(limit) - (wanted - left)
+    invariant every more in 0..=left {
+      (old self).best_deal(wanted - left + more, :with_hidden)
+        == deal_of(trades).then(@best_deal(more, :with_hidden))
+    }
+
     invariant every trade in trades {
       trade.taker == taker and trade.quantity >= 1 and not is_better(@side, limit, trade.price)
     }
@@ -161,6 +167,11 @@ pub fn Ladder.trade(edit self, taker: OrderId, limit: Price, wanted: Quantity) -
       held(@queue(price), id) + given(trades, price, id) == held((old self).queue(price), id)
     }
 
+    // This only makes the proof quicker.
+    invariant every price: Price {
+      if at_price(trades, price).is_empty() { @queue(price) == (old self).queue(price) }
+    }
+
     invariant every price: Price { has_no_newcomer(@queue(price), (old self).queue(price)) }
     invariant every price: Price {
       is_fairly_served(@queue(price), (old self).queue(price), trades, price)
@@ -171,12 +182,14 @@ pub fn Ladder.trade(edit self, taker: OrderId, limit: Price, wanted: Quantity) -
     spec earlier = trades
     left -= @trade_at(price, taker, left, edit trades)
     proof at_new_price(trades, earlier, price)
+    proof deal_after_one_price(trades, earlier, price)
   }
 
   trades
 }
 
 fn Ladder.best_price(self) -> Price? {
+  claim result == @levels.entries().last()?.value.price
   claim if result is some(best) { not @queue(best).is_empty() }
   claim every price: Price {
     @queue(price).is_empty() or (result is some(best) and not is_better(@side, price, best))
@@ -189,7 +202,7 @@ fn Ladder.best_price(self) -> Price? {
   @levels.last()?.value.price
 }
 
-// Trades as much of `wanted` as rests at one price, and returns how much that was.
+// Trades as much of `wanted` as rests at the best price, and returns how much that was.
 fn Ladder.trade_at(
   edit self,
   price: Price,
@@ -200,10 +213,17 @@ fn Ladder.trade_at(
   spec was = (old self).queue(price)
   spec start = old trades.size
   proved require not was.is_empty()
+    and @levels.entries().last()?.value.price == price
+    and wanted > 0
   claim @side == old @side and result <= wanted and (result == wanted or @queue(price).is_empty())
   claim every other: Price { other == price or @queue(other) == (old self).queue(other) }
   claim every limit: Price {
     is_better(@side, limit, price) or @available(limit) == (old self).available(limit) - result
+  }
+
+  claim result > 0 and every more in 0..=wanted - result {
+    (old self).best_deal(result + more, :with_hidden)
+      == deal_at(price, result).then(@best_deal(more, :with_hidden))
   }
 
   claim trades.size >= start and trades[..start] == old trades
@@ -231,6 +251,10 @@ fn Ladder.trade_at(
         == total_from((old @levels).entries(), lowest) - traded
   }
 
+  spec all = (old @levels).entries()
+  proof replacing_last(all, Entry { key, value: level })
+  prove @levels.entries().size == all.size and @levels.entries()[all.size - 1].key == key
+  prove identical(@levels.entries()[..all.size - 1], all[..all.size - 1])
   if level.total == 0 { remove_empty(edit @levels, key) }
   traded
 }
@@ -239,6 +263,8 @@ fn Ladder.trade_at(
 fn remove_empty(edit levels: SortedMap<Int, Level>, key: Int) {
   proved require levels.is_valid() and levels.get(key)?.total == 0
   claim levels.is_valid() and not levels.has(key)
+  spec all = (old levels).entries()
+  claim if all.last()?.key == key { identical(levels.entries(), all[..all.size - 1]) }
   claim every other: Int {
     orders_under(levels, other) == orders_under(old levels, other)
   }

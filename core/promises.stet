@@ -4,7 +4,7 @@
 import ./engine { Engine }
 import ./ledger { is_filled }
 import ./market { OrderId, Price, Side, Trade }
-import ./rules { is_better, is_fairly_served, others, traded_by }
+import ./rules { deal_of, is_better, is_fairly_served, others, traded_by }
 
 // Every other order has filled by just what it traded, and is otherwise unchanged. None has been
 // lost or made up.
@@ -45,6 +45,11 @@ pub spec fn took_best_prices(now: Engine, side: Side, trades: [Trade]) -> Bool {
     }
 }
 
+// The trades came to just what this side would have quoted for that quantity.
+pub spec fn paid_as_quoted(was: Engine, side: Side, trades: [Trade]) -> Bool {
+  deal_of(trades) == was.ladder(side).best_deal(deal_of(trades).quantity, :with_hidden)
+}
+
 // At each of this side's prices, the trades were in queue order.
 pub spec fn served_each_queue(now: Engine, was: Engine, side: Side, trades: [Trade]) -> Bool {
   every price: Price {
@@ -58,6 +63,7 @@ pub spec fn has_traded_fairly(now: Engine, was: Engine, id: OrderId, trades: [Tr
   has_settled(now, was, id, trades)
     and has_agreed_prices(now, id, trades)
     and took_best_prices(now, side.opposite(), trades)
+    and paid_as_quoted(was, side.opposite(), trades)
     and served_each_queue(now, was, side.opposite(), trades)
 }
 

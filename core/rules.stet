@@ -117,6 +117,15 @@ pub spec fn deal_at(price: Int, quantity: Int) -> Deal {
   Deal { quantity, cost: quantity * price, last_price: price }
 }
 
+// What some trades come to.
+pub spec fn deal_of(trades: [Trade]) -> Deal {
+  Deal {
+    quantity: trades.sum(trade => trade.quantity),
+    cost: trades.sum(trade => trade.quantity * trade.price),
+    last_price: trades.last()?.price,
+  }
+}
+
 // This deal, and then another.
 pub spec fn Deal.then(self, next: Deal) -> Deal {
   Deal {

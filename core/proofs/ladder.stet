@@ -26,3 +26,31 @@ proof fn levels_in_order(ladder: Ladder) {
 
   prove sorted.is_ascending(all)
 }
+
+// What some trades come to, once more have been made at one price.
+proof fn deal_after_one_price(trades: [Trade], earlier: [Trade], price: Int) {
+  require trades.size > earlier.size and trades[..earlier.size] == earlier
+
+  spec later = trades[earlier.size..]
+
+  require every trade in later { trade.price == price }
+
+  claim deal_of(trades) == deal_of(earlier).then(deal_at(price, later.sum(trade => trade.quantity)))
+
+  cost_at_one_price(later, price)
+  prove trades == earlier + later
+}
+
+proof fn cost_at_one_price(trades: [Trade], price: Int) {
+  require every trade in trades { trade.price == price }
+  claim trades.sum(trade => trade.quantity * trade.price)
+    == trades.sum(trade => trade.quantity) * price
+}
+
+// A change to the last level leaves the others where they are.
+proof fn replacing_last(all: [Entry<Int, Level>], entry: Entry<Int, Level>) {
+  require sorted.is_ascending(all) and all.last()?.key == entry.key
+  claim identical(sorted.with_entry(all, entry), all[..all.size - 1] + [entry])
+
+  sorted.ranges_resume_at_entry(all, all.size - 1)
+}
