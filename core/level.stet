@@ -4,8 +4,10 @@ part proofs/level
 
 import ./chain { Chain, Link, Slot, index_of }
 import ./market { DepthLevel, OrderId, Price, Quantity, QueuePosition, Trade }
-import ./resting { Resting, slices }
-import ./rules { Queued, given, has_no_newcomer, held, is_in_queue_order, keeps_waiting }
+import ./resting { Resting, one_more_slice, slices, trading_into_slice }
+import ./rules {
+  Queued, after_serving, given, has_no_newcomer, held, in_slot, is_in_queue_order, keeps_waiting,
+}
 
 pub type Level {
   pub readonly price: Price,
@@ -111,6 +113,7 @@ pub fn Level.trade(
     held(@orders(), id) + given(trades[start..], @price, id) == held(was, id)
   }
 
+  claim @orders() == after_serving(was, result)
   claim has_no_newcomer(@orders(), was)
   claim is_in_queue_order(trades[start..], was)
   claim keeps_waiting(@orders(), was, trades.size - start)
@@ -122,9 +125,18 @@ pub fn Level.trade(
   // This many orders have traded, and the next to trade is at this position.
   spec var done = 0
   spec var at = 0
+
+  // Those that have traded and aren't finished have stayed ahead, or else gone behind.
+  spec var ahead: [Queued] = []
+  spec var behind: [Queued] = []
+  proof skipping_rounds(was, rounds, left_in_last_round)
   while left > 0 {
     invariant 0 <= at <= done <= was.size and at + was.size - done <= @orders().size
     invariant every i in done..was.size { @orders()[at + i - done] == was[i] }
+    invariant @orders() == ahead + was[done..] + behind and ahead.size == at
+    invariant at == 0 or left_in_last_round == 0
+    invariant after_serving(was, traded)
+      == after_serving(ahead + after_rounds(was[done..], rounds) + behind, left_in_last_round)
     invariant done == was.size or slot == was[done].slot
     invariant rounds > 0
       or at == 0
@@ -162,6 +174,11 @@ pub fn Level.trade(
     keeps_place = from_last_round < last_slice
     @fill(slot, quantity, keeps_place)
 
+    proof one_visit(ahead, was[done..], behind, rounds, left_in_last_round)
+    spec rest = after_giving(was[done], quantity)
+    spec ahead = if keeps_place { ahead + rest } else { ahead }
+    spec behind = if keeps_place { behind } else { behind + rest }
+
     left -= quantity
     left_in_last_round -= from_last_round
     slot = next
@@ -169,6 +186,8 @@ pub fn Level.trade(
     spec at += Int(keeps_place)
   }
 
+  proof nothing_served(@orders())
+  proof no_rounds(was[done..])
   traded
 }
 
@@ -181,6 +200,10 @@ fn Level.fill(edit self, slot: Slot, quantity: Quantity, keeps_place: Bool) {
   claim every id: Int {
     held(@orders(), id) == held(was, id) - (if id == was[at].item.id { Int(quantity) } else { 0 })
   }
+
+  spec rest = after_giving(was[at], quantity)
+  claim @orders()
+    == if keeps_place { was[..at] + rest + was[at + 1..] } else { was[..at] + was[at + 1..] + rest }
 
   claim has_no_newcomer(@orders(), was)
   claim @orders().size >= was.size - 1 + Int(keeps_place)

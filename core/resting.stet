@@ -1,5 +1,7 @@
 // An order in a queue. It shows a slice of at most `peak`, and when that has traded, the next one.
 
+part proofs/resting
+
 import ./market { OrderId, Peak, Quantity, plain_peak }
 
 pub type Resting {
@@ -19,6 +21,20 @@ pub fn Resting.new(id: OrderId, quantity: Quantity, peak: Peak) -> Resting {
   proved require quantity >= 1
 
   Resting { id, peak, visible: min(quantity, peak), remaining: quantity }
+}
+
+// The order once less than all that it shows has traded.
+pub spec fn Resting.within_slice(self, traded: Int) -> Resting {
+  require 0 <= traded < @visible
+
+  Resting { ..self, visible: @visible - traded, remaining: @remaining - traded }
+}
+
+// The order once all that it shows has traded, or none if that finished it.
+pub spec fn Resting.next_slice(self) -> Resting? {
+  hidden = @remaining - @visible
+  if hidden == 0 { return none }
+  Resting { ..self, visible: min(@peak, hidden), remaining: hidden }
 }
 
 // The quantity in an order's next `count` slices, starting with the current one.

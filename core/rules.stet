@@ -1,6 +1,6 @@
 // The terms in which the book's claims are written. None of this is compiled.
 
-import ./chain { Link }
+import ./chain { Link, Slot }
 import ./market { Counting, Quote, Side, Status, Trade }
 import ./resting { Resting }
 
@@ -78,6 +78,28 @@ pub spec fn keeps_waiting(queue: [Queued], earlier: [Queued], served: Int) -> Bo
         and queue.size > 0
         and queue[0].item.id == earlier[served - 1].item.id
         and earlier[served..].is_prefix_of(queue[1..])))
+}
+
+// A queue once some quantity has traded, a slice at a time. The front order gives what it shows. If
+// that's all gone and it has more, it goes to the back to show its next slice.
+pub spec fn after_serving(queue: [Queued], quantity: Int) -> [Queued] {
+  opaque
+
+  decreases max(quantity, 0)
+
+  if quantity <= 0 or queue.is_empty() { return queue }
+  front = queue[0]
+  if quantity < front.item.visible {
+    return in_slot(front.slot, front.item.within_slice(quantity)) + queue[1..]
+  }
+
+  behind = in_slot(front.slot, front.item.next_slice())
+  after_serving(queue[1..] + behind, quantity - front.item.visible)
+}
+
+// A queue of one order, or of none.
+pub spec fn in_slot(slot: Slot, order: Resting?) -> [Queued] {
+  if order is some(item) { [Link { slot, item }] } else { [] }
 }
 
 pub spec fn at_price(trades: [Trade], price: Int) -> [Trade] {
