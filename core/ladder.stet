@@ -10,8 +10,8 @@ import ./market {
 }
 import ./resting { Resting }
 import ./rules {
-  Deal, Queued, at_price, counted, deal_at, deal_of, given, has_no_newcomer, held, is_better,
-  is_fairly_served, is_in_queue_order, keeps_waiting, no_deal,
+  Deal, Queued, after_serving, at_price, counted, deal_at, deal_of, given, has_no_newcomer, held,
+  is_better, is_fairly_served, is_in_queue_order, keeps_waiting, no_deal,
 }
 
 pub type Ladder { pub readonly side: Side, levels: SortedMap<Int, Level> }
@@ -236,6 +236,7 @@ fn Ladder.trade_at(
     held(@queue(price), id) + given(trades[start..], price, id) == held(was, id)
   }
 
+  claim @queue(price) == after_serving(was, result)
   claim has_no_newcomer(@queue(price), was)
   claim is_in_queue_order(trades[start..], was)
   claim keeps_waiting(@queue(price), was, trades.size - start)

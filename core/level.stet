@@ -186,7 +186,6 @@ pub fn Level.trade(
     spec at += Int(keeps_place)
   }
 
-  proof nothing_served(@orders())
   proof no_rounds(was[done..])
   traded
 }

@@ -4,7 +4,7 @@
 import ./engine { Engine }
 import ./ledger { is_filled }
 import ./market { OrderId, Price, Side, Trade }
-import ./rules { deal_of, is_better, is_fairly_served, others, traded_by }
+import ./rules { deal_of, given, held, is_better, is_fairly_served, others, traded_by }
 
 // Every other order has filled by just what it traded, and is otherwise unchanged. None has been
 // lost or made up.
@@ -50,10 +50,15 @@ pub spec fn paid_as_quoted(was: Engine, side: Side, trades: [Trade]) -> Bool {
   deal_of(trades) == was.ladder(side).best_deal(deal_of(trades).quantity, :with_hidden)
 }
 
-// At each of this side's prices, the trades were in queue order.
+// At each of this side's prices, the trades were in queue order, and left the queue just as trading
+// a slice at a time would. Each order gave what it has lost by that.
 pub spec fn served_each_queue(now: Engine, was: Engine, side: Side, trades: [Trade]) -> Bool {
   every price: Price {
     is_fairly_served(now.ladder(side).queue(price), was.ladder(side).queue(price), trades, price)
+      and every id: OrderId {
+        given(trades, price, id)
+          == held(was.ladder(side).queue(price), id) - held(now.ladder(side).queue(price), id)
+      }
   }
 }
 

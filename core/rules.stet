@@ -86,6 +86,7 @@ pub spec fn after_serving(queue: [Queued], quantity: Int) -> [Queued] {
   opaque
 
   decreases max(quantity, 0)
+  claim if quantity == 0 { result == queue }
 
   if quantity <= 0 or queue.is_empty() { return queue }
   front = queue[0]
@@ -114,7 +115,9 @@ pub spec fn is_fairly_served(
   price: Int,
 ) -> Bool {
   here = at_price(trades, price)
-  is_in_queue_order(here, earlier) and keeps_waiting(queue, earlier, here.size)
+  is_in_queue_order(here, earlier)
+    and keeps_waiting(queue, earlier, here.size)
+    and queue == after_serving(earlier, here.sum(trade => trade.quantity))
 }
 
 // A queue without one of its orders.

@@ -51,6 +51,26 @@ test "an order then gets just what it was quoted" (steps: List<Step>, side: Side
   expect receipt.trades.sum(trade => trade.price * trade.quantity) == quote.cost
 }
 
+test "an order trades as soon as what's shown ahead of it has, and no sooner" (steps: List<Step>) {
+  var pair = Pair {}
+  for step in steps { pair.take_step(step) }
+
+  for id in 1..=pair.model.order_count() {
+    position = pair.book.queue_position(id) else continue
+    own = pair.book.status(id) else panic("order {id} was lost")
+    if pair.book.depth(own.side, 1)[0].price != own.price { continue }
+
+    var book = copy pair.book
+    taker = Order {
+      side: own.side.opposite(),
+      price: own.price,
+      quantity: position.visible_ahead + 1,
+    }
+
+    expect book.submit(taker).trades.first_where(trade => trade.maker == id)?.quantity == 1
+  }
+}
+
 // Generated lists are short, so this builds up long queues, by mostly keeping the sides apart.
 test "the book agrees with the model over a long day" {
   var pair = Pair {}, rng = random.new(u64(each(0..8)))

@@ -32,8 +32,6 @@ spec fn after_rounds(queue: [Queued], rounds: Int) -> [Queued] {
   in_slot(front.slot, front.item.after_slices(rounds)) + after_rounds(queue[1..], rounds)
 }
 
-proof fn nothing_served(queue: [Queued]) { claim after_serving(queue, 0) == queue }
-
 proof fn no_rounds(queue: [Queued]) { claim after_rounds(queue, 0) == queue }
 
 // An order at the front gives its slice of a round, and goes to the back.
@@ -120,7 +118,6 @@ proof fn one_visit(ahead: [Queued], waiting: [Queued], behind: [Queued], rounds:
   one_more_slice(order, rounds)
   if left < slice {
     trading_into_slice(order, rounds, left)
-    nothing_served(ahead + rest + later + behind)
     if left == 0 {
       prove rest == front
     } else {
