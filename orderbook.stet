@@ -61,14 +61,22 @@ export fn Book.new() -> Book {
 export fn Book.submit(edit self, order: Order) -> Receipt fails Refusal {
   spec available = (old @engine).ladder(order.side.opposite()).available(order.price)
   spec is_all_or_none = order.terms is :fill_or_kill
-  claim fails
-    == (order.quantity < 1
-      or (order.terms is :iceberg(shown) and shown < 1)
-      or (not is_all_or_none
-        and (old self).total_at(order.side, order.price) + order.quantity > Int.max_value()))
+  spec has_bad_peak = order.terms is :iceberg(shown) and shown < 1
+  spec would_overflow = not is_all_or_none
+    and (old self).total_at(order.side, order.price) + order.quantity > Int.max_value()
+  claim fails == (order.quantity < 1 or has_bad_peak or would_overflow)
+  claim succeeds
+    or (fails :quantity_not_positive and order.quantity < 1)
+    or (fails :peak_not_positive and has_bad_peak)
+    or (fails :too_large and would_overflow)
   claim if fails { identical(self, old self) }
   claim if succeeds {
     (old self).status(result.id) is none and @status(result.id) == result.status
+  }
+
+  // Orders are numbered from 1, with no gaps.
+  claim if succeeds {
+    result.id == 1 or (old self).status(result.id - 1) is not none
   }
 
   claim if succeeds {
@@ -132,6 +140,12 @@ export fn Book.amend(edit self, id: OrderId, price: Price, remaining: Int) -> Re
           + remaining
           - (if price == was.price { Int(was.remaining) } else { 0 })
         <= Int.max_value())
+  claim succeeds or match (old self).status(id)?.remaining {
+    none => fails :unknown_order
+    some(0) => fails :order_finished
+    some(_) => if remaining < 1 { fails :quantity_not_positive } else { fails :too_large }
+  }
+
   claim if fails { identical(self, old self) }
   claim if succeeds { result.id == id and @status(id) == result.status }
   claim if succeeds and (old self).status(id) is some(was) {
@@ -186,7 +200,7 @@ export fn Book.cancel(edit self, id: OrderId) -> Quantity fails Refusal {
       and @status(id) is some(now)
       and is_amended(now, was, was.price, 0, 0)
   } else {
-    fails and identical(self, old self)
+    fails :unknown_order and identical(self, old self)
   }
 
   claim @engine.ledger.differs_only_at(old @engine.ledger, id)
@@ -247,6 +261,7 @@ export fn Book.quote(self, side: Side, quantity: Int, counting: Counting) -> Quo
   spec deal = @engine.ladder(side.opposite()).best_deal(quantity, counting)
   claim succeeds == (quantity >= 1 and deal.is_quotable())
   claim if succeeds { deal.is_quoted_by(result) }
+  claim succeeds or if quantity < 1 { fails :quantity_not_positive } else { fails :too_large }
 
   if quantity < 1 { fail :quantity_not_positive }
   @engine.ladder(side.opposite()).quote(quantity, counting) else fail :too_large
