@@ -52,6 +52,7 @@ spec fn Book.total_at(self, side: Side, price: Price) -> Int {
 spec fn Book.peak(self, id: OrderId) -> Int { @engine.ledger.get(id)?.peak else 0 }
 
 export fn Book.new() -> Book {
+  claim terminates
   claim every id: OrderId { result.status(id) is none }
 
   Book { engine: Engine.new() }
@@ -59,6 +60,7 @@ export fn Book.new() -> Book {
 
 // Trades a new order with those that it meets, and queues what's left of it.
 export fn Book.submit(edit self, order: Order) -> Receipt fails Refusal {
+  claim terminates
   spec available = (old @engine).ladder(order.side.opposite()).available(order.price)
   spec is_all_or_none = order.terms is :fill_or_kill
   spec has_bad_peak = order.terms is :iceberg(shown) and shown < 1
@@ -131,6 +133,7 @@ export fn Book.submit(edit self, order: Order) -> Receipt fails Refusal {
 // stays and its size doesn't grow. Otherwise it trades and queues as a new order would.
 export fn Book.amend(edit self, id: OrderId, price: Price, remaining: Int) -> Receipt
     fails Refusal {
+  claim terminates
   claim succeeds
     == ((old self).status(id) is some(was)
       and was.remaining > 0
@@ -194,6 +197,7 @@ export fn Book.amend(edit self, id: OrderId, price: Price, remaining: Int) -> Re
 // Cancels all that remains of an order, and returns how much that was. A trader can't know that an
 // order has just filled, so canceling a finished one isn't refused, and returns 0.
 export fn Book.cancel(edit self, id: OrderId) -> Quantity fails Refusal {
+  claim terminates
   claim if (old self).status(id) is some(was) {
     succeeds
       and result == was.remaining
@@ -217,6 +221,7 @@ export fn Book.cancel(edit self, id: OrderId) -> Quantity fails Refusal {
 
 // Returns where an order stands, even a finished one, or none if there has been no such order.
 export fn Book.status(self, id: OrderId) -> Status? {
+  claim terminates
   claim if result is some(order) {
     order.quantity == order.filled + order.canceled + order.remaining
   }
@@ -226,6 +231,7 @@ export fn Book.status(self, id: OrderId) -> Status? {
 
 // Returns where an order is in the queue at its price, or none if it isn't resting.
 export fn Book.queue_position(self, id: OrderId) -> QueuePosition? {
+  claim terminates
   claim (result is not none) == (@status(id) is some(status) and status.remaining > 0)
   claim if result is some(position) and @status(id) is some(status) {
     queue = @queue(status.side, status.price)
@@ -251,6 +257,7 @@ export fn Book.queue_position(self, id: OrderId) -> QueuePosition? {
 
 // Returns the best `count` prices on one side, best first, or all of them if there are fewer.
 export fn Book.depth(self, side: Side, count: Int) -> List<DepthLevel> {
+  claim terminates
   claim @engine.ladder(side).has_depth(result, count)
 
   @engine.ladder(side).depth(count)
@@ -258,6 +265,7 @@ export fn Book.depth(self, side: Side, count: Int) -> List<DepthLevel> {
 
 // Returns what it would cost to buy `quantity` now, or what selling it would bring.
 export fn Book.quote(self, side: Side, quantity: Int, counting: Counting) -> Quote fails Refusal {
+  claim terminates
   spec deal = @engine.ladder(side.opposite()).best_deal(quantity, counting)
   claim succeeds == (quantity >= 1 and deal.is_quotable())
   claim if succeeds { deal.is_quoted_by(result) }
