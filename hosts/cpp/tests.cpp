@@ -92,6 +92,46 @@ static void resting_orders_have_a_position() {
   CHECK(!book.queue_position(id));
 }
 
+// No number here fits in 32 bits or in a double, so none can be narrowed on its way in or out.
+static void numbers_keep_all_64_bits() {
+  constexpr Price price = INT64_MIN + 1;
+  constexpr Quantity lot = (Quantity{1} << 60) + 1;
+  Book book;
+  OrderId shown = book.submit(Side::sell, price, 2 * lot).id;
+  OrderId hidden = book.submit(Side::sell, price, 4 * lot, iceberg(lot)).id;
+  DepthLevel best = book.depth(Side::sell, std::int64_t{1} << 32)[0];
+  CHECK(best.price == price && best.visible == 3 * lot);
+  CHECK(book.queue_position(hidden)->visible_ahead == 2 * lot);
+  CHECK(book.queue_position(hidden)->visible == lot);
+
+  Quote one = book.quote(Side::buy, 1, Counting::with_hidden);
+  CHECK(one.cost == price && one.worst_price == price);
+  CHECK(refusal_of([&] { book.quote(Side::buy, 2, Counting::with_hidden); }) == Refusal::too_large);
+
+  Receipt bid = book.submit(Side::buy, INT64_MAX, lot, fill_or_kill());
+  CHECK(bid.status.price == INT64_MAX && bid.status.quantity == lot && bid.status.filled == lot);
+  CHECK(bid.trades[0].price == price && bid.trades[0].quantity == lot);
+  CHECK(book.cancel(shown) == lot && book.status(shown)->canceled == lot);
+
+  Status moved = book.amend(hidden, price + 1, 3 * lot).status;
+  CHECK(moved.price == price + 1 && moved.remaining == 3 * lot);
+  book.amend(hidden, 1, 3 * lot);
+  CHECK(book.quote(Side::buy, 2 * lot, Counting::with_hidden).quantity == 2 * lot);
+
+  OrderId stranger = hidden + (OrderId{1} << 32);
+  CHECK(!book.status(stranger) && !book.queue_position(stranger));
+  CHECK(refusal_of([&] { book.cancel(stranger); }) == Refusal::unknown_order);
+  CHECK(refusal_of([&] { book.amend(stranger, 1, 1); }) == Refusal::unknown_order);
+}
+
+static void a_moved_book_keeps_its_orders() {
+  Book first, last;
+  first.submit(Side::sell, 100, 7);
+  last.submit(Side::sell, 200, 9);
+  last = Book(std::move(first));
+  CHECK(last.depth(Side::sell).size() == 1 && last.cancel(1) == 7);
+}
+
 static void books_and_receipts_can_move() {
   std::vector<Receipt> receipts;
   {
@@ -115,6 +155,8 @@ int main() {
   fill_or_kill_is_all_or_nothing();
   quotes_give_a_cost();
   resting_orders_have_a_position();
+  numbers_keep_all_64_bits();
+  a_moved_book_keeps_its_orders();
   books_and_receipts_can_move();
   std::puts("The C++ tests passed.");
 }
