@@ -38,7 +38,6 @@ proof fn deal_after_one_price(trades: [Trade], earlier: [Trade], price: Int) {
   claim deal_of(trades) == deal_of(earlier).then(deal_at(price, later.sum(trade => trade.quantity)))
 
   cost_at_one_price(later, price)
-  prove trades == earlier + later
 }
 
 proof fn cost_at_one_price(trades: [Trade], price: Int) {

@@ -43,16 +43,6 @@ proof fn one_turn(link: Queued, rounds: Int, rest: [Queued], more: Int) {
   claim slice >= 0
   claim after_serving(in_slot(link.slot, order.after_slices(rounds)) + rest, slice + more)
     == after_serving(rest + in_slot(link.slot, order.after_slices(rounds + 1)), more)
-
-  one_more_slice(order, rounds)
-  spec queue = in_slot(link.slot, order.after_slices(rounds)) + rest
-  if order.after_slices(rounds) is some(now) {
-    prove queue[0] == Link { slot: link.slot, item: now } and queue[1..] == rest
-    prove after_serving(queue, slice + more)
-        == after_serving(rest + in_slot(link.slot, now.next_slice()), more) by {
-      unfold after_serving(queue, slice + more)
-    }
-  }
 }
 
 // Each order in turn does that.
@@ -71,11 +61,6 @@ proof fn one_round(queue: [Queued], rounds: Int, behind: [Queued], more: Int) {
     one_round(rest, rounds, behind + moved, more)
     spec later = all_slices(rest, rounds + 1) - all_slices(rest, rounds) + more
     one_turn(front, rounds, after_rounds(rest, rounds) + behind, later)
-    prove after_rounds(queue, rounds) + behind
-      == in_slot(front.slot, front.item.after_slices(rounds))
-        + (after_rounds(rest, rounds) + behind)
-    prove behind + after_rounds(queue, rounds + 1)
-      == behind + moved + after_rounds(rest, rounds + 1)
   }
 }
 
@@ -114,22 +99,14 @@ proof fn one_visit(ahead: [Queued], waiting: [Queued], behind: [Queued], rounds:
     }
 
   spec front = in_slot(waiting[0].slot, order.after_slices(rounds))
-  prove after_rounds(waiting, rounds) == front + later
   one_more_slice(order, rounds)
   if left < slice {
     trading_into_slice(order, rounds, left)
-    if left == 0 {
-      prove rest == front
-    } else {
-      spec queue = front + later + behind
-      prove queue[0] == front[0] and queue[1..] == later + behind
-      prove after_serving(queue, left) == rest + later + behind by {
-        unfold after_serving(queue, left)
-      }
-    }
+    if left == 0 { prove rest == front }
   } else {
-    if order.after_slices(rounds + 1) is not none { trading_into_slice(order, rounds + 1, 0) }
     prove rest == in_slot(waiting[0].slot, order.after_slices(rounds + 1))
+
+    // It gives its whole slice of the last round, which is an ordinary turn.
     one_turn(waiting[0], rounds, later + behind, left - slice)
   }
 }

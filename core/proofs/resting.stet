@@ -24,6 +24,4 @@ pub proof fn trading_into_slice(order: Resting, count: Int, part: Int) {
   require count >= 0 and order.after_slices(count) is some(now) and 0 <= part < now.visible
   claim order.after_trading(slices(order, count) + part)
     == order.after_slices(count)?.within_slice(part)
-
-  prove count < 1 or ((count - 1) * order.peak + part) % order.peak == part
 }
