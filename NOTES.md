@@ -10,8 +10,9 @@
 3. **Nobody jumps the queue.** Equal prices trade in queue order, and increasing an order's size sends it to the back.
 4. **Orders that meet always trade,** so the best bid is always below the best offer.
 5. **An order that demands a complete fill gets all of it or none.**
-6. **What's hidden stays hidden.** Depth and queue positions count only the quantity that orders show.
+6. **What's hidden stays hidden.** Depth and queue positions count only the quantity that orders show, and a plain order shows all that remains of it, however large.
 7. **A refused request changes nothing.**
+8. **A quote is what the trades would come to,** if it counts hidden quantity and nothing changes in between.
 
 ## Other rules
 - A book numbers the orders that it accepts from 1. It knows nothing of traders, so a trader can trade with itself.

@@ -53,21 +53,25 @@ Prices and quantities are 64-bit integers. A bad request throws `Refused`, and c
 On a mix of five million orders, cancellations and amendments, a request takes about 90 ns. `queue_position` takes a step for each order that's ahead. A book keeps 64 bytes for every order that it has accepted, even a finished one, and running out of memory ends the process.
 
 ## What's proved
-These hold for every sequence of requests. The claims are on the calls in orderbook.stet, in terms that core/promises.stet and core/rules.stet define.
+These hold for every sequence of requests, with any 64-bit prices and quantities. The claims are on the calls in orderbook.stet, in terms that spec functions in core/ define, mostly in promises.stet and rules.stet.
 - Every order's quantity is what has filled, plus what was canceled, plus what remains. The queues hold exactly what remains. A trade fills both of its orders by its quantity, and nothing else fills an order.
 - Better prices trade first. A trade is between a buyer and a seller, at the resting order's price, and within the other's limit.
 - At one price, an order trades only if those ahead of it gave all that they showed, and gives hidden quantity only if everyone did. The orders that didn't trade stay in order.
-- A new order joins the back of its queue, and so does one that grows or moves. One that shrinks keeps its place.
+- What each order gives, where it then stands and what it shows are just as if its queue had traded one slice at a time. When an iceberg's slice has traded, it goes to the back and shows its peak, or all that remains if that's less.
+- A new order joins the back of its queue and shows a full slice, and so does one that grows or moves. One that shrinks keeps its place, and gives up what it hides first.
+- A plain order always shows all that remains of it, and an iceberg never shows more than its peak. Depth and queue positions count just what the orders show.
 - The best bid is always below the best offer.
 - An order that demands a complete fill gets one if there's enough within its limit, and otherwise makes no trade and is canceled.
-- Depth and queue positions count just what the orders show, and an iceberg never shows more than its peak.
-- An order, an amendment or a cancellation is refused only for the reasons in NOTES.md, and then changes nothing.
-- No price, quantity or cost overflows, and no index is out of range. Counts of orders and prices, whose limits are far beyond any memory, are checked at run time.
+- A quote gives the quantity, cost and last price of the best that's on the other side, counting hidden quantity only if it's asked to. An order's trades come to exactly what a quote with hidden quantity would just have given, for as much as the order filled.
+- A request or a quote is refused only for the reasons in NOTES.md, names one that applies, and changes nothing. Accepted orders are numbered from 1, with no gaps.
+- Every call finishes. No price, quantity or cost overflows, and no index is out of range.
+
+The proofs stop at the library's C functions. They take the compiler and the claims of Stet's SortedMap on trust, and suppose that memory doesn't run out. Counts of orders and prices, whose limits are far beyond any memory, are checked at run time.
 
 ## What's only tested
-- Just how much an order shows, how hidden quantity is shared among icebergs, and where an iceberg goes once its slice has traded.
-- Quotes, and which reason a refusal gives.
-- That each call finishes, and how fast.
-- The C++ class in hosts/cpp/orderbook.hpp.
+- Which reason a new order is refused for, if several apply.
+- That an order whose limit is a quote's worst price fills all that was quoted.
+- How long a call takes. test/hosts.sh prints the times for a million orders in one queue and a million prices, but doesn't hold them to a limit.
+- The C++ class in hosts/cpp/orderbook.hpp, including that it passes all 64 bits of each number, and that threads can read a book together. test/hosts.sh runs its tests under sanitizers, and the simulator.
 
-The first two are compared with a plain model that trades one unit at a time (tests/), apart from the refusal of totals that are too large, which has worked examples. test/hosts.sh runs the C++ tests under sanitizers, the simulator, and loads of a million orders in one queue and a million prices.
+In case a claim says the wrong thing, tests/ also compares every call's answer with a plain model that shares no logic with the book. It does so on a small crowded market, on ordinary lots, at the edges of 32 and 64 bits, on 1,500 prices and on a queue of 1,500 orders.

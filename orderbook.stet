@@ -104,7 +104,7 @@ export fn Book.submit(edit self, order: Order) -> Receipt fails Refusal {
     has_traded_fairly(@engine, old @engine, result.id, result.trades)
   }
 
-  // Nobody pays more than they were just quoted, or gets less.
+  // Nobody pays or receives anything but what they were just quoted.
   claim if succeeds
       and (old self).quote(order.side, result.status.filled, :with_hidden) returns quote {
     deal_of(result.trades).is_quoted_by(quote)
