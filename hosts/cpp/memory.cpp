@@ -1,5 +1,8 @@
 // Counts the bytes that the built library holds, and checks them against what README.md allows.
+#include <algorithm>
+#include <random>
 #include <unordered_map>
+#include <vector>
 
 #include "check.hpp"
 #include "orderbook.hpp"
@@ -46,8 +49,73 @@ static void orders_that_move_on_leave_no_memory_behind() {
   CHECK(2 * count * 64 <= heap::held && heap::held <= 2 * count * 256);
 }
 
+// The most orders and prices that one side has had at once.
+struct Busiest {
+  std::int64_t orders = 0, prices = 0;
+
+  void note(const Depth& depth) {
+    std::int64_t resting = 0;
+    for (const DepthLevel& level : depth) resting += level.orders;
+    orders = std::max(orders, resting);
+    prices = std::max<std::int64_t>(prices, depth.size());
+  }
+
+  std::int64_t bytes() const { return 48 * orders + 56 * prices; }
+};
+
+// A crowd goes from price to price, by every means there is, and leaves stragglers where it was.
+static void memory_stays_in_proportion_to_the_orders(int seed) {
+  std::mt19937_64 random(seed);
+  auto draw = [&](int choices) { return int(random() % choices); };
+  Book book;
+  OrderId accepted = 0;
+  Busiest bids, offers;
+  std::vector<OrderId> crowd(1 + draw(300));
+  int prices = 1 + draw(600), spread = 1 + draw(3), rarity = 1 << draw(9);
+  auto submit = [&](Side side, Price price, Terms terms) {
+    return accepted = book.submit(side, price, 1 + draw(9), terms).id;
+  };
+  auto check = [&] {
+    bids.note(book.depth(Side::buy));
+    offers.note(book.depth(Side::sell));
+
+    // A list may have room for twice what it holds, and a few small ones round that up.
+    CHECK(heap::held <= 2 * (64 * accepted + bids.bytes() + offers.bytes()) + 2048);
+  };
+
+  for (int move = 0; move < 40; move++) {
+    Price center = 1 + draw(prices);
+    auto price_for = [&](Side side) {
+      return side == Side::buy ? -center - draw(spread) : center + draw(spread);
+    };
+    for (OrderId& id : crowd) {
+      Side side = id == 0 ? Side(draw(2)) : book.status(id)->side;
+      Side other = side == Side::buy ? Side::sell : Side::buy;
+      if (id != 0 && draw(rarity) == 0) {
+        switch (draw(3)) {
+          case 0: book.cancel(id); break;
+          case 1: submit(side, price_for(side), plain()); break;
+          case 2: submit(other, price_for(side), fill_or_kill()); break;
+        }
+        check();
+      }
+
+      if (id != 0 && book.status(id)->remaining > 0) {
+        book.amend(id, price_for(side), 1 + draw(9));
+      } else {
+        id = submit(side, price_for(side), draw(2) == 0 ? plain() : iceberg(2));
+      }
+      check();
+    }
+
+    for (Side side : {Side::buy, Side::sell}) submit(side, price_for(side), plain());
+    check();
+  }
+}
+
 int main() {
   orderbook_use_allocator(&heap::allocator);
+  for (int seed = 0; seed < 100; seed++) memory_stays_in_proportion_to_the_orders(seed);
   orders_that_move_on_leave_no_memory_behind();
   CHECK(heap::held == 0);
 }
