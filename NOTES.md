@@ -13,6 +13,7 @@
 6. **What's hidden stays hidden.** Depth and queue positions count only the quantity that orders show, and a plain order shows all that remains of it, however large.
 7. **A refused request changes nothing.**
 8. **A quote is what the trades would come to,** if it counts hidden quantity and nothing changes in between.
+9. **A book's memory stays in proportion to its orders,** however often they're amended.
 
 ## Other rules
 - A book numbers the orders that it accepts from 1. It knows nothing of traders, so a trader can trade with itself.

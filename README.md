@@ -50,7 +50,9 @@ For a small simulator with traders and a chart, build hosts/cpp/simulator.cpp in
 
 Prices and quantities are 64-bit integers. A bad request throws `Refused`, and changes nothing. Several threads may read a book at once, but a change needs it to itself. NOTES.md has the finer rules.
 
-On a mix of five million orders, cancellations and amendments, a request takes about 90 ns. `queue_position` takes a step for each order that's ahead. A book keeps 64 bytes for every order that it has accepted, even a finished one, and running out of memory ends the process.
+On a mix of five million orders, cancellations and amendments, a request takes about 90 ns. `queue_position` takes a step for each order that's ahead.
+
+A book keeps 64 bytes for every order that it has accepted, even a finished one. Each side also keeps room for the most that it has held at once, at 48 bytes an order and 56 a price. Spare room can double all of that, and where prices have thinned out, each can take about 500 bytes. Running out of memory ends the process.
 
 ## What's proved
 These hold for every sequence of requests, with any 64-bit prices and quantities. The claims are on the calls in orderbook.stet, in terms that spec functions in core/ define, mostly in promises.stet and rules.stet.
@@ -72,6 +74,7 @@ The proofs stop at the library's C functions. They take the compiler and the cla
 - Which reason a new order is refused for, if several apply.
 - That an order whose limit is a quote's worst price fills all that was quoted.
 - How long a call takes. test/hosts.sh prints the times for a million orders in one queue and a million prices, but doesn't hold them to a limit.
+- How much memory a book holds. test/hosts.sh counts it after every request, on days when up to 300 orders keep changing their prices.
 - The C++ class in hosts/cpp/orderbook.hpp, including that it passes all 64 bits of each number, and that threads can read a book together. test/hosts.sh runs its tests under sanitizers, and the simulator.
 
 In case a claim says the wrong thing, tests/ also compares every call's answer with a plain model that shares no logic with the book. It does so on a small crowded market, on ordinary lots, at the edges of 32 and 64 bits, on 1,500 prices and on a queue of 1,500 orders.

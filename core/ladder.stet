@@ -3,7 +3,7 @@
 part proofs/ladder
 
 import sorted { Entry, SortedMap }
-import ./chain { Link, Slot, has_distinct_slots, index_of }
+import ./chain { Link, Pool, Slot, has_distinct_slots, index_of }
 import ./level { Level }
 import ./market {
   Counting, DepthLevel, OrderId, Price, Quantity, QueuePosition, Quote, Side, Trade,
@@ -14,11 +14,12 @@ import ./rules {
   is_better, is_fairly_served, is_in_queue_order, keeps_waiting, no_deal,
 }
 
-pub type Ladder { pub readonly side: Side, levels: SortedMap<Int, Level> }
+pub type Ladder { pub readonly side: Side, levels: SortedMap<Int, Level>, pool: Pool<Resting> }
   claim @levels.is_valid()
   claim every entry in @levels.entries() {
     entry.key == rank(@side, entry.value.price) and entry.value.total > 0
   }
+  claim every entry in @levels.entries() { entry.value.is_in(@pool) }
 
 // The orders at a price, from front to back.
 pub spec fn Ladder.queue(self, price: Price) -> [Queued] {
@@ -50,7 +51,7 @@ fn rank(side: Side, price: Price) -> Int {
 pub fn Ladder.new(side: Side) -> Ladder {
   claim result.side == side and every price: Price { result.queue(price).is_empty() }
 
-  Ladder { side, levels: SortedMap.new() }
+  Ladder { side, levels: SortedMap.new(), pool: Pool.new() }
 }
 
 // Returns all that rests at a price, including what's hidden.
@@ -67,7 +68,7 @@ pub fn Ladder.position(self, price: Price, slot: Slot) -> QueuePosition {
   claim result.visible_ahead == @queue(price)[..at].sum(link => link.item.visible)
 
   level = @levels.get(rank(@side, price)) else never
-  level.position(slot)
+  level.position(@pool, slot)
 }
 
 // Puts an order at the back of the queue at its price, and returns its slot there.
@@ -78,10 +79,10 @@ pub fn Ladder.add(edit self, price: Price, order: Resting) -> Slot {
   claim every other: Price { other == price or @queue(other) == (old self).queue(other) }
 
   key = rank(@side, price)
-  if edit @levels.get(key) is some(level) { return level.add(order) }
+  if edit @levels.get(key) is some(level) { return level.add(edit @pool, order) }
 
   var level = Level.new(price)
-  slot = level.add(order)
+  slot = level.add(edit @pool, order)
   _ = @levels.put(key, level)
   slot
 }
@@ -103,7 +104,7 @@ pub fn Ladder.reduce(edit self, price: Price, slot: Slot, amount: Quantity) {
 
   key = rank(@side, price)
   edit level = @levels.get(key) else never
-  level.reduce(slot, amount)
+  level.reduce(edit @pool, slot, amount)
   if level.total == 0 { remove_empty(edit @levels, key) }
 }
 
@@ -243,7 +244,7 @@ fn Ladder.trade_at(
 
   key = rank(@side, price)
   edit level = @levels.get(key) else never
-  traded = level.trade(taker, wanted, edit trades)
+  traded = level.trade(edit @pool, taker, wanted, edit trades)
 
   // This step only makes the proof quicker.
   prove every lowest: Int {

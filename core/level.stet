@@ -1,8 +1,8 @@
-// The queue of orders that rest at one price.
+// The queue of orders that rest at one price. It keeps them in a pool that its whole side shares.
 
 part proofs/level
 
-import ./chain { Chain, Link, Slot, index_of }
+import ./chain { Chain, Link, Pool, Slot, index_of }
 import ./market { DepthLevel, OrderId, Price, Quantity, QueuePosition, Trade }
 import ./resting { Resting, one_more_slice, slices, trading_into_slice }
 import ./rules {
@@ -16,6 +16,7 @@ pub type Level {
   pub readonly visible: Quantity,
   pub readonly total: Quantity,
 }
+  claim @queue.name == @price
   claim @visible == @queue.links.sum(link => link.item.visible)
   claim @total == @queue.links.sum(link => link.item.remaining)
   claim (@total == 0) == (@queue.size == 0)
@@ -24,10 +25,12 @@ pub type Level {
 // The orders, from front to back.
 pub spec fn Level.orders(self) -> [Queued] { @queue.links }
 
+pub spec fn Level.is_in(self, pool: Pool<Resting>) -> Bool { @queue.is_in(pool) }
+
 pub fn Level.new(price: Price) -> Level {
   claim result.price == price and result.orders().is_empty()
 
-  Level { price, queue: Chain.new(), visible: 0, total: 0 }
+  Level { price, queue: Chain.new(price), visible: 0, total: 0 }
 }
 
 pub fn Level.summary(self) -> DepthLevel {
@@ -35,9 +38,9 @@ pub fn Level.summary(self) -> DepthLevel {
 }
 
 // This takes a step for each order that's ahead.
-pub fn Level.position(self, slot: Slot) -> QueuePosition {
+pub fn Level.position(self, pool: Pool<Resting>, slot: Slot) -> QueuePosition {
   spec at = index_of(@orders(), slot)
-  proved require at < @orders().size
+  proved require @is_in(pool) and at < @orders().size
   claim result.orders_ahead == at and result.visible == @orders()[at].item.visible
   claim result.visible_ahead == @orders()[..at].sum(link => link.item.visible)
 
@@ -46,13 +49,13 @@ pub fn Level.position(self, slot: Slot) -> QueuePosition {
     invariant orders_ahead <= at and ahead == @orders()[orders_ahead].slot
     invariant visible_ahead == @orders()[..orders_ahead].sum(link => link.item.visible)
 
-    visible = @queue.get(ahead).visible
+    visible = @queue.get(pool, ahead).visible
     if ahead == slot {
       return QueuePosition { orders_ahead, visible_ahead, visible }
     }
 
     visible_ahead += visible
-    ahead = @queue.after(ahead)
+    ahead = @queue.after(pool, ahead)
   }
 
   never
@@ -60,20 +63,22 @@ pub fn Level.position(self, slot: Slot) -> QueuePosition {
 
 // Puts an order at the back of the queue. It keeps the slot that's returned for as long as it
 // rests.
-pub fn Level.add(edit self, order: Resting) -> Slot {
-  proved require @total + order.remaining <= Int.max_value()
+pub fn Level.add(edit self, edit pool: Pool<Resting>, order: Resting) -> Slot {
+  proved require @is_in(pool) and @total + order.remaining <= Int.max_value()
   claim @orders() == (old self).orders() + [Link { slot: result, item: order }]
+  claim @is_in(pool) and pool.differs_only_in(old pool, @price)
 
   @total += order.remaining
   @visible += order.visible
-  @queue.push(order)
+  @queue.push(edit pool, order)
 }
 
 // Takes some or all of an order's quantity away. If any remains, the order keeps its place.
-pub fn Level.reduce(edit self, slot: Slot, amount: Quantity) {
+pub fn Level.reduce(edit self, edit pool: Pool<Resting>, slot: Slot, amount: Quantity) {
   spec was = (old self).orders()
   spec at = index_of(was, slot)
-  proved require at < was.size and amount <= was[at].item.remaining
+  proved require @is_in(pool) and at < was.size and amount <= was[at].item.remaining
+  claim @is_in(pool) and pool.differs_only_in(old pool, @price)
   claim @orders()
     == if amount == was[at].item.remaining {
       was.without(at)
@@ -81,11 +86,11 @@ pub fn Level.reduce(edit self, slot: Slot, amount: Quantity) {
       was.with_item_at(at, Link { slot, item: was[at].item.after_canceling(amount) })
     }
 
-  order = @queue.get(slot)
+  order = @queue.get(pool, slot)
   if amount == order.remaining {
-    @remove(slot)
+    @remove(edit pool, slot)
   } else {
-    @update(slot, order.after_canceling(amount))
+    @update(edit pool, slot, order.after_canceling(amount))
   }
 }
 
@@ -96,12 +101,15 @@ pub fn Level.reduce(edit self, slot: Slot, amount: Quantity) {
 // of the queue there would be, and then visits each order once, to make a single trade with it.
 pub fn Level.trade(
   edit self,
+  edit pool: Pool<Resting>,
   taker: OrderId,
   wanted: Quantity,
   edit trades: List<Trade>,
 ) -> Quantity {
   spec was = (old self).orders()
   spec start = old trades.size
+  proved require @is_in(pool)
+  claim @is_in(pool) and pool.differs_only_in(old pool, @price)
   claim result == min(wanted, old @total) and @total == old @total - result and @price == old @price
   claim trades.size >= start and trades[..start] == old trades
   claim trades[start..].sum(trade => trade.quantity) == result
@@ -119,8 +127,8 @@ pub fn Level.trade(
   claim keeps_waiting(@orders(), was, trades.size - start)
 
   traded = min(wanted, @total)
-  rounds = @whole_rounds(traded)
-  var left = traded, left_in_last_round = traded - @in_rounds(rounds), slot = @queue.first
+  rounds = @whole_rounds(pool, traded)
+  var left = traded, left_in_last_round = traded - @in_rounds(pool, rounds), slot = @queue.first
 
   // This many orders have traded, and the next to trade is at this position.
   spec var done = 0
@@ -131,6 +139,7 @@ pub fn Level.trade(
   spec var behind: [Queued] = []
   proof skipping_rounds(was, rounds, left_in_last_round)
   while left > 0 {
+    invariant @is_in(pool) and pool.differs_only_in(old pool, @price)
     invariant 0 <= at <= done <= was.size and at + was.size - done <= @orders().size
     invariant every i in done..was.size { @orders()[at + i - done] == was[i] }
     invariant @orders() == ahead + was[done..] + behind and ahead.size == at
@@ -162,8 +171,8 @@ pub fn Level.trade(
     }
 
     prove done < was.size and @orders()[at] == was[done] and index_of(@orders(), slot) == at
-    order = @queue.get(slot)
-    next = @queue.after(slot)
+    order = @queue.get(pool, slot)
+    next = @queue.after(pool, slot)
     from_whole_rounds = order.in_slices(rounds)
     last_slice = order.in_slices(rounds + 1) - from_whole_rounds
     from_last_round = min(last_slice, left_in_last_round)
@@ -172,7 +181,7 @@ pub fn Level.trade(
 
     // Whole rounds leave the queue in the order that it had, so only the last one moves anybody.
     keeps_place = from_last_round < last_slice
-    @fill(slot, quantity, keeps_place)
+    @fill(edit pool, slot, quantity, keeps_place)
 
     proof one_visit(ahead, was[done..], behind, rounds, left_in_last_round)
     spec rest = after_giving(was[done], quantity)
@@ -191,10 +200,18 @@ pub fn Level.trade(
 }
 
 // Trades some or all of an order. If any remains, it keeps its place or else goes to the back.
-fn Level.fill(edit self, slot: Slot, quantity: Quantity, keeps_place: Bool) {
+fn Level.fill(
+  edit self,
+  edit pool: Pool<Resting>,
+  slot: Slot,
+  quantity: Quantity,
+  keeps_place: Bool,
+) {
   spec was = (old self).orders()
   spec at = index_of(was, slot)
+  proved require @is_in(pool)
   proved require at < was.size and quantity + Int(keeps_place) <= was[at].item.remaining
+  claim @is_in(pool) and pool.differs_only_in(old pool, @price)
   claim @total == old @total - quantity and @price == old @price
   claim every id: Int {
     held(@orders(), id) == held(was, id) - (if id == was[at].item.id { Int(quantity) } else { 0 })
@@ -209,14 +226,14 @@ fn Level.fill(edit self, slot: Slot, quantity: Quantity, keeps_place: Bool) {
   claim if keeps_place { @orders()[at].item.id == was[at].item.id }
   claim every i in at + 1..was.size { @orders()[i - 1 + Int(keeps_place)] == was[i] }
 
-  order = @queue.get(slot)
+  order = @queue.get(pool, slot)
   if quantity == order.remaining {
-    @remove(slot)
+    @remove(edit pool, slot)
   } else {
-    @update(slot, order.after_trading(quantity))
+    @update(edit pool, slot, order.after_trading(quantity))
     prove index_of(@orders(), slot) == at
     proof held_after_move_to_back(@orders(), at)
-    if not keeps_place { @queue.move_to_back(slot) }
+    if not keeps_place { @queue.move_to_back(edit pool, slot) }
   }
 }
 
@@ -228,8 +245,8 @@ spec fn all_slices(queue: [Queued], count: Int) -> Int {
 }
 
 // Returns how many whole rounds of the queue come before the round in which `quantity` is reached.
-fn Level.whole_rounds(self, quantity: Quantity) -> Quantity {
-  proved require quantity <= @total
+fn Level.whole_rounds(self, pool: Pool<Resting>, quantity: Quantity) -> Quantity {
+  proved require @is_in(pool) and quantity <= @total
   claim all_slices(@orders(), result) <= quantity <= all_slices(@orders(), result + 1)
   claim result < Int.max_value()
 
@@ -241,13 +258,14 @@ fn Level.whole_rounds(self, quantity: Quantity) -> Quantity {
     invariant all_slices(@orders(), too_few) < quantity <= all_slices(@orders(), enough)
 
     middle = too_few + (enough - too_few) / 2
-    if @in_rounds(middle) < quantity { too_few = middle } else { enough = middle }
+    if @in_rounds(pool, middle) < quantity { too_few = middle } else { enough = middle }
   }
 
   too_few
 }
 
-fn Level.in_rounds(self, rounds: Quantity) -> Quantity {
+fn Level.in_rounds(self, pool: Pool<Resting>, rounds: Quantity) -> Quantity {
+  proved require @is_in(pool)
   claim result == all_slices(@orders(), rounds)
 
   if rounds == 0 { return 0 }
@@ -255,36 +273,40 @@ fn Level.in_rounds(self, rounds: Quantity) -> Quantity {
   var sum = 0, slot = @queue.first
   for at in 0..@queue.size {
     invariant at == @queue.size or slot == @orders()[at].slot
+    invariant sum == all_slices(@orders()[..at], rounds)
+    invariant sum <= @orders()[..at].sum(link => link.item.remaining)
 
-    sum += @queue.get(slot).in_slices(rounds)
-    slot = @queue.after(slot)
+    sum += @queue.get(pool, slot).in_slices(rounds)
+    slot = @queue.after(pool, slot)
   }
 
   sum
 }
 
-fn Level.update(edit self, slot: Slot, order: Resting) {
-  proved require @queue.has(slot)
+fn Level.update(edit self, edit pool: Pool<Resting>, slot: Slot, order: Resting) {
+  proved require @is_in(pool) and @queue.has(slot)
   proved require order.remaining <= @orders()[index_of(@orders(), slot)].item.remaining
+  claim @is_in(pool) and pool.differs_only_in(old pool, @price)
   claim @orders() == (old self).orders()
     .with_item_at(index_of((old self).orders(), slot), Link { slot, item: order })
 
   spec rest = @orders().without(index_of(@orders(), slot))
   proof shows_at_most_total(rest)
-  was = @queue.get(slot)
+  was = @queue.get(pool, slot)
   @visible += order.visible - was.visible
   @total += order.remaining - was.remaining
-  @queue.set(slot, order)
+  @queue.set(edit pool, slot, order)
 }
 
-fn Level.remove(edit self, slot: Slot) {
-  proved require @queue.has(slot)
+fn Level.remove(edit self, edit pool: Pool<Resting>, slot: Slot) {
+  proved require @is_in(pool) and @queue.has(slot)
+  claim @is_in(pool) and pool.differs_only_in(old pool, @price)
   claim @orders() == (old self).orders().without(index_of((old self).orders(), slot))
 
-  was = @queue.get(slot)
+  was = @queue.get(pool, slot)
   @visible -= was.visible
   @total -= was.remaining
-  @queue.remove(slot)
+  @queue.remove(edit pool, slot)
 
   // This step only makes the proof quicker.
   proof shows_at_most_total(@queue.links)

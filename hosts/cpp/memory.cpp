@@ -1,4 +1,4 @@
-// Counts the bytes that the built library holds, and checks them against what README.md allows.
+// Counts the bytes that the built library holds, and checks that they stay in proportion.
 #include <algorithm>
 #include <random>
 #include <unordered_map>
