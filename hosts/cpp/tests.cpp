@@ -132,6 +132,15 @@ static void a_moved_book_keeps_its_orders() {
   CHECK(last.depth(Side::sell).size() == 1 && last.cancel(1) == 7);
 }
 
+static void a_book_that_is_put_away_each_day_starts_the_next_one_empty() {
+  Book today, yesterday;
+  for (int day = 0; day < 3; day++) {
+    CHECK(today.submit(Side::buy, 100, 1).trades.empty());
+    today.submit(Side::sell, 100, 50);
+    yesterday = std::move(today);
+  }
+}
+
 static void books_and_receipts_can_move() {
   std::vector<Receipt> receipts;
   {
@@ -157,6 +166,7 @@ int main() {
   resting_orders_have_a_position();
   numbers_keep_all_64_bits();
   a_moved_book_keeps_its_orders();
+  a_book_that_is_put_away_each_day_starts_the_next_one_empty();
   books_and_receipts_can_move();
   std::puts("The C++ tests passed.");
 }
