@@ -141,6 +141,37 @@ static void a_book_that_is_put_away_each_day_starts_the_next_one_empty() {
   }
 }
 
+// `make` returns a value that holds a number of things, and `count` finds that number again.
+template <class Make, class Count>
+static void check_moves(Make make, Count count) {
+  for (std::size_t moved : {0, 1, 5}) {
+    for (std::size_t replaced : {0, 1, 3}) {
+      auto source = make(moved), target = make(replaced);
+      target = std::move(source);
+      CHECK(count(target) == moved && count(source) == 0);
+
+      auto& same = target;
+      target = std::move(same);
+      auto built = std::move(target);
+      CHECK(count(built) == moved && count(target) == 0);
+    }
+  }
+}
+
+static void every_move_carries_everything_and_leaves_nothing() {
+  auto book_of = [](std::size_t orders) {
+    Book book;
+    for (std::size_t at = 0; at < orders; at++) book.submit(Side::sell, at, 1);
+    return book;
+  };
+
+  check_moves([&](std::size_t size) { return book_of(size).submit(Side::buy, 9, 9); },
+              [](const Receipt& receipt) { return receipt.trades.size(); });
+  check_moves([&](std::size_t size) { return book_of(size).depth(Side::sell); },
+              [](const Depth& depth) { return depth.size(); });
+  check_moves(book_of, [](const Book& book) { return book.depth(Side::sell).size(); });
+}
+
 static void books_and_receipts_can_move() {
   std::vector<Receipt> receipts;
   {
@@ -166,6 +197,7 @@ int main() {
   resting_orders_have_a_position();
   numbers_keep_all_64_bits();
   a_moved_book_keeps_its_orders();
+  every_move_carries_everything_and_leaves_nothing();
   a_book_that_is_put_away_each_day_starts_the_next_one_empty();
   books_and_receipts_can_move();
   std::puts("The C++ tests passed.");
