@@ -24,6 +24,7 @@
 - An amendment names what should remain, and not the order's total. What it takes away counts as canceled, and comes from the hidden part first. What it adds counts toward the order's quantity. It can't change the side or the peak.
 - Canceling a finished order does nothing, and returns 0.
 - A quote for more than the book has is for all that it has.
+- In C++, a book that has been moved from is like a new one, and a list of trades or prices is empty.
 - A depth of fewer than 1 price is empty.
 - A request is refused if its quantity or peak is less than 1, if it amends or cancels an id that was never given, or if it amends a finished order.
 - A request is also refused if an order's quantity, the total that would rest at one price, or a quote's cost wouldn't fit in 64 bits.

@@ -64,13 +64,15 @@ class Refused : public std::runtime_error {
 };
 
 // Owns a list that the library made. It stays valid whatever happens to the book.
+// Moving from it leaves it empty.
 template <class Raw>
 class List {
  public:
   explicit List(Raw raw) : raw_(raw) {}
   List(List&& other) noexcept : raw_(std::exchange(other.raw_, Raw{})) {}
   List& operator=(List&& other) noexcept {
-    std::swap(raw_, other.raw_);
+    List taken(std::move(other));
+    std::swap(raw_, taken.raw_);
     return *this;
   }
   ~List() {
@@ -115,12 +117,14 @@ struct Quote {
 };
 
 // Several threads may call the const methods at once. Any other call needs the book to itself.
+// Moving from a book leaves it like a new one.
 class Book {
  public:
   Book() { orderbook_Book_new(&raw_); }
   Book(Book&& other) noexcept : Book() { std::swap(raw_, other.raw_); }
   Book& operator=(Book&& other) noexcept {
-    std::swap(raw_, other.raw_);
+    Book taken(std::move(other));
+    std::swap(raw_, taken.raw_);
     return *this;
   }
   ~Book() { orderbook_drop_Book(&raw_); }
