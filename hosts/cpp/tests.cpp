@@ -40,6 +40,23 @@ static void bad_orders_throw() {
   CHECK(refusal_of([&] { book.submit(Side::buy, 100, 1); }) == Refusal::too_large);
 }
 
+template <class Request>
+static bool is_invalid(Request request) {
+  try {
+    request();
+    return false;
+  } catch (const std::invalid_argument&) {
+    return true;
+  }
+}
+
+// Market data often writes a sale as -1.
+static void a_side_that_does_not_exist_throws() {
+  Book book;
+  CHECK(is_invalid([&] { book.submit(Side(-1), 100, 10); }));
+  CHECK(book.submit(Side::sell, 100, 10).id == 1);
+}
+
 static void orders_can_be_canceled() {
   Book book;
   OrderId id = book.submit(Side::buy, 100, 10).id;
@@ -189,6 +206,7 @@ static void books_and_receipts_can_move() {
 int main() {
   orders_trade_and_rest();
   bad_orders_throw();
+  a_side_that_does_not_exist_throws();
   orders_can_be_canceled();
   orders_can_be_amended();
   icebergs_show_their_peak();
