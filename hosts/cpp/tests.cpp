@@ -57,6 +57,29 @@ static void a_side_that_does_not_exist_throws() {
   CHECK(book.submit(Side::sell, 100, 10).id == 1);
 }
 
+// Apart from numbers, which may be anything, these one-byte choices are all that a caller passes.
+static void every_choice_is_answered_if_it_exists_and_throws_if_not() {
+  for (int byte = 0; byte < 256; byte++) {
+    Book book;
+    Side side = Side(byte);
+    bool is_side = side == Side::buy || side == Side::sell;
+    CHECK(is_invalid([&] { book.submit(side, 100, 10); }) == !is_side);
+    CHECK(is_invalid([&] { book.depth(side); }) == !is_side);
+    CHECK(is_invalid([&] { book.quote(side, 1, Counting::with_hidden); }) == !is_side);
+
+    Counting counting = Counting(byte);
+    bool is_counting = counting == Counting::with_hidden || counting == Counting::visible_only;
+    CHECK(is_invalid([&] { book.quote(Side::buy, 1, counting); }) == !is_counting);
+
+    Terms terms = iceberg(1);
+    terms.kind = byte;
+    bool is_terms = byte == plain().kind || byte == iceberg(1).kind || byte == fill_or_kill().kind;
+    CHECK(is_invalid([&] { book.submit(Side::buy, 100, 10, terms); }) == !is_terms);
+
+    CHECK(book.submit(Side::buy, 100, 10).id == 1 + is_side + is_terms);
+  }
+}
+
 static void orders_can_be_canceled() {
   Book book;
   OrderId id = book.submit(Side::buy, 100, 10).id;
@@ -207,6 +230,7 @@ int main() {
   orders_trade_and_rest();
   bad_orders_throw();
   a_side_that_does_not_exist_throws();
+  every_choice_is_answered_if_it_exists_and_throws_if_not();
   orders_can_be_canceled();
   orders_can_be_amended();
   icebergs_show_their_peak();
