@@ -48,7 +48,7 @@ For a small simulator with traders and a chart, build hosts/cpp/simulator.cpp in
 | `depth(side, count)` | Gives the visible quantity at each of the best prices, or with no count, at all of them. |
 | `quote(side, quantity, counting)` | Gives the cost of buying or selling now, with or without hidden quantity. |
 
-Prices and quantities are 64-bit integers. A bad request throws `Refused`, and changes nothing. Several threads may read a book at once, but a change needs it to itself. NOTES.md has the finer rules.
+Prices and quantities are 64-bit integers. A bad request throws `Refused`, and changes nothing. A `Side`, `Counting` or `Terms` that isn't one of the named ones throws `std::invalid_argument` instead. Several threads may read a book at once, but a change needs it to itself. NOTES.md has the finer rules.
 
 On a mix of five million orders, cancellations and amendments, a request takes about 90 ns. `queue_position` takes a step for each order that's ahead.
 

@@ -130,7 +130,7 @@ class Book {
   ~Book() { orderbook_drop_Book(&raw_); }
 
   Receipt submit(Side side, Price price, Quantity quantity, Terms terms = plain()) {
-    orderbook_Order order{orderbook_Side(side), price, quantity, terms};
+    orderbook_Order order{checked(side), price, quantity, checked(terms)};
     return receipt(orderbook_Book_submit(&raw_, &order));
   }
 
@@ -157,12 +157,11 @@ class Book {
   }
 
   Depth depth(Side side, std::int64_t count = INT64_MAX) const {
-    return Depth(orderbook_Book_depth(&raw_, orderbook_Side(side), count));
+    return Depth(orderbook_Book_depth(&raw_, checked(side), count));
   }
 
   Quote quote(Side side, Quantity quantity, Counting counting) const {
-    auto result =
-        orderbook_Book_quote(&raw_, orderbook_Side(side), quantity, orderbook_Counting(counting));
+    auto result = orderbook_Book_quote(&raw_, checked(side), quantity, checked(counting));
     if (result.kind == orderbook_QuoteOrRefusal_failed) throw Refused(result.failed);
     Quote quote{result.ok.quantity, result.ok.cost, std::nullopt};
     if (result.ok.worst_price.is_some) quote.worst_price = result.ok.worst_price.value;
@@ -170,6 +169,28 @@ class Book {
   }
 
  private:
+  // C++ lets each of these hold any byte, and the library aborts on one that it doesn't know.
+  static orderbook_Side checked(Side side) {
+    if (side == Side::buy || side == Side::sell) return orderbook_Side(side);
+    throw std::invalid_argument("a side has to be buy or sell");
+  }
+
+  static orderbook_Counting checked(Counting counting) {
+    if (counting == Counting::with_hidden || counting == Counting::visible_only) {
+      return orderbook_Counting(counting);
+    }
+    throw std::invalid_argument("counting has to be with_hidden or visible_only");
+  }
+
+  static Terms checked(Terms terms) {
+    switch (terms.kind) {
+      case orderbook_Terms_plain:
+      case orderbook_Terms_iceberg:
+      case orderbook_Terms_fill_or_kill: return terms;
+    }
+    throw std::invalid_argument("terms have to be plain, iceberg or fill_or_kill");
+  }
+
   static Status convert(const orderbook_Status& raw) {
     return {Side{raw.side}, raw.price, raw.quantity, raw.filled, raw.canceled, raw.remaining};
   }
