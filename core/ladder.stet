@@ -105,6 +105,9 @@ pub fn Ladder.reduce(edit self, price: Price, slot: Slot, amount: Quantity) {
   key = rank(@side, price)
   edit level = @levels.get(key) else never
   level.reduce(edit @pool, slot, amount)
+
+  // This step only makes the proof quicker.
+  prove every entry in @levels.entries() { entry.value.is_in(@pool) }
   if level.total == 0 { remove_empty(edit @levels, key) }
 }
 

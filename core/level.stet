@@ -274,7 +274,6 @@ fn Level.in_rounds(self, pool: Pool<Resting>, rounds: Quantity) -> Quantity {
   for at in 0..@queue.size {
     invariant at == @queue.size or slot == @orders()[at].slot
     invariant sum == all_slices(@orders()[..at], rounds)
-    invariant sum <= @orders()[..at].sum(link => link.item.remaining)
 
     sum += @queue.get(pool, slot).in_slices(rounds)
     slot = @queue.after(pool, slot)

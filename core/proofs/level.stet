@@ -98,6 +98,7 @@ proof fn one_visit(ahead: [Queued], waiting: [Queued], behind: [Queued], rounds:
       after_serving(ahead + later + (behind + rest), left - slice)
     }
 
+  // After the whole rounds, the order is at the start of a slice, and may get no further.
   spec front = in_slot(waiting[0].slot, order.after_slices(rounds))
   one_more_slice(order, rounds)
   if left < slice {
