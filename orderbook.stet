@@ -110,6 +110,16 @@ export fn Book.submit(edit self, order: Order) -> Receipt fails Refusal {
     deal_of(result.trades).is_quoted_by(quote)
   }
 
+  // An order for what was just quoted, at the quote's worst price, always fills completely.
+  claim every asked: Int, counting: Counting {
+    if not has_bad_peak
+        and (old self).quote(order.side, asked, counting) returns quote
+        and quote.quantity == order.quantity
+        and quote.worst_price == order.price {
+      succeeds and result.status.filled == order.quantity
+    }
+  }
+
   claim if succeeds {
     keeps_others(@engine, old @engine, order.side, result.id) and is_at_back(@engine, result.id)
   }

@@ -321,6 +321,9 @@ pub fn Ladder.quote(self, wanted: Quantity, counting: Counting) -> Quote? {
   spec deal = @best_deal(wanted, counting)
   claim (result is not none) == deal.is_quotable()
   claim if result is some(quote) { deal.is_quoted_by(quote) }
+  claim if result is some(quote) and quote.worst_price is some(limit) {
+    1 <= quote.quantity <= @available(limit) and not @queue(limit).is_empty()
+  }
 
   // Negative and positive prices can cancel out, so only the final cost has to fit.
   var left = wanted, cost = i128(0), worst_price: Price? = none
@@ -331,6 +334,13 @@ pub fn Ladder.quote(self, wanted: Quantity, counting: Counting) -> Quote? {
     invariant deal == Deal { quantity: wanted - left, cost, last_price: worst_price }.then(
       best_deal_in(_rest.entries(), left, counting)
     )
+    invariant identical(_rest.entries(), @levels.entries().first_items(_rest.entries().size))
+    invariant worst_price == @levels.entries().get(_rest.entries().size)?.value.price
+    invariant every lowest: Int {
+      (worst_price is some(limit) and rank(@side, limit) < lowest)
+        or wanted - left + total_from(_rest.entries(), lowest)
+          <= total_from(@levels.entries(), lowest)
+    }
 
     if left == 0 { break }
     level = entry.value

@@ -1,7 +1,7 @@
 // Compares the book with the plain model on a small, crowded market. scale.tests has larger ones.
 
 import random
-import ../core/market { Side }
+import ../core/market { Counting, Side }
 import ../orderbook { Order }
 import ./pair { Pair }
 
@@ -49,6 +49,16 @@ test "an order then gets just what it was quoted" (steps: List<Step>, side: Side
   receipt = pair.book.submit(Order { side, price: quote.worst_price else 0, quantity })
   expect receipt.status.filled == quote.quantity
   expect receipt.trades.sum(trade => trade.price * trade.quantity) == quote.cost
+}
+
+test "an order can demand all that was quoted" (steps: List<Step>, side: Side, extra: u8) {
+  var pair = Pair {}
+  for step in steps { pair.take_step(step) }
+
+  quote = pair.book.quote(side, Int(extra) + 1, each(Counting.all))
+  price = quote.worst_price else return
+  order = Order { side, price, quantity: quote.quantity, terms: :fill_or_kill }
+  expect pair.book.submit(order).status.filled == quote.quantity
 }
 
 test "an order trades as soon as what's shown ahead of it has, and no sooner" (steps: List<Step>) {
