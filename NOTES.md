@@ -28,3 +28,4 @@
 - A depth of fewer than 1 price is empty.
 - A request is refused if its quantity or peak is less than 1, if it amends or cancels an id that was never given, or if it amends a finished order.
 - A request is also refused if an order's quantity, the total that would rest at one price, or a quote's cost wouldn't fit in 64 bits.
+- A refusal names the first of these that applies: an unknown id, a finished order, the quantity, the peak, and a total that's too large.

@@ -66,13 +66,12 @@ These hold for every sequence of requests, with any 64-bit prices and quantities
 - An order that demands a complete fill gets one if there's enough within its limit, and otherwise makes no trade and is canceled.
 - A quote gives the quantity, cost and last price of the best that's on the other side, counting hidden quantity only if it's asked to. An order's trades come to exactly what a quote with hidden quantity would just have given, for as much as the order filled.
 - An order for the quantity that was just quoted, at the quote's worst price, fills completely, whether or not the quote counted hidden quantity.
-- A request or a quote is refused only for the reasons in NOTES.md, names one that applies, and changes nothing. Accepted orders are numbered from 1, with no gaps.
+- A request or a quote is refused only for the reasons in NOTES.md, names the first that applies, and changes nothing. Accepted orders are numbered from 1, with no gaps.
 - Every call finishes. No price, quantity or cost overflows, and no index is out of range.
 
 The proofs stop at the library's C functions. They take the compiler and the claims of Stet's SortedMap on trust, and suppose that memory doesn't run out. Counts of orders and prices, whose limits are far beyond any memory, are checked at run time.
 
 ## What's only tested
-- Which reason a new order is refused for, if several apply.
 - How long a call takes. test/hosts.sh prints the times for a million orders in one queue and a million prices, but doesn't hold them to a limit.
 - How much memory a book holds. test/hosts.sh counts it after every request, on days when up to 300 orders keep changing their prices.
 - The C++ class in hosts/cpp/orderbook.hpp, including that it passes all 64 bits of each number, and that threads can read a book together. test/hosts.sh runs its tests under sanitizers, and the simulator.

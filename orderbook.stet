@@ -67,10 +67,14 @@ export fn Book.submit(edit self, order: Order) -> Receipt fails Refusal {
   spec would_overflow = not is_all_or_none
     and (old self).total_at(order.side, order.price) + order.quantity > Int.max_value()
   claim fails == (order.quantity < 1 or has_bad_peak or would_overflow)
-  claim succeeds
-    or (fails :quantity_not_positive and order.quantity < 1)
-    or (fails :peak_not_positive and has_bad_peak)
-    or (fails :too_large and would_overflow)
+  claim if order.quantity < 1 {
+    fails :quantity_not_positive
+  } else if has_bad_peak {
+    fails :peak_not_positive
+  } else {
+    succeeds or fails :too_large
+  }
+
   claim if fails { identical(self, old self) }
   claim if succeeds {
     (old self).status(result.id) is none and @status(result.id) == result.status
