@@ -50,7 +50,7 @@ For a small simulator with traders and a chart, build hosts/cpp/simulator.cpp in
 
 Prices and quantities are 64-bit integers. A bad request throws `Refused`, and changes nothing. A `Side`, `Counting` or `Terms` that isn't one of the named ones throws `std::invalid_argument` instead. Several threads may read a book at once, but a change needs it to itself. NOTES.md has the finer rules.
 
-On a mix of five million orders, cancellations and amendments, a request takes about 90 ns. `queue_position` takes a step for each order that's ahead.
+On a mix of five million orders, cancellations and amendments, a request takes about 90 ns. `queue_position` takes a step for each order that's ahead. A quote, or an order that demands a complete fill, takes one for each price that it reaches, even if the order is then canceled.
 
 A book keeps 64 bytes for every order that it has accepted, even a finished one. Each side also keeps room for the most that it has held at once, at 48 bytes an order and 56 a price. Spare room can double all of that, and where prices have thinned out, each can take about 500 bytes. Running out of memory ends the process.
 
@@ -72,7 +72,7 @@ These hold for every sequence of requests, with any 64-bit prices and quantities
 The proofs stop at the library's C functions. They take the compiler and the claims of Stet's SortedMap on trust, and suppose that memory doesn't run out. Counts of orders and prices, whose limits are far beyond any memory, are checked at run time.
 
 ## What's only tested
-- How long a call takes. test/hosts.sh prints the times for a million orders in one queue and a million prices, but doesn't hold them to a limit.
+- How long a call takes. test/hosts.sh checks that small requests aren't far slower in a book that's 1,000 times as large. It prints the times for a million orders in one queue and a million prices, but doesn't hold those to a limit.
 - How much memory a book holds. test/hosts.sh counts it after every request, on days when up to 300 orders keep changing their prices.
 - The C++ class in hosts/cpp/orderbook.hpp, including that it passes all 64 bits of each number, and that threads can read a book together. test/hosts.sh runs its tests under sanitizers, and the simulator.
 

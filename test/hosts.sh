@@ -24,5 +24,8 @@ dist/memory
 compile simulator
 dist/simulator
 
+compile growth
+dist/growth
+
 compile load
 dist/load
