@@ -99,11 +99,13 @@ proof fn one_visit(ahead: [Queued], waiting: [Queued], behind: [Queued], rounds:
     }
 
   // After the whole rounds, the order is at the start of a slice, and may get no further.
-  spec front = in_slot(waiting[0].slot, order.after_slices(rounds))
   one_more_slice(order, rounds)
   if left < slice {
     trading_into_slice(order, rounds, left)
-    if left == 0 { prove rest == front }
+    if left == 0 {
+      // The last round doesn't reach it.
+      prove rest == in_slot(waiting[0].slot, order.after_slices(rounds))
+    }
   } else {
     prove rest == in_slot(waiting[0].slot, order.after_slices(rounds + 1))
 
