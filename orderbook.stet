@@ -6,7 +6,7 @@ must only panic explicitly
 
 import ./core/engine { Engine, no_order, slot_leads_to_order }
 import ./core/market {
-  Counting, DepthLevel, OrderId, Price, Quantity, QueuePosition, Quote, Side, Status, Trade,
+  Counting, DepthLevel, OrderId, Owner, Price, Quantity, QueuePosition, Quote, Side, Status, Trade,
   plain_peak,
 }
 import ./core/promises { has_traded_fairly, is_at_back, keeps_others }
@@ -22,7 +22,13 @@ pub type Terms =
   | fill_or_kill
 
 // An offer to buy or sell `quantity` at `price` or better.
-pub data Order { side: Side, price: Price, quantity: Int, terms: Terms = :plain }
+pub data Order {
+  side: Side,
+  price: Price,
+  quantity: Int,
+  terms: Terms = :plain,
+  owner: Owner? = none,
+}
 
 // What became of an order, with the trades that it has just made. There's one for each order that
 // it met, in the order that it met them.
@@ -87,6 +93,7 @@ export fn Book.submit(edit self, order: Order) -> Receipt fails Refusal {
 
   claim if succeeds {
     result.status.side == order.side
+      and result.status.owner == order.owner
       and result.status.price == order.price
       and result.status.quantity == order.quantity
       and result.status.filled == result.trades.sum(trade => trade.quantity)
@@ -137,7 +144,7 @@ export fn Book.submit(edit self, order: Order) -> Receipt fails Refusal {
   is_killed =
     not may_rest and not @engine.ladder(order.side.opposite()).can_fill(order.price, order.quantity)
 
-  id = @engine.open(order.side, order.price, order.quantity, peak)
+  id = @engine.open(order.side, order.price, order.quantity, peak, order.owner)
   var trades = List<Trade>()
   if is_killed { @engine.restate(id, order.price, 0) } else { trades = @engine.enter(id) }
   @receipt(id, trades)

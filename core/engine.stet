@@ -6,7 +6,7 @@ part proofs/engine
 import ./chain { index_of }
 import ./ladder { Ladder }
 import ./ledger { Ledger, can_hold, is_filled }
-import ./market { OrderId, Peak, Price, Quantity, Side, Trade }
+import ./market { OrderId, Owner, Peak, Price, Quantity, Side, Trade }
 import ./promises { has_traded_fairly, is_at_back, keeps_others }
 import ./resting { Resting }
 import ./rules { Queued, given, held, is_amended, is_better, others, traded_by }
@@ -62,11 +62,18 @@ pub fn Engine.ladder(self, side: Side) -> edit Ladder {
 }
 
 // Takes a new order in hand.
-pub fn Engine.open(edit self, side: Side, price: Price, quantity: Quantity, peak: Peak) -> OrderId {
+pub fn Engine.open(
+  edit self,
+  side: Side,
+  price: Price,
+  quantity: Quantity,
+  peak: Peak,
+  owner: Owner?,
+) -> OrderId {
   proved require @is_sound(no_order)
   claim @is_sound(result) and @ledger.has(result)
 
-  @ledger.open(side, price, quantity, peak)
+  @ledger.open(side, price, quantity, peak, owner)
 }
 
 // Takes a resting order out of its queue, and in hand.

@@ -1,7 +1,7 @@
 // The account of every order that the book has accepted, including those that are finished.
 
 import ./chain { Slot }
-import ./market { OrderId, Peak, Price, Quantity, Side, Status, Trade }
+import ./market { OrderId, Owner, Peak, Price, Quantity, Side, Status, Trade }
 import ./rules { is_amended, traded_by }
 
 // The slot is the order's in the queue at its price, and means nothing once nothing remains.
@@ -37,15 +37,22 @@ pub spec fn Ledger.differs_only_at(self, earlier: Ledger, id: OrderId) -> Bool {
 }
 
 // Opens an account for a new order, all of which remains.
-pub fn Ledger.open(edit self, side: Side, price: Price, quantity: Quantity, peak: Peak) -> OrderId {
+pub fn Ledger.open(
+  edit self,
+  side: Side,
+  price: Price,
+  quantity: Quantity,
+  peak: Peak,
+  owner: Owner?,
+) -> OrderId {
   claim result == (old self).size() + 1 and @size() == result and @differs_only_at(old self, result)
   claim @get(result) == Account {
-    status: Status { side, price, quantity, filled: 0, canceled: 0, remaining: quantity },
+    status: Status { side, price, quantity, filled: 0, canceled: 0, remaining: quantity, owner },
     peak,
     slot: 0,
   }
 
-  status = Status { side, price, quantity, filled: 0, canceled: 0, remaining: quantity }
+  status = Status { side, price, quantity, filled: 0, canceled: 0, remaining: quantity, owner }
   @accounts.push(Account { status, peak, slot: 0 })
   @accounts.size
 }

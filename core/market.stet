@@ -25,6 +25,9 @@ pub const plain_peak = Int.max_value()
 // A book numbers its orders from 1, as they arrive.
 pub type OrderId = Int
 
+// Whose an order is. The caller chooses these numbers, and any will do.
+pub type Owner = Int
+
 // A trade between an order that was resting in the book (the maker) and one that met it (the
 // taker). The price is the maker's.
 pub data Trade { maker: OrderId, taker: OrderId, price: Price, quantity: Quantity }
@@ -41,6 +44,7 @@ pub data Status {
   filled: Quantity,
   canceled: Quantity,
   remaining: Quantity,
+  owner: Owner?,
 }
 
 // Which quantity a quote counts.

@@ -41,6 +41,7 @@ pub spec fn traded_by(trades: [Trade], id: Int) -> Int {
 // Whether an order was given a price and a remaining size, and then had `traded` filled.
 pub spec fn is_amended(now: Status, was: Status, price: Int, remaining: Int, traded: Int) -> Bool {
   now.side == was.side
+    and now.owner == was.owner
     and now.price == price
     and now.quantity == was.quantity + max(remaining - was.remaining, 0)
     and now.canceled == was.canceled + max(was.remaining - remaining, 0)

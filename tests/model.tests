@@ -118,6 +118,7 @@ pub fn Model.submit(edit self, order: Order) -> Receipt {
     filled: 0,
     canceled: 0,
     remaining: order.quantity,
+    owner: order.owner,
   }
 
   @entries.push(Entry { id, status, terms: order.terms, visible: 0, ticket: 0 })

@@ -17,6 +17,7 @@
 namespace orderbook {
 
 using OrderId = std::int64_t;
+using Owner = std::int64_t;
 using Price = std::int64_t;
 using Quantity = std::int64_t;
 
@@ -102,6 +103,7 @@ struct Status {
   Side side;
   Price price;
   Quantity quantity, filled, canceled, remaining;
+  std::optional<Owner> owner = std::nullopt;
 };
 
 struct Receipt {
@@ -129,8 +131,10 @@ class Book {
   }
   ~Book() { orderbook_drop_Book(&raw_); }
 
-  Receipt submit(Side side, Price price, Quantity quantity, Terms terms = plain()) {
-    orderbook_Order order{checked(side), price, quantity, checked(terms)};
+  Receipt submit(Side side, Price price, Quantity quantity, Terms terms = plain(),
+                 std::optional<Owner> owner = std::nullopt) {
+    orderbook_Order order{checked(side), price, quantity, checked(terms),
+                          {owner.has_value(), owner.value_or(0)}};
     return receipt(orderbook_Book_submit(&raw_, &order));
   }
 
@@ -192,7 +196,9 @@ class Book {
   }
 
   static Status convert(const orderbook_Status& raw) {
-    return {Side{raw.side}, raw.price, raw.quantity, raw.filled, raw.canceled, raw.remaining};
+    Status status{Side{raw.side}, raw.price, raw.quantity, raw.filled, raw.canceled, raw.remaining};
+    if (raw.owner.is_some) status.owner = raw.owner.value;
+    return status;
   }
 
   static Receipt receipt(const orderbook_ReceiptOrRefusal& result) {

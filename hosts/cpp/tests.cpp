@@ -164,6 +164,15 @@ static void numbers_keep_all_64_bits() {
   CHECK(refusal_of([&] { book.amend(stranger, 1, 1); }) == Refusal::unknown_order);
 }
 
+static void a_status_gives_the_owner() {
+  Book book;
+  CHECK(!book.submit(Side::sell, 100, 5).status.owner && !book.status(1)->owner);
+  for (Owner owner : {Owner{0}, Owner{-7}, INT64_MIN, INT64_MAX}) {
+    Receipt receipt = book.submit(Side::sell, 100, 5, plain(), owner);
+    CHECK(receipt.status.owner == owner && book.status(receipt.id)->owner == owner);
+  }
+}
+
 static void a_moved_book_keeps_its_orders() {
   Book first, last;
   first.submit(Side::sell, 100, 7);
@@ -238,6 +247,7 @@ int main() {
   quotes_give_a_cost();
   resting_orders_have_a_position();
   numbers_keep_all_64_bits();
+  a_status_gives_the_owner();
   a_moved_book_keeps_its_orders();
   every_move_carries_everything_and_leaves_nothing();
   a_book_that_is_put_away_each_day_starts_the_next_one_empty();
