@@ -6,8 +6,8 @@ must only panic explicitly
 
 import ./core/engine { Engine, no_order, slot_leads_to_order }
 import ./core/market {
-  Counting, DepthLevel, OrderId, Owner, Price, Quantity, QueuePosition, Quote, Side, Status, Trade,
-  plain_peak,
+  Cancellation, Counting, DepthLevel, OrderId, Owner, Price, Quantity, QueuePosition, Quote, Side,
+  Status, Trade, plain_peak,
 }
 import ./core/promises { has_traded_fairly, is_at_back, keeps_others }
 import ./core/rules { Queued, deal_of, is_amended }
@@ -238,6 +238,31 @@ export fn Book.cancel(edit self, id: OrderId) -> Quantity fails Refusal {
   }
 
   order.remaining
+}
+
+// Cancels all of an owner's resting orders, and returns them, lowest id first.
+export fn Book.cancel_all(edit self, owner: Owner) -> List<Cancellation> {
+  var cancellations = List<Cancellation>()
+  for id in @orders_of(owner) {
+    quantity = @cancel(id) catch _ { never }
+    cancellations.push(Cancellation { id, quantity })
+  }
+
+  cancellations
+}
+
+// Returns the ids of an owner's resting orders, on both sides, lowest first.
+export fn Book.orders_of(self, owner: Owner) -> List<OrderId> {
+  claim terminates
+  claim every id: OrderId {
+    result.has(id) == (@status(id) is some(order) and order.owner == owner and order.remaining > 0)
+  }
+
+  claim every j in 0..result.size {
+    every i in 0..j { result[i] < result[j] }
+  }
+
+  @engine.ledger.orders_of(owner)
 }
 
 // Returns where an order stands, even a finished one, or none if there has been no such order.

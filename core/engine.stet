@@ -106,6 +106,7 @@ pub fn Engine.restate(edit self, id: OrderId, price: Price, remaining: Quantity)
   proved require @is_sound(id)
     and @ledger.has(id)
     and can_hold(@ledger.account(id).status, remaining)
+    and (@ledger.account(id).status.remaining > 0 or remaining == 0)
   claim @is_sound(id) and @ledger.has(id) and (remaining > 0 or @is_sound(no_order))
 
   @ledger.amend(id, price, remaining)

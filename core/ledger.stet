@@ -2,20 +2,26 @@
 
 import ./chain { Slot }
 import ./market { OrderId, Owner, Peak, Price, Quantity, Side, Status, Trade }
-import ./rules { is_amended, traded_by }
+import ./roster { Roster }
+import ./rules { is_amended, is_out, traded_by }
 
 // The slot is the order's in the queue at its price, and means nothing once nothing remains.
 pub data Account { status: Status, peak: Peak, slot: Slot }
 
 // Order n's account is at n - 1, so that a zeroed id in C++ names no order.
-pub type Ledger { accounts: List<Account> }
+pub type Ledger { accounts: List<Account>, roster: Roster }
   // No quantity is lost or made up.
   claim every account in @accounts {
     account.status.quantity
       == account.status.filled + account.status.canceled + account.status.remaining
   }
+  // The roster has just the owned orders that have something remaining.
+  claim every owner: Owner, id: OrderId {
+    @roster.has(owner, id)
+      == (1 <= id <= @accounts.size and is_out(@accounts[id - 1].status, owner))
+  }
 
-pub fn Ledger.new() -> Ledger { Ledger { accounts: [] } }
+pub fn Ledger.new() -> Ledger { Ledger { accounts: [], roster: Roster.new() } }
 
 pub fn Ledger.size(self) -> Size { @accounts.size }
 
@@ -29,6 +35,19 @@ pub fn Ledger.account(self, id: OrderId) -> Account {
   proved require @has(id)
 
   @accounts[id - 1]
+}
+
+// Returns an owner's orders that have something remaining, lowest first.
+pub fn Ledger.orders_of(self, owner: Owner) -> List<OrderId> {
+  claim every id: OrderId {
+    result.has(id) == (@get(id) is some(account) and is_out(account.status, owner))
+  }
+
+  claim every j in 0..result.size {
+    every i in 0..j { result[i] < result[j] }
+  }
+
+  @roster.orders_of(owner)
 }
 
 // Whether every account but one is as it was.
@@ -54,6 +73,7 @@ pub fn Ledger.open(
 
   status = Status { side, price, quantity, filled: 0, canceled: 0, remaining: quantity, owner }
   @accounts.push(Account { status, peak, slot: 0 })
+  if owner is some(whose) and quantity > 0 { @roster.add(whose, @accounts.size) }
   @accounts.size
 }
 
@@ -74,6 +94,7 @@ pub spec fn can_hold(order: Status, remaining: Int) -> Bool {
 // added counts toward the order's quantity.
 pub fn Ledger.amend(edit self, id: OrderId, price: Price, remaining: Quantity) {
   proved require @has(id) and can_hold(@account(id).status, remaining)
+  proved require @account(id).status.remaining > 0 or remaining == 0
   claim @size() == (old self).size() and @differs_only_at(old self, id)
   claim @get(id) is some(now)
     and (old self).get(id) is some(was)
@@ -90,6 +111,7 @@ pub fn Ledger.amend(edit self, id: OrderId, price: Price, remaining: Quantity) {
 
   status.price = price
   status.remaining = remaining
+  if status.owner is some(owner) and remaining == 0 { @roster.remove(owner, id) }
 }
 
 // Fills both orders of each trade.
@@ -120,6 +142,7 @@ fn Ledger.fill(edit self, id: OrderId, quantity: Quantity) {
   edit status = @accounts[id - 1].status
   status.remaining -= quantity
   status.filled += quantity
+  if status.owner is some(owner) and status.remaining == 0 { @roster.remove(owner, id) }
 }
 
 // Whether an account differs from what it was only in that this much more has filled.

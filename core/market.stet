@@ -32,6 +32,9 @@ pub type Owner = Int
 // taker). The price is the maker's.
 pub data Trade { maker: OrderId, taker: OrderId, price: Price, quantity: Quantity }
 
+// An order that was just canceled, with all that remained of it.
+pub data Cancellation { id: OrderId, quantity: Quantity }
+
 // What one side of the book shows at one price. `visible` leaves out what's hidden.
 pub data DepthLevel { price: Price, visible: Quantity, orders: Int }
 

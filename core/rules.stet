@@ -49,6 +49,11 @@ pub spec fn is_amended(now: Status, was: Status, price: Int, remaining: Int, tra
     and now.remaining == remaining - traded
 }
 
+// Whether an order is this owner's, and has something remaining.
+pub spec fn is_out(order: Status, owner: Int) -> Bool {
+  order.owner == owner and order.remaining > 0
+}
+
 // Whether every order in a queue was there earlier, in the same slot and with the same peak.
 pub spec fn has_no_newcomer(queue: [Queued], earlier: [Queued]) -> Bool {
   every link in queue {

@@ -2,11 +2,12 @@
 
 import random
 import ../core/market { Counting, Side }
-import ../orderbook { Order }
+import ../orderbook { Order, Terms }
 import ./pair { Pair }
 
 // With so few prices, orders often meet or share a queue.
 type FewPrices = Int where -2 <= it <= 2
+type FewOwners = Int where -1 <= it <= 1
 type SmallQuantity = Int where 0 <= it <= 30
 type SmallPeak = Int where 0 <= it <= 8
 
@@ -18,9 +19,19 @@ type Step =
   | submit(Side, FewPrices, SmallQuantity)
   | submit_iceberg(Side, FewPrices, SmallQuantity, SmallPeak)
   | submit_fill_or_kill(Side, FewPrices, SmallQuantity)
+  | submit_owned(Side, FewPrices, SmallQuantity, SmallPeak?, FewOwners)
   | cancel(Age)
+  | cancel_all(FewOwners)
   // With no price, the order stays at its own.
   | amend(Age, FewPrices?, SmallQuantity)
+
+fn terms_for(peak: SmallPeak?) -> Terms {
+  match peak {
+    none => :plain
+    some(0) => :fill_or_kill
+    some(most) => :iceberg(most)
+  }
+}
 
 fn Pair.take_step(edit self, step: Step) {
   next_id = @model.order_count() + 1
@@ -30,6 +41,9 @@ fn Pair.take_step(edit self, step: Step) {
       :submit(Order { side, price, quantity, terms: :iceberg(peak) })
     :submit_fill_or_kill(side, price, quantity) =>
       :submit(Order { side, price, quantity, terms: :fill_or_kill })
+    :submit_owned(side, price, quantity, peak, owner) =>
+      :submit(Order { side, price, quantity, terms: terms_for(peak), owner })
+    :cancel_all(owner) => :cancel_all(owner)
     :amend(age, price, remaining) => :amend(next_id - age, price, remaining)
     :cancel(age) => :cancel(next_id - age)
   })
@@ -85,6 +99,27 @@ test "an order trades as soon as what's shown ahead of it has, and no sooner" (s
 test "the book agrees with the model over a long day" {
   var pair = Pair {}, rng = random.new(u64(each(0..8)))
   for _ in 0..200 { pair.take_step(random_step(edit rng)) }
+}
+
+test "the book agrees with the model over a long day with owners" {
+  set_time_limit(120s)
+  var pair = Pair {}, rng = random.new(u64(each(0..12)))
+  for _ in 0..200 { pair.take_step(random_owned_step(edit rng)) }
+}
+
+// About three orders in four have an owner.
+fn random_owned_step(edit rng: random.Rng) -> Step {
+  owner = rng.below(3) - 1
+  if rng.below(40) == 0 { return :cancel_all(owner) }
+  step = random_step(edit rng)
+  if rng.below(4) == 0 { return step }
+  match step {
+    :submit(side, price, quantity) => :submit_owned(side, price, quantity, none, owner)
+    :submit_iceberg(side, price, quantity, peak) =>
+      :submit_owned(side, price, quantity, peak, owner)
+    :submit_fill_or_kill(side, price, quantity) => :submit_owned(side, price, quantity, 0, owner)
+    else => step
+  }
 }
 
 fn random_step(edit rng: random.Rng) -> Step {

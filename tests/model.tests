@@ -1,7 +1,9 @@
 // A slow, plain book, written from SPEC.md and NOTES.md. It shares only types with the real one,
 // and has to stay that way, or one slip would change both.
 
-import ../core/market { Counting, DepthLevel, OrderId, QueuePosition, Quote, Side, Status, Trade }
+import ../core/market {
+  Cancellation, Counting, DepthLevel, OrderId, Owner, QueuePosition, Quote, Side, Status, Trade,
+}
 import ../orderbook { Order, Receipt, Refusal, Terms }
 
 // Of two orders at one price, the one with the lower ticket is ahead.
@@ -159,6 +161,16 @@ pub fn Model.cancel(edit self, id: OrderId) -> Int {
   canceled = replace(edit entry.status.remaining, 0)
   entry.status.canceled += canceled
   canceled
+}
+
+pub fn Model.orders_of(self, owner: Owner) -> List<OrderId> {
+  @entries
+    .filter(entry => entry.status.owner == owner and entry.status.remaining > 0)
+    .map(entry => entry.id)
+}
+
+pub fn Model.cancel_all(edit self, owner: Owner) -> List<Cancellation> {
+  @orders_of(owner).map(id => Cancellation { id, quantity: @cancel(id) })
 }
 
 pub fn Model.depth(self, side: Side) -> List<DepthLevel> {

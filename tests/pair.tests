@@ -1,16 +1,22 @@
 // Sends the same requests to the book and the plain model, and compares all that a caller sees.
 
-import ../core/market { Counting, OrderId, Quote, Side, Trade }
+import ../core/market { Cancellation, Counting, OrderId, Owner, Quote, Side, Trade }
 import ../orderbook { Book, Order, Receipt, Refusal }
 import ./model { Model }
 
 pub type Request =
   | submit(Order)
   | cancel(OrderId)
+  | cancel_all(Owner)
   // With no price, the order stays at its own.
   | amend(OrderId, Int?, Int)
 
-type Answer = accepted(Receipt) | canceled(Int) | quoted(Quote) | refused(Refusal)
+type Answer =
+  | accepted(Receipt)
+  | canceled(Int)
+  | canceled_all(List<Cancellation>)
+  | quoted(Quote)
+  | refused(Refusal)
 
 pub data Pair { book: Book = Book.new(), model: Model = Model.new(), trades: List<Trade> = [] }
 
@@ -37,10 +43,22 @@ pub fn Pair.send(edit self, request: Request) {
     }
     :cancel(id) =>
       (answer(() => :canceled(@book.cancel(id))), answer(() => :canceled(@model.cancel(id))))
+    :cancel_all(owner) =>
+      (Answer.canceled_all(@book.cancel_all(owner)), Answer.canceled_all(@model.cancel_all(owner)))
   }
 
   expect actual == expected
   if actual is :accepted(receipt) { @trades.extend(receipt.trades) }
+}
+
+// Returns each owner that an order has named, and one that may have no orders.
+fn Pair.owners(self) -> Set<Owner> {
+  var owners = Set.of([0])
+  for id in 1..=@model.order_count() {
+    if @model.status(id)?.owner is some(owner) { owners.add(owner) }
+  }
+
+  owners
 }
 
 pub fn Pair.compare(self) {
@@ -63,6 +81,7 @@ pub fn Pair.compare(self) {
     expect @book.queue_position(id) == @model.queue_position(id)
   }
 
+  for owner in @owners() { expect @book.orders_of(owner) == @model.orders_of(owner) }
   @expect_no_harm()
 }
 

@@ -89,14 +89,19 @@ class List {
  private:
   static void drop(orderbook_TradeList* list) { orderbook_drop_TradeList(list); }
   static void drop(orderbook_DepthLevelList* list) { orderbook_drop_DepthLevelList(list); }
+  static void drop(orderbook_CancellationList* list) { orderbook_drop_CancellationList(list); }
+  static void drop(orderbook_IntList* list) { orderbook_drop_IntList(list); }
 
   Raw raw_;
 };
 
 using Trade = orderbook_Trade;
+using Cancellation = orderbook_Cancellation;
 using DepthLevel = orderbook_DepthLevel;
 using QueuePosition = orderbook_QueuePosition;
 using Trades = List<orderbook_TradeList>;
+using Cancellations = List<orderbook_CancellationList>;
+using OrderIds = List<orderbook_IntList>;
 using Depth = List<orderbook_DepthLevelList>;
 
 struct Status {
@@ -147,6 +152,12 @@ class Book {
     if (result.kind == orderbook_IntOrRefusal_failed) throw Refused(result.failed);
     return result.ok;
   }
+
+  Cancellations cancel_all(Owner owner) {
+    return Cancellations(orderbook_Book_cancel_all(&raw_, owner));
+  }
+
+  OrderIds orders_of(Owner owner) const { return OrderIds(orderbook_Book_orders_of(&raw_, owner)); }
 
   std::optional<Status> status(OrderId id) const {
     auto found = orderbook_Book_status(&raw_, id);

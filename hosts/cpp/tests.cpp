@@ -173,6 +173,22 @@ static void a_status_gives_the_owner() {
   }
 }
 
+static void an_owners_orders_can_be_listed_and_canceled() {
+  constexpr Owner owner = INT64_MIN;
+  Book book;
+  book.submit(Side::sell, 105, INT64_MAX, plain(), owner);
+  book.submit(Side::sell, 106, 1, plain(), 0);
+  book.submit(Side::buy, 90, 4, plain(), owner);
+  OrderIds ids = book.orders_of(owner);
+  CHECK(ids.size() == 2 && ids[0] == 1 && ids[1] == 3);
+
+  Cancellations canceled = book.cancel_all(owner);
+  CHECK(canceled.size() == 2 && canceled[0].id == 1 && canceled[0].quantity == INT64_MAX);
+  CHECK(canceled[1].id == 3 && canceled[1].quantity == 4);
+  CHECK(book.cancel_all(owner).empty() && book.orders_of(owner).empty());
+  CHECK(book.orders_of(0).size() == 1);
+}
+
 static void a_moved_book_keeps_its_orders() {
   Book first, last;
   first.submit(Side::sell, 100, 7);
@@ -248,6 +264,7 @@ int main() {
   resting_orders_have_a_position();
   numbers_keep_all_64_bits();
   a_status_gives_the_owner();
+  an_owners_orders_can_be_listed_and_canceled();
   a_moved_book_keeps_its_orders();
   every_move_carries_everything_and_leaves_nothing();
   a_book_that_is_put_away_each_day_starts_the_next_one_empty();
