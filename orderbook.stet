@@ -4,10 +4,10 @@
 // panics at 2^48 entries.
 must only panic explicitly
 
-import ./core/engine { Engine, no_order, slot_leads_to_order }
+import ./core/engine { Engine, Outcome, no_order, slot_leads_to_order }
 import ./core/market {
-  Cancellation, Counting, DepthLevel, OrderId, Owner, Price, Quantity, QueuePosition, Quote, Side,
-  Status, Trade, plain_peak,
+  Cancellation, Counting, DepthLevel, OrderId, Owner, Prevention, Price, Quantity, QueuePosition,
+  Quote, Side, Status, Trade, plain_peak,
 }
 import ./core/promises { has_traded_fairly, is_at_back, keeps_others }
 import ./core/rules { Queued, deal_of, is_amended }
@@ -27,12 +27,20 @@ pub data Order {
   price: Price,
   quantity: Int,
   terms: Terms = :plain,
+  // An order with no owner trades with anybody, and its `prevention` doesn't matter.
   owner: Owner? = none,
+  prevention: Prevention = :cancel_incoming,
 }
 
 // What became of an order, with the trades that it has just made. There's one for each order that
-// it met, in the order that it met them.
-pub data Receipt { id: OrderId, status: Status, trades: List<Trade> }
+// it met, in the order that it met them. `cancellations` has each order that was canceled so
+// that an owner wouldn't trade with itself, in the order that it happened.
+pub data Receipt {
+  id: OrderId,
+  status: Status,
+  trades: List<Trade>,
+  cancellations: List<Cancellation>,
+}
 
 // Why a request was refused. A request that's refused changes nothing.
 pub type Refusal =
@@ -141,13 +149,11 @@ export fn Book.submit(edit self, order: Order) -> Receipt fails Refusal {
   may_rest = order.terms is not :fill_or_kill
   if may_rest and not @has_room(order.side, order.price, order.quantity) { fail :too_large }
 
-  is_killed =
-    not may_rest and not @engine.ladder(order.side.opposite()).can_fill(order.price, order.quantity)
-
-  id = @engine.open(order.side, order.price, order.quantity, peak, order.owner)
-  var trades = List<Trade>()
-  if is_killed { @engine.restate(id, order.price, 0) } else { trades = @engine.enter(id) }
-  @receipt(id, trades)
+  id = @engine.open(order.side, order.price, order.quantity, peak, order.owner, order.prevention)
+  is_killed = not may_rest and not @engine.can_fill(id)
+  var outcome = Outcome {}
+  if is_killed { @engine.restate(id, order.price, 0) } else { outcome = @engine.enter(id) }
+  @receipt(id, outcome)
 }
 
 // Changes a resting order's price, or how much of it remains. It keeps its place only if its price
@@ -203,16 +209,16 @@ export fn Book.amend(edit self, id: OrderId, price: Price, remaining: Int) -> Re
   if growth > Int.max_value() - order.quantity { fail :too_large }
   if not @has_room(order.side, price, joining) { fail :too_large }
 
-  var trades = List<Trade>()
+  var outcome = Outcome {}
   if price == order.price and growth == 0 {
     @engine.shrink(id, remaining)
   } else {
     @engine.lift(id)
     @engine.restate(id, price, remaining)
-    trades = @engine.enter(id)
+    outcome = @engine.enter(id)
   }
 
-  @receipt(id, trades)
+  @receipt(id, outcome)
 }
 
 // Cancels all that remains of an order, and returns how much that was. A trader can't know that an
@@ -242,12 +248,9 @@ export fn Book.cancel(edit self, id: OrderId) -> Quantity fails Refusal {
 
 // Cancels all of an owner's resting orders, and returns them, lowest id first.
 export fn Book.cancel_all(edit self, owner: Owner) -> List<Cancellation> {
-  var cancellations = List<Cancellation>()
-  for id in @orders_of(owner) {
-    quantity = @cancel(id) catch _ { never }
-    cancellations.push(Cancellation { id, quantity })
-  }
-
+  cancellations = @orders_of(owner)
+    .map(id => Cancellation { id, quantity: @engine.ledger.account(id).status.remaining })
+  @engine.cancel_each(cancellations)
   cancellations
 }
 
@@ -326,8 +329,9 @@ fn Book.has_room(self, side: Side, price: Price, more: Quantity) -> Bool {
   more <= Int.max_value() - @engine.ladder(side).total_at(price)
 }
 
-fn Book.receipt(self, id: OrderId, take trades: List<Trade>) -> Receipt {
+fn Book.receipt(self, id: OrderId, take outcome: Outcome) -> Receipt {
   proved require @engine.ledger.has(id)
 
-  Receipt { id, status: @engine.ledger.account(id).status, trades }
+  Outcome { trades, cancellations } = take outcome
+  Receipt { id, status: @engine.ledger.account(id).status, trades, cancellations }
 }

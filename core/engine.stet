@@ -6,7 +6,7 @@ part proofs/engine
 import ./chain { index_of }
 import ./ladder { Ladder }
 import ./ledger { Ledger, can_hold, is_filled }
-import ./market { OrderId, Owner, Peak, Price, Quantity, Side, Trade }
+import ./market { Cancellation, OrderId, Owner, Peak, Prevention, Price, Quantity, Side, Trade }
 import ./promises { has_traded_fairly, is_at_back, keeps_others }
 import ./resting { Resting }
 import ./rules { Queued, given, held, is_amended, is_better, others, traded_by }
@@ -14,6 +14,9 @@ import ./rules { Queued, given, held, is_amended, is_better, others, traded_by }
 pub type Engine { bids: Ladder, offers: Ladder, pub readonly ledger: Ledger }
 
 pub const no_order = 0
+
+// What an order did as it entered the book.
+pub data Outcome { trades: List<Trade> = [], cancellations: List<Cancellation> = [] }
 
 // What holds between steps. Between requests, `in_hand` is `no_order`.
 pub spec fn Engine.is_sound(self, in_hand: OrderId) -> Bool {
@@ -69,11 +72,12 @@ pub fn Engine.open(
   quantity: Quantity,
   peak: Peak,
   owner: Owner?,
+  prevention: Prevention,
 ) -> OrderId {
   proved require @is_sound(no_order)
   claim @is_sound(result) and @ledger.has(result)
 
-  @ledger.open(side, price, quantity, peak, owner)
+  @ledger.open(side, price, quantity, peak, owner, prevention)
 }
 
 // Takes a resting order out of its queue, and in hand.
@@ -141,6 +145,29 @@ pub fn Engine.shrink(edit self, id: OrderId, remaining: Quantity) {
   @ledger.amend(id, order.price, remaining)
 }
 
+// Cancels all that remains of each of these orders.
+pub fn Engine.cancel_each(edit self, cancellations: [Cancellation]) {
+  for cancellation in cancellations {
+    account = @ledger.account(cancellation.id)
+    order = account.status
+    @ladder(order.side).reduce(order.price, account.slot, order.remaining)
+    @ledger.amend(cancellation.id, order.price, 0)
+  }
+}
+
+// Whether the order in hand would fill completely if it entered the book.
+pub fn Engine.can_fill(self, id: OrderId) -> Bool {
+  account = @ledger.account(id)
+  order = account.status
+  other = @ladder(order.side.opposite())
+
+  // This only takes a step for each price, so it's worth asking even for an owned order.
+  if not other.can_fill(order.price, order.remaining) { return false }
+  owner = order.owner else return true
+  preview = other.preview(owner, account.prevention, order.price, order.remaining, :with_hidden)
+  preview.quantity == order.remaining
+}
+
 // Whether an order will fill, or else the total at its price has room for it.
 spec fn Engine.can_enter(self, id: OrderId) -> Bool {
   order = @ledger.get(id)?.status else return false
@@ -149,23 +176,42 @@ spec fn Engine.can_enter(self, id: OrderId) -> Bool {
 }
 
 // Trades the order in hand with those that it meets, and then queues what's left of it.
-pub fn Engine.enter(edit self, id: OrderId) -> List<Trade> {
+pub fn Engine.enter(edit self, id: OrderId) -> Outcome {
   proved require @is_sound(id) and @ledger.has(id) and @can_enter(id)
   spec was = (old @ledger).account(id)
   spec order = was.status
-  spec traded = result.sum(trade => trade.quantity)
+  spec traded = result.trades.sum(trade => trade.quantity)
   claim @is_sound(no_order) and @ledger.size() == (old @ledger).size()
   claim @ledger.get(id) is some(now)
     and now.peak == was.peak
     and is_amended(now.status, order, order.price, order.remaining, traded)
   claim traded
     == min(order.remaining, (old self).ladder(order.side.opposite()).available(order.price))
-  claim has_traded_fairly(self, old self, id, result)
+  claim has_traded_fairly(self, old self, id, result.trades)
   claim keeps_others(self, old self, order.side, id) and is_at_back(self, id)
 
-  trades = @trade(id)
+  outcome = @meet(id)
   @rest(id)
-  trades
+  outcome
+}
+
+// Trades the order in hand with all that it meets but its owner's orders. Those that it reaches are
+// canceled before it trades, or else it trades only as far as the first, and is canceled itself.
+fn Engine.meet(edit self, id: OrderId) -> Outcome {
+  account = @ledger.account(id)
+  order = account.status
+  owner = order.owner else return Outcome { trades: @trade(id, order.remaining) }
+  preview = @ladder(order.side.opposite())
+    .preview(owner, account.prevention, order.price, order.remaining, :with_hidden)
+  if account.prevention is :cancel_incoming and not preview.reached.is_empty() {
+    trades = @trade(id, preview.quantity)
+    @restate(id, order.price, 0)
+    quantity = order.remaining - preview.quantity
+    return Outcome { trades, cancellations: [Cancellation { id, quantity }] }
+  }
+
+  @cancel_each(preview.reached)
+  Outcome { trades: @trade(id, order.remaining), cancellations: preview.reached }
 }
 
 // Whether an order has nothing left, or nothing rests that it could trade with.
@@ -177,7 +223,7 @@ spec fn Engine.meets_nothing(self, id: OrderId) -> Bool {
   }
 }
 
-fn Engine.trade(edit self, id: OrderId) -> List<Trade> {
+fn Engine.trade(edit self, id: OrderId, wanted: Quantity) -> List<Trade> {
   proved require @is_sound(id) and @ledger.has(id)
   claim @is_sound(id) and @meets_nothing(id)
   spec was = (old @ledger).account(id)
@@ -195,7 +241,7 @@ fn Engine.trade(edit self, id: OrderId) -> List<Trade> {
   order = @ledger.account(id).status
   other = order.side.opposite()
   spec ledger = @ledger
-  trades = @ladder(other).trade(id, order.price, order.remaining)
+  trades = @ladder(other).trade(id, order.price, wanted)
 
   // Each maker was in a queue, so its account has enough left for the trade.
   proof each_trade_is_given(trades)
@@ -248,6 +294,7 @@ fn Engine.rest(edit self, id: OrderId) {
     each_link_is_held(@ladder(any_side).queue(price))
   }
 
-  slot = @ladder(order.side).add(order.price, Resting.new(id, order.remaining, account.peak))
+  slot = @ladder(order.side)
+    .add(order.price, Resting.new(id, order.remaining, account.peak, order.owner))
   @ledger.set_slot(id, slot)
 }

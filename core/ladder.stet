@@ -1,12 +1,13 @@
 // One side of the book: its levels, in order of price.
 
-part proofs/ladder
+part preview, proofs/ladder
 
 import sorted { Entry, SortedMap }
 import ./chain { Link, Pool, Slot, has_distinct_slots, index_of }
 import ./level { Level }
 import ./market {
-  Counting, DepthLevel, OrderId, Price, Quantity, QueuePosition, Quote, Side, Trade,
+  Cancellation, Counting, DepthLevel, OrderId, Owner, Prevention, Price, Quantity, QueuePosition,
+  Quote, Side, Trade,
 }
 import ./resting { Resting }
 import ./rules {

@@ -1,12 +1,12 @@
 // The account of every order that the book has accepted, including those that are finished.
 
 import ./chain { Slot }
-import ./market { OrderId, Owner, Peak, Price, Quantity, Side, Status, Trade }
+import ./market { OrderId, Owner, Peak, Prevention, Price, Quantity, Side, Status, Trade }
 import ./roster { Roster }
 import ./rules { is_amended, is_out, traded_by }
 
 // The slot is the order's in the queue at its price, and means nothing once nothing remains.
-pub data Account { status: Status, peak: Peak, slot: Slot }
+pub data Account { status: Status, peak: Peak, prevention: Prevention, slot: Slot }
 
 // Order n's account is at n - 1, so that a zeroed id in C++ names no order.
 pub type Ledger { accounts: List<Account>, roster: Roster }
@@ -63,16 +63,18 @@ pub fn Ledger.open(
   quantity: Quantity,
   peak: Peak,
   owner: Owner?,
+  prevention: Prevention,
 ) -> OrderId {
   claim result == (old self).size() + 1 and @size() == result and @differs_only_at(old self, result)
   claim @get(result) == Account {
     status: Status { side, price, quantity, filled: 0, canceled: 0, remaining: quantity, owner },
     peak,
+    prevention,
     slot: 0,
   }
 
   status = Status { side, price, quantity, filled: 0, canceled: 0, remaining: quantity, owner }
-  @accounts.push(Account { status, peak, slot: 0 })
+  @accounts.push(Account { status, peak, prevention, slot: 0 })
   if owner is some(whose) and quantity > 0 { @roster.add(whose, @accounts.size) }
   @accounts.size
 }
@@ -99,6 +101,7 @@ pub fn Ledger.amend(edit self, id: OrderId, price: Price, remaining: Quantity) {
   claim @get(id) is some(now)
     and (old self).get(id) is some(was)
     and now.peak == was.peak
+    and now.prevention == was.prevention
     and now.slot == was.slot
     and is_amended(now.status, was.status, price, remaining, 0)
 
@@ -148,6 +151,7 @@ fn Ledger.fill(edit self, id: OrderId, quantity: Quantity) {
 // Whether an account differs from what it was only in that this much more has filled.
 pub spec fn is_filled(now: Account, was: Account, quantity: Int) -> Bool {
   now.peak == was.peak
+    and now.prevention == was.prevention
     and now.slot == was.slot
     and is_amended(now.status, was.status, was.status.price, was.status.remaining, quantity)
 }

@@ -3,7 +3,10 @@
 part proofs/level
 
 import ./chain { Chain, Link, Pool, Slot, index_of }
-import ./market { DepthLevel, OrderId, Price, Quantity, QueuePosition, Trade }
+import ./market {
+  Cancellation, Counting, DepthLevel, OrderId, Owner, Prevention, Price, Quantity, QueuePosition,
+  Trade,
+}
 import ./resting { Resting, one_more_slice, slices, trading_into_slice }
 import ./rules {
   Queued, after_serving, given, has_no_newcomer, held, in_slot, is_in_queue_order, keeps_waiting,
@@ -59,6 +62,38 @@ pub fn Level.position(self, pool: Pool<Resting>, slot: Slot) -> QueuePosition {
   }
 
   never
+}
+
+// Returns how much of `wanted` an owner's order would get here, and adds the owner's orders that it
+// would reach to `reached`. It comes to those in its first round of the queue or not at all, so
+// this takes a step for each order that it would meet.
+pub fn Level.preview(
+  self,
+  pool: Pool<Resting>,
+  owner: Owner,
+  prevention: Prevention,
+  wanted: Quantity,
+  counting: Counting,
+  edit reached: List<Cancellation>,
+) -> Quantity {
+  proved require @is_in(pool)
+
+  var visible = 0, total = 0, slot = @queue.first
+  for _ in 0..@queue.size {
+    if visible >= wanted { return wanted }
+    order = @queue.get(pool, slot)
+    if order.owner == owner {
+      reached.push(Cancellation { id: order.id, quantity: order.remaining })
+      if prevention is :cancel_incoming { return visible }
+    } else {
+      visible += order.visible
+      total += order.remaining
+    }
+
+    slot = @queue.after(pool, slot)
+  }
+
+  min(wanted, if counting is :with_hidden { total } else { visible })
 }
 
 // Puts an order at the back of the queue. It keeps the slot that's returned for as long as it

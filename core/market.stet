@@ -28,6 +28,9 @@ pub type OrderId = Int
 // Whose an order is. The caller chooses these numbers, and any will do.
 pub type Owner = Int
 
+// Which order is canceled when an incoming one reaches a resting one that has the same owner.
+pub type Prevention = cancel_incoming | cancel_resting
+
 // A trade between an order that was resting in the book (the maker) and one that met it (the
 // taker). The price is the maker's.
 pub data Trade { maker: OrderId, taker: OrderId, price: Price, quantity: Quantity }

@@ -2,10 +2,11 @@
 
 part proofs/resting
 
-import ./market { OrderId, Peak, Quantity, plain_peak }
+import ./market { OrderId, Owner, Peak, Quantity, plain_peak }
 
 pub type Resting {
   pub readonly id: OrderId,
+  pub readonly owner: Owner?,
   pub readonly peak: Peak,
   // What's left of the current slice.
   pub readonly visible: Quantity,
@@ -17,10 +18,10 @@ pub type Resting {
   // A plain order shows all that remains of it.
   claim if @peak == plain_peak { @visible == @remaining }
 
-pub fn Resting.new(id: OrderId, quantity: Quantity, peak: Peak) -> Resting {
+pub fn Resting.new(id: OrderId, quantity: Quantity, peak: Peak, owner: Owner? = none) -> Resting {
   proved require quantity >= 1
 
-  Resting { id, peak, visible: min(quantity, peak), remaining: quantity }
+  Resting { id, owner, peak, visible: min(quantity, peak), remaining: quantity }
 }
 
 // The order once less than all that it shows has traded.

@@ -1,7 +1,7 @@
 // Compares the book with the plain model on a small, crowded market. scale.tests has larger ones.
 
 import random
-import ../core/market { Counting, Side }
+import ../core/market { Counting, Prevention, Side }
 import ../orderbook { Order, Terms }
 import ./pair { Pair }
 
@@ -19,7 +19,7 @@ type Step =
   | submit(Side, FewPrices, SmallQuantity)
   | submit_iceberg(Side, FewPrices, SmallQuantity, SmallPeak)
   | submit_fill_or_kill(Side, FewPrices, SmallQuantity)
-  | submit_owned(Side, FewPrices, SmallQuantity, SmallPeak?, FewOwners)
+  | submit_owned(Side, FewPrices, SmallQuantity, SmallPeak?, FewOwners, Prevention)
   | cancel(Age)
   | cancel_all(FewOwners)
   // With no price, the order stays at its own.
@@ -41,8 +41,8 @@ fn Pair.take_step(edit self, step: Step) {
       :submit(Order { side, price, quantity, terms: :iceberg(peak) })
     :submit_fill_or_kill(side, price, quantity) =>
       :submit(Order { side, price, quantity, terms: :fill_or_kill })
-    :submit_owned(side, price, quantity, peak, owner) =>
-      :submit(Order { side, price, quantity, terms: terms_for(peak), owner })
+    :submit_owned(side, price, quantity, peak, owner, prevention) =>
+      :submit(Order { side, price, quantity, terms: terms_for(peak), owner, prevention })
     :cancel_all(owner) => :cancel_all(owner)
     :amend(age, price, remaining) => :amend(next_id - age, price, remaining)
     :cancel(age) => :cancel(next_id - age)
@@ -113,11 +113,13 @@ fn random_owned_step(edit rng: random.Rng) -> Step {
   if rng.below(40) == 0 { return :cancel_all(owner) }
   step = random_step(edit rng)
   if rng.below(4) == 0 { return step }
+  choice = Prevention.all[rng.below(2)]
   match step {
-    :submit(side, price, quantity) => :submit_owned(side, price, quantity, none, owner)
+    :submit(side, price, quantity) => :submit_owned(side, price, quantity, none, owner, choice)
     :submit_iceberg(side, price, quantity, peak) =>
-      :submit_owned(side, price, quantity, peak, owner)
-    :submit_fill_or_kill(side, price, quantity) => :submit_owned(side, price, quantity, 0, owner)
+      :submit_owned(side, price, quantity, peak, owner, choice)
+    :submit_fill_or_kill(side, price, quantity) =>
+      :submit_owned(side, price, quantity, 0, owner, choice)
     else => step
   }
 }

@@ -2,12 +2,20 @@
 // and has to stay that way, or one slip would change both.
 
 import ../core/market {
-  Cancellation, Counting, DepthLevel, OrderId, Owner, QueuePosition, Quote, Side, Status, Trade,
+  Cancellation, Counting, DepthLevel, OrderId, Owner, Prevention, QueuePosition, Quote, Side,
+  Status, Trade,
 }
 import ../orderbook { Order, Receipt, Refusal, Terms }
 
 // Of two orders at one price, the one with the lower ticket is ahead.
-type Entry { id: OrderId, status: Status, terms: Terms, visible: Int, ticket: Int }
+type Entry {
+  id: OrderId,
+  status: Status,
+  terms: Terms,
+  prevention: Prevention,
+  visible: Int,
+  ticket: Int,
+}
 
 pub type Model { entries: List<Entry> = [], tickets_given: Int = 0 }
 
@@ -78,9 +86,11 @@ fn idle_rounds(queue: [Entry], wanted: Int) -> Int {
   rounds
 }
 
+fn has_same_owner(a: Status, b: Status) -> Bool { a.owner is not none and a.owner == b.owner }
+
 // Trades an order one slice at a time, and queues what's left.
 fn Model.enter(edit self, id: OrderId) -> Receipt {
-  var trades = List<Trade>()
+  var trades = List<Trade>(), cancellations = List<Cancellation>()
   loop {
     status = @entries[id - 1].status
     met = @met_by(status.side, status.price)
@@ -89,12 +99,18 @@ fn Model.enter(edit self, id: OrderId) -> Receipt {
     // This shortcut is only for icebergs with more slices than a test has time for.
     queue = met.filter(entry => entry.status.price == met[0].status.price)
     rounds = idle_rounds(queue, status.remaining)
-    if rounds > 30 {
+    if rounds > 30 and not queue.any(entry => has_same_owner(entry.status, status)) {
       for maker in queue { @fill(id, maker, rounds * maker.visible, edit trades) }
       continue
     }
 
     maker = met[0]
+    if has_same_owner(maker.status, status) {
+      named = if @entries[id - 1].prevention is :cancel_incoming { id } else { maker.id }
+      cancellations.push(Cancellation { id: named, quantity: @cancel(named) })
+      continue
+    }
+
     quantity = min(status.remaining, maker.visible)
     @fill(id, maker, quantity, edit trades)
     @entries[maker.id - 1].visible -= quantity
@@ -102,7 +118,7 @@ fn Model.enter(edit self, id: OrderId) -> Receipt {
   }
 
   @send_to_back(id)
-  Receipt { id, status: @entries[id - 1].status, trades }
+  Receipt { id, status: @entries[id - 1].status, trades, cancellations }
 }
 
 pub fn Model.submit(edit self, order: Order) -> Receipt {
@@ -123,14 +139,22 @@ pub fn Model.submit(edit self, order: Order) -> Receipt {
     owner: order.owner,
   }
 
-  @entries.push(Entry { id, status, terms: order.terms, visible: 0, ticket: 0 })
+  @entries.push(Entry {
+    id,
+    status,
+    terms: order.terms,
+    prevention: order.prevention,
+    visible: 0,
+    ticket: 0,
+  })
+
   if order.terms is not :fill_or_kill { return @enter(id) }
 
   // Try it, and go back if it doesn't fill.
   var trial = copy self
-  if trial.enter(id).status.remaining == 0 { return @enter(id) }
+  if trial.enter(id).status.filled == order.quantity { return @enter(id) }
   _ = @cancel(id)
-  Receipt { id, status: @entries[id - 1].status, trades: [] }
+  Receipt { id, status: @entries[id - 1].status, trades: [], cancellations: [] }
 }
 
 pub fn Model.amend(edit self, id: OrderId, price: Int, remaining: Int) -> Receipt {
@@ -152,7 +176,7 @@ pub fn Model.amend(edit self, id: OrderId, price: Int, remaining: Int) -> Receip
   @entries[id - 1].status = status
   if price != was.price or remaining > was.remaining { return @enter(id) }
   @entries[id - 1].visible = min(@entries[id - 1].visible, remaining)
-  Receipt { id, status, trades: [] }
+  Receipt { id, status, trades: [], cancellations: [] }
 }
 
 pub fn Model.cancel(edit self, id: OrderId) -> Int {

@@ -1,10 +1,17 @@
 // Worked examples of orders that have owners.
 
-import ../core/market { Cancellation, Owner }
+import ../core/market { Cancellation, OrderId, Owner, Prevention, QueuePosition }
 import ../orderbook { Book, Order, Receipt, Terms }
 
-fn Book.buy(edit self, owner: Owner?, quantity: Int, price: Int, terms: Terms = :plain) -> Receipt {
-  @submit(Order { side: :buy, price, quantity, terms, owner })
+fn Book.buy(
+  edit self,
+  owner: Owner?,
+  quantity: Int,
+  price: Int,
+  terms: Terms = :plain,
+  prevention: Prevention = :cancel_incoming,
+) -> Receipt {
+  @submit(Order { side: :buy, price, quantity, terms, owner, prevention })
 }
 
 fn Book.sell(edit self, owner: Owner?, quantity: Int, price: Int, terms: Terms = :plain) {
@@ -14,6 +21,17 @@ fn Book.sell(edit self, owner: Owner?, quantity: Int, price: Int, terms: Terms =
 // Returns each order's id, with the quantity that was canceled.
 fn listed(cancellations: [Cancellation]) -> List<(Int, Int)> {
   cancellations.map(canceled => (canceled.id, Int(canceled.quantity)))
+}
+
+// Returns each trade's maker and quantity.
+fn Receipt.fills(self) -> List<(Int, Int)> {
+  @trades.map(trade => (trade.maker, Int(trade.quantity)))
+}
+
+// Returns an order's quantity, and how much of that has filled, been canceled and remains.
+fn Book.account(self, id: OrderId) -> [Int; 4] {
+  status = @status(id) else panic("there's no order {id}")
+  [status.quantity, status.filled, status.canceled, status.remaining]
 }
 
 test "an order keeps its owner when it's amended, and once it's finished" {
@@ -37,4 +55,106 @@ test "an owner's resting orders are listed and canceled, lowest id first" {
   expect listed(book.cancel_all(-7)) == [(1, most), (2, most)]
   expect book.cancel_all(-7) == [] and book.orders_of(-7) == [] and book.orders_of(9) == []
   expect book.status(4)?.remaining == 3 and book.orders_of(2) == [4]
+}
+
+test "an order that reaches its owner's keeps its trades, and the rest of it is canceled" {
+  var book = Book.new()
+  for owner in [2, 1, 3] { book.sell(owner, 5, 100) }
+  quantity = each(12, 5)
+  receipt = book.submit(Order { side: :buy, price: 101, quantity, owner: 1 })
+  expect receipt.fills() == [(1, 5)] and book.account(4) == [quantity, 5, quantity - 5, 0]
+  if quantity == 12 {
+    expect listed(receipt.cancellations) == [(4, 7)]
+  } else {
+    expect receipt.cancellations == []
+  }
+
+  expect book.queue_position(2) == QueuePosition { orders_ahead: 0, visible_ahead: 0, visible: 5 }
+  expect book.depth(:buy, 1) == []
+}
+
+test "cancel resting cancels all of each order that's reached, and no other" {
+  var book = Book.new()
+  book.sell(2, 5, 100)
+  book.sell(1, 30, 100, :iceberg(5))
+  book.sell(3, 4, 101)
+  book.sell(1, 6, 101)
+  book.sell(1, 6, 102)
+  quantity = each(12, 9)
+  receipt = book.buy(1, quantity, 101, prevention: :cancel_resting)
+  expect receipt.fills() == [(1, 5), (3, 4)] and book.account(5) == [6, 0, 0, 6]
+  if quantity == 12 {
+    expect listed(receipt.cancellations) == [(2, 30), (4, 6)]
+    expect book.depth(:buy, 9) is [bid] and bid.price == 101 and bid.visible == 3
+  } else {
+    expect listed(receipt.cancellations) == [(2, 30)]
+  }
+}
+
+// Owner 1's order is behind an iceberg, and ahead of a worse price.
+fn behind_an_iceberg() -> Book {
+  var book = Book.new()
+  book.sell(2, 50, 100, :iceberg(10))
+  book.sell(1, 5, 100)
+  book.sell(3, 5, 101)
+  book
+}
+
+test "an iceberg that's ahead of the owner's order gives only what it shows" {
+  var book = behind_an_iceberg()
+  receipt = book.buy(1, 25, 101)
+  expect receipt.fills() == [(1, 10)] and listed(receipt.cancellations) == [(4, 15)]
+  expect book.queue_position(1) == QueuePosition { orders_ahead: 1, visible_ahead: 5, visible: 10 }
+}
+
+test "a complete fill goes ahead only if it would fill under its choice" {
+  var book = behind_an_iceberg()
+  for (quantity, prevention) in [(25, Prevention.cancel_incoming), (51, :cancel_resting)] {
+    killed = book.buy(1, quantity, 100, :fill_or_kill, prevention)
+    expect killed.trades == [] and killed.cancellations == [] and killed.status.canceled == quantity
+    expect book.queue_position(2)?.orders_ahead == 1
+  }
+
+  receipt = book.buy(1, 50, 100, :fill_or_kill, :cancel_resting)
+  expect receipt.fills() == [(1, 50)] and listed(receipt.cancellations) == [(2, 5)]
+}
+
+test "an amended order keeps its choice, and the resting order's doesn't count" {
+  var book = Book.new()
+  _ = book.submit(Order {
+    side: :sell,
+    price: 101,
+    quantity: 5,
+    owner: 1,
+    prevention: :cancel_resting,
+  })
+
+  _ = book.buy(1, 5, 99)
+  (id, price, remaining) = each((2, 101, 8), (1, 99, 5))
+  receipt = book.amend(id, price, remaining)
+  expect receipt.trades == [] and listed(receipt.cancellations) == [(2, remaining)]
+  expect book.account(2) == [remaining, 0, remaining, 0] and book.account(1) == [5, 0, 0, 5]
+  expect book.depth(:sell, 9) is [offer] and offer.price == price and offer.visible == 5
+}
+
+test "having no owner isn't the same as having owner 0" {
+  var book = Book.new()
+  book.sell(none, 5, 100)
+  book.sell(0, 5, 100)
+  expect book.buy(none, 2, 100).fills() == [(1, 2)]
+  receipt = book.buy(0, 4, 100)
+  expect receipt.fills() == [(1, 3)] and listed(receipt.cancellations) == [(4, 1)]
+  expect book.status(3)?.owner is none and book.status(4)?.owner == 0
+}
+
+test "a vast number of slices around the owner's order takes no time" {
+  vast = 1_000_000_000_000_000_000
+  var book = Book.new()
+  book.sell(2, vast, 1, :iceberg(1))
+  book.sell(1, 5, 1)
+  book.sell(3, vast, 1, :iceberg(1))
+  receipt = book.buy(1, vast + 1, 1, prevention: :cancel_resting)
+  expect receipt.fills() == [(1, vast / 2 + 1), (3, vast / 2)]
+  expect listed(receipt.cancellations) == [(2, 5)]
+  expect book.queue_position(3)?.orders_ahead == 0 and book.queue_position(1)?.orders_ahead == 1
 }

@@ -90,6 +90,10 @@ fn Pair.expect_no_harm(self) {
   var traded = List.filled(@model.order_count() + 1, 0)
   for trade in @trades {
     expect trade.quantity > 0 and @book.status(trade.maker)?.side != @book.status(trade.taker)?.side
+    if @book.status(trade.maker)?.owner is some(owner) {
+      expect @book.status(trade.taker)?.owner != owner
+    }
+
     traded[trade.maker] += trade.quantity
     traded[trade.taker] += trade.quantity
   }

@@ -60,7 +60,7 @@ struct Busiest {
     prices = std::max<std::int64_t>(prices, depth.size());
   }
 
-  std::int64_t bytes() const { return 48 * orders + 56 * prices; }
+  std::int64_t bytes() const { return 64 * orders + 56 * prices; }
 };
 
 // A crowd goes from price to price, by every means there is, and leaves stragglers where it was.
@@ -80,7 +80,7 @@ static void memory_stays_in_proportion_to_the_orders(int seed) {
     offers.note(book.depth(Side::sell));
 
     // A list may have room for twice what it holds, and a few small ones round that up.
-    CHECK(heap::held <= 2 * (80 * accepted + bids.bytes() + offers.bytes()) + 2048);
+    CHECK(heap::held <= 2 * (88 * accepted + bids.bytes() + offers.bytes()) + 2048);
   };
 
   for (int move = 0; move < 40; move++) {

@@ -28,6 +28,11 @@ enum class Counting : orderbook_Counting {
   visible_only = orderbook_Counting_visible_only,
 };
 
+enum class Prevention : orderbook_Prevention {
+  cancel_incoming = orderbook_Prevention_cancel_incoming,
+  cancel_resting = orderbook_Prevention_cancel_resting,
+};
+
 enum class Refusal : orderbook_Refusal {
   quantity_not_positive = orderbook_Refusal_quantity_not_positive,
   peak_not_positive = orderbook_Refusal_peak_not_positive,
@@ -115,6 +120,7 @@ struct Receipt {
   OrderId id;
   Status status;
   Trades trades;
+  Cancellations cancellations{orderbook_CancellationList{}};
 };
 
 struct Quote {
@@ -137,9 +143,10 @@ class Book {
   ~Book() { orderbook_drop_Book(&raw_); }
 
   Receipt submit(Side side, Price price, Quantity quantity, Terms terms = plain(),
-                 std::optional<Owner> owner = std::nullopt) {
+                 std::optional<Owner> owner = std::nullopt,
+                 Prevention prevention = Prevention::cancel_incoming) {
     orderbook_Order order{checked(side), price, quantity, checked(terms),
-                          {owner.has_value(), owner.value_or(0)}};
+                          {owner.has_value(), owner.value_or(0)}, checked(prevention)};
     return receipt(orderbook_Book_submit(&raw_, &order));
   }
 
@@ -197,6 +204,13 @@ class Book {
     throw std::invalid_argument("counting has to be with_hidden or visible_only");
   }
 
+  static orderbook_Prevention checked(Prevention prevention) {
+    if (prevention == Prevention::cancel_incoming || prevention == Prevention::cancel_resting) {
+      return orderbook_Prevention(prevention);
+    }
+    throw std::invalid_argument("prevention has to be cancel_incoming or cancel_resting");
+  }
+
   static Terms checked(Terms terms) {
     switch (terms.kind) {
       case orderbook_Terms_plain:
@@ -214,7 +228,8 @@ class Book {
 
   static Receipt receipt(const orderbook_ReceiptOrRefusal& result) {
     if (result.kind == orderbook_ReceiptOrRefusal_failed) throw Refused(result.failed);
-    return {result.ok.id, convert(result.ok.status), Trades(result.ok.trades)};
+    return {result.ok.id, convert(result.ok.status), Trades(result.ok.trades),
+            Cancellations(result.ok.cancellations)};
   }
 
   orderbook_Book raw_;

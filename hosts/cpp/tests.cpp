@@ -76,7 +76,11 @@ static void every_choice_is_answered_if_it_exists_and_throws_if_not() {
     bool is_terms = byte == plain().kind || byte == iceberg(1).kind || byte == fill_or_kill().kind;
     CHECK(is_invalid([&] { book.submit(Side::buy, 100, 10, terms); }) == !is_terms);
 
-    CHECK(book.submit(Side::buy, 100, 10).id == 1 + is_side + is_terms);
+    Prevention choice = Prevention(byte);
+    bool is_choice = choice == Prevention::cancel_incoming || choice == Prevention::cancel_resting;
+    CHECK(is_invalid([&] { book.submit(Side::buy, 100, 10, plain(), 1, choice); }) == !is_choice);
+
+    CHECK(book.submit(Side::buy, 100, 10).id == 1 + is_side + is_terms + is_choice);
   }
 }
 
@@ -189,6 +193,20 @@ static void an_owners_orders_can_be_listed_and_canceled() {
   CHECK(book.orders_of(0).size() == 1);
 }
 
+static void an_owner_does_not_trade_with_itself() {
+  Book book;
+  book.submit(Side::sell, 100, 5, plain(), 0);
+  Receipt stopped = book.submit(Side::buy, 100, 7, plain(), 0);
+  CHECK(stopped.trades.empty() && stopped.cancellations.size() == 1);
+  CHECK(stopped.cancellations[0].id == 2 && stopped.cancellations[0].quantity == 7);
+
+  OrderId bid = book.submit(Side::buy, 99, 7, plain(), 0, Prevention::cancel_resting).id;
+  Receipt moved = book.amend(bid, 100, 7);
+  CHECK(moved.trades.empty() && moved.cancellations.size() == 1 && moved.status.remaining == 7);
+  CHECK(moved.cancellations[0].id == 1 && moved.cancellations[0].quantity == 5);
+  CHECK(book.submit(Side::sell, 100, 1, plain(), Owner{1} << 32).trades.size() == 1);
+}
+
 static void a_moved_book_keeps_its_orders() {
   Book first, last;
   first.submit(Side::sell, 100, 7);
@@ -264,6 +282,7 @@ int main() {
   resting_orders_have_a_position();
   numbers_keep_all_64_bits();
   a_status_gives_the_owner();
+  an_owner_does_not_trade_with_itself();
   an_owners_orders_can_be_listed_and_canceled();
   a_moved_book_keeps_its_orders();
   every_move_carries_everything_and_leaves_nothing();
