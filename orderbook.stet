@@ -324,6 +324,23 @@ export fn Book.quote(self, side: Side, quantity: Int, counting: Counting) -> Quo
   @engine.ladder(side.opposite()).quote(quantity, counting) else fail :too_large
 }
 
+// Returns the quote for an order that has this owner and choice. It stops at the owner's first
+// order under `:cancel_incoming`, and passes over the owner's orders under `:cancel_resting`.
+export fn Book.quote_for(
+  self,
+  side: Side,
+  quantity: Int,
+  counting: Counting,
+  owner: Owner,
+  prevention: Prevention = :cancel_incoming,
+) -> Quote fails Refusal {
+  if quantity < 1 { fail :quantity_not_positive }
+  other = @engine.ladder(side.opposite())
+  preview = other.preview(owner, prevention, other.no_limit(), quantity, counting)
+  cost = Int.of(preview.cost) else fail :too_large
+  Quote { quantity: preview.quantity, cost, worst_price: preview.worst_price }
+}
+
 // Whether the total at a price would still fit in 64 bits with this much more.
 fn Book.has_room(self, side: Side, price: Price, more: Quantity) -> Bool {
   more <= Int.max_value() - @engine.ladder(side).total_at(price)

@@ -32,3 +32,10 @@ pub fn Ladder.preview(
 
   Preview { quantity: wanted - left, cost, worst_price, reached }
 }
+
+// A limit that lets an order reach every price on this side.
+pub fn Ladder.no_limit(self) -> Price {
+  claim every price: Price { not is_better(@side, result, price) }
+
+  if @side is :buy { Int.min_value() } else { Int.max_value() }
+}

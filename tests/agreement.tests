@@ -75,6 +75,22 @@ test "an order can demand all that was quoted" (steps: List<Step>, side: Side, e
   expect pair.book.submit(order).status.filled == quote.quantity
 }
 
+test "an owner can demand all that it was quoted" (
+  steps: List<Step>,
+  side: Side,
+  extra: u8,
+  owner: FewOwners,
+  prevention: Prevention,
+) {
+  var pair = Pair {}
+  for step in steps { pair.take_step(step) }
+
+  quote = pair.book.quote_for(side, Int(extra) + 1, each(Counting.all), owner, prevention)
+  price = quote.worst_price else return
+  order = Order { side, price, quantity: quote.quantity, terms: :fill_or_kill, owner, prevention }
+  expect pair.book.submit(order).status.filled == quote.quantity
+}
+
 test "an order trades as soon as what's shown ahead of it has, and no sooner" (steps: List<Step>) {
   var pair = Pair {}
   for step in steps { pair.take_step(step) }

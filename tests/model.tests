@@ -121,13 +121,7 @@ fn Model.enter(edit self, id: OrderId) -> Receipt {
   Receipt { id, status: @entries[id - 1].status, trades, cancellations }
 }
 
-pub fn Model.submit(edit self, order: Order) -> Receipt {
-  if order.quantity <= 0 { fail Refusal.quantity_not_positive }
-  if order.terms is :iceberg(peak) and peak <= 0 { fail Refusal.peak_not_positive }
-  if order.terms is not :fill_or_kill and @would_overflow(order.side, order.price, order.quantity) {
-    fail Refusal.too_large
-  }
-
+fn Model.open(edit self, order: Order) -> OrderId {
   id = @entries.size + 1
   status = Status {
     side: order.side,
@@ -148,6 +142,17 @@ pub fn Model.submit(edit self, order: Order) -> Receipt {
     ticket: 0,
   })
 
+  id
+}
+
+pub fn Model.submit(edit self, order: Order) -> Receipt {
+  if order.quantity <= 0 { fail Refusal.quantity_not_positive }
+  if order.terms is :iceberg(peak) and peak <= 0 { fail Refusal.peak_not_positive }
+  if order.terms is not :fill_or_kill and @would_overflow(order.side, order.price, order.quantity) {
+    fail Refusal.too_large
+  }
+
+  id = @open(order)
   if order.terms is not :fill_or_kill { return @enter(id) }
 
   // Try it, and go back if it doesn't fill.
@@ -223,6 +228,36 @@ pub fn Model.quote(self, side: Side, quantity: Int, counting: Counting) -> Quote
   }
 
   Quote { quantity: found, cost: Int.of(cost) else fail Refusal.too_large, worst_price }
+}
+
+// Sends such an order to a copy of the model, and adds up its trades.
+pub fn Model.quote_for(
+  self,
+  side: Side,
+  quantity: Int,
+  counting: Counting,
+  owner: Owner,
+  prevention: Prevention,
+) -> Quote {
+  if quantity <= 0 { fail Refusal.quantity_not_positive }
+
+  var trial = copy self
+  if counting is :visible_only {
+    for edit entry in trial.entries {
+      entry.status.remaining = min(entry.status.remaining, entry.visible)
+    }
+  }
+
+  price = if side is :buy { Int.max_value() } else { Int.min_value() }
+  id = trial.open(Order { side, price, quantity, owner, prevention })
+  receipt = trial.enter(id)
+  var cost = i128(0)
+  for trade in receipt.trades { cost += i128(trade.quantity) * i128(trade.price) }
+  Quote {
+    quantity: receipt.status.filled,
+    cost: Int.of(cost) else fail Refusal.too_large,
+    worst_price: receipt.trades.last()?.price,
+  }
 }
 
 pub fn Model.queue_position(self, id: OrderId) -> QueuePosition? {

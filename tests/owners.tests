@@ -1,6 +1,6 @@
 // Worked examples of orders that have owners.
 
-import ../core/market { Cancellation, OrderId, Owner, Prevention, QueuePosition }
+import ../core/market { Cancellation, Counting, OrderId, Owner, Prevention, QueuePosition, Quote }
 import ../orderbook { Book, Order, Receipt, Terms }
 
 fn Book.buy(
@@ -105,6 +105,27 @@ test "an iceberg that's ahead of the owner's order gives only what it shows" {
   receipt = book.buy(1, 25, 101)
   expect receipt.fills() == [(1, 10)] and listed(receipt.cancellations) == [(4, 15)]
   expect book.queue_position(1) == QueuePosition { orders_ahead: 1, visible_ahead: 5, visible: 10 }
+}
+
+test "an owner's quote stops at its first order, or passes over its orders" {
+  book = behind_an_iceberg()
+  expect book.quote_for(:buy, 25, each(Counting.all), 1)
+    == Quote { quantity: 10, cost: 1000, worst_price: 100 }
+  expect book.quote_for(:buy, 25, :with_hidden, 1, :cancel_resting)
+    == Quote { quantity: 25, cost: 2500, worst_price: 100 }
+  expect book.quote_for(:buy, 25, :visible_only, 1, :cancel_resting)
+    == Quote { quantity: 15, cost: 1505, worst_price: 101 }
+  expect book.quote(:buy, 25, :visible_only) == Quote { quantity: 20, cost: 2005, worst_price: 101 }
+}
+
+test "a price that has only the owner's orders isn't its quote's worst" {
+  var book = Book.new()
+  book.sell(2, 5, 100)
+  book.sell(1, 5, 101)
+  expect book.quote_for(:buy, 9, each(Counting.all), 1, each(Prevention.all))
+    == Quote { quantity: 5, cost: 500, worst_price: 100 }
+  expect book.quote_for(:buy, 9, :with_hidden, 2)
+    == Quote { quantity: 0, cost: 0, worst_price: none }
 }
 
 test "a complete fill goes ahead only if it would fill under its choice" {

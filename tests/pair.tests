@@ -1,6 +1,6 @@
 // Sends the same requests to the book and the plain model, and compares all that a caller sees.
 
-import ../core/market { Cancellation, Counting, OrderId, Owner, Quote, Side, Trade }
+import ../core/market { Cancellation, Counting, OrderId, Owner, Prevention, Quote, Side, Trade }
 import ../orderbook { Book, Order, Receipt, Refusal }
 import ./model { Model }
 
@@ -26,6 +26,7 @@ fn answer(request: fn() -> Answer fails Refusal) -> Answer {
 
 // Expects both to give the same answer to a request, and then to every question.
 pub fn Pair.send_and_compare(edit self, request: Request) {
+  if request is :submit(order) { @compare_quotes_for(order) }
   @send(request)
   @compare()
 }
@@ -49,6 +50,18 @@ pub fn Pair.send(edit self, request: Request) {
 
   expect actual == expected
   if actual is :accepted(receipt) { @trades.extend(receipt.trades) }
+}
+
+// Compares the quotes that an order's owner might ask for before sending it.
+fn Pair.compare_quotes_for(self, order: Order) {
+  owner = order.owner else return
+  (side, quantity) = (order.side, order.quantity)
+  for counting in Counting.all {
+    for prevention in Prevention.all {
+      expect answer(() => :quoted(@book.quote_for(side, quantity, counting, owner, prevention)))
+        == answer(() => :quoted(@model.quote_for(side, quantity, counting, owner, prevention)))
+    }
+  }
 }
 
 // Returns each owner that an order has named, and one that may have no orders.

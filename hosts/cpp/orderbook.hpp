@@ -182,8 +182,13 @@ class Book {
     return Depth(orderbook_Book_depth(&raw_, checked(side), count));
   }
 
-  Quote quote(Side side, Quantity quantity, Counting counting) const {
-    auto result = orderbook_Book_quote(&raw_, checked(side), quantity, checked(counting));
+  Quote quote(Side side, Quantity quantity, Counting counting,
+              std::optional<Owner> owner = std::nullopt,
+              Prevention prevention = Prevention::cancel_incoming) const {
+    orderbook_Prevention choice = checked(prevention);
+    auto result = owner ? orderbook_Book_quote_for(&raw_, checked(side), quantity,
+                                                   checked(counting), *owner, choice)
+                        : orderbook_Book_quote(&raw_, checked(side), quantity, checked(counting));
     if (result.kind == orderbook_QuoteOrRefusal_failed) throw Refused(result.failed);
     Quote quote{result.ok.quantity, result.ok.cost, std::nullopt};
     if (result.ok.worst_price.is_some) quote.worst_price = result.ok.worst_price.value;

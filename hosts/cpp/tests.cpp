@@ -79,6 +79,8 @@ static void every_choice_is_answered_if_it_exists_and_throws_if_not() {
     Prevention choice = Prevention(byte);
     bool is_choice = choice == Prevention::cancel_incoming || choice == Prevention::cancel_resting;
     CHECK(is_invalid([&] { book.submit(Side::buy, 100, 10, plain(), 1, choice); }) == !is_choice);
+    CHECK(is_invalid([&] { book.quote(Side::buy, 1, Counting::with_hidden, 1, choice); }) ==
+          !is_choice);
 
     CHECK(book.submit(Side::buy, 100, 10).id == 1 + is_side + is_terms + is_choice);
   }
@@ -207,6 +209,19 @@ static void an_owner_does_not_trade_with_itself() {
   CHECK(book.submit(Side::sell, 100, 1, plain(), Owner{1} << 32).trades.size() == 1);
 }
 
+static void a_quote_may_name_an_owner() {
+  Book book;
+  book.submit(Side::sell, 100, 50, iceberg(10), 2);
+  book.submit(Side::sell, 100, 5, plain(), 0);
+  book.submit(Side::sell, 101, 5, plain(), 3);
+  CHECK(book.quote(Side::buy, 25, Counting::with_hidden, 0).cost == 1000);
+  CHECK(book.quote(Side::buy, 25, Counting::visible_only).cost == 2005);
+  Quote quote = book.quote(Side::buy, 25, Counting::visible_only, 0, Prevention::cancel_resting);
+  CHECK(quote.quantity == 15 && quote.cost == 1505 && quote.worst_price == 101);
+  CHECK(refusal_of([&] { book.quote(Side::buy, 0, Counting::with_hidden, 0); }) ==
+        Refusal::quantity_not_positive);
+}
+
 static void a_moved_book_keeps_its_orders() {
   Book first, last;
   first.submit(Side::sell, 100, 7);
@@ -283,6 +298,7 @@ int main() {
   numbers_keep_all_64_bits();
   a_status_gives_the_owner();
   an_owner_does_not_trade_with_itself();
+  a_quote_may_name_an_owner();
   an_owners_orders_can_be_listed_and_canceled();
   a_moved_book_keeps_its_orders();
   every_move_carries_everything_and_leaves_nothing();
