@@ -22,7 +22,9 @@ compile memory dist/rt.o
 dist/memory
 
 compile simulator
-dist/simulator
+dist/simulator > dist/simulator.txt
+cat dist/simulator.txt
+grep -q '^0 of [1-9][0-9]* trades had the same trader' dist/simulator.txt
 
 compile growth
 dist/growth

@@ -1,24 +1,23 @@
 // A small trading simulator. It keeps the traders and draws the chart, and the book does the rest.
-#include <algorithm>
 #include <iomanip>
 #include <iostream>
 #include <random>
 #include <string>
-#include <unordered_map>
 #include <vector>
 
 #include "orderbook.hpp"
 
 using namespace orderbook;
 
+// A trader's place in the simulator's list is its number as an owner.
 struct Trader {
   std::string name;
   Terms terms;
   Quantity largest_order;
   // How far from the last price it places its orders. Below zero, it reaches across to trade.
   Price nearest, farthest;
+  Prevention prevention;
 
-  std::vector<OrderId> orders = {};
   std::int64_t shares = 0, cash = 0;
 };
 
@@ -26,18 +25,15 @@ class Simulator {
  public:
   // Gives a trader a turn. One that has many orders out moves or cancels an old one.
   void step() {
-    Trader& trader = traders_[between(0, traders_.size() - 1)];
-    auto& orders = trader.orders;
-    auto is_finished = [&](OrderId id) { return book_.status(id)->remaining == 0; };
-    orders.erase(std::remove_if(orders.begin(), orders.end(), is_finished), orders.end());
+    Owner owner = between(0, trader_count() - 1);
+    const Trader& trader = traders_[owner];
+    OrderIds orders = book_.orders_of(owner);
 
     Quantity quantity = between(1, trader.largest_order);
     if (orders.size() < 20) {
       Side side = between(0, 1) == 0 ? Side::buy : Side::sell;
-      Receipt receipt = book_.submit(side, pick_price(trader, side), quantity, trader.terms);
-      owners_[receipt.id] = &trader;
-      orders.push_back(receipt.id);
-      settle(receipt);
+      Price price = pick_price(trader, side);
+      settle(book_.submit(side, price, quantity, trader.terms, owner, trader.prevention));
     } else if (OrderId id = orders[between(0, 9)]; between(0, 1) == 0) {
       settle(book_.amend(id, pick_price(trader, book_.status(id)->side), quantity));
     } else {
@@ -58,17 +54,38 @@ class Simulator {
     }
 
     std::cout << "\n";
-    for (const Trader& trader : traders_) {
+    for (Owner owner = 0; owner < trader_count(); owner++) {
+      const Trader& trader = traders_[owner];
       std::cout << std::setw(13) << trader.name << std::setw(7) << trader.shares << " shares"
                 << std::setw(10) << trader.cash << " cash";
-      auto position = trader.orders.empty() ? std::nullopt
-                                            : book_.queue_position(trader.orders.back());
-      if (position) std::cout << ", newest order has " << position->visible_ahead << " ahead";
+      Quote quote = book_.quote(Side::buy, 300, Counting::with_hidden, owner, trader.prevention);
+      std::cout << ", could buy " << quote.quantity << " for " << quote.cost;
+      if (OrderIds orders = book_.orders_of(owner); !orders.empty()) {
+        QueuePosition position = *book_.queue_position(orders[orders.size() - 1]);
+        std::cout << ", newest order has " << position.visible_ahead << " ahead";
+      }
       std::cout << "\n";
     }
+
+    std::cout << "\n" << self_trades_ << " of " << trades_
+              << " trades had the same trader on both sides.\n"
+              << prevented_ << " orders were canceled to prevent that.\n";
+  }
+
+  // Each trader withdraws what it still has out.
+  void close() {
+    std::size_t withdrawn = 0;
+    for (Owner owner = 0; owner < trader_count(); owner++) {
+      withdrawn += book_.cancel_all(owner).size();
+    }
+    std::cout << withdrawn << " orders were withdrawn at the close.\n";
   }
 
  private:
+  Owner trader_count() const { return Owner(traders_.size()); }
+
+  Trader& trader_of(OrderId id) { return traders_[*book_.status(id)->owner]; }
+
   std::int64_t between(std::int64_t low, std::int64_t high) {
     return low + std::int64_t(random_() % (high - low + 1));
   }
@@ -80,14 +97,17 @@ class Simulator {
 
   void settle(const Receipt& receipt) {
     for (const Trade& trade : receipt.trades) {
-      Trader *buyer = owners_.at(trade.taker), *seller = owners_.at(trade.maker);
+      Trader *buyer = &trader_of(trade.taker), *seller = &trader_of(trade.maker);
       if (receipt.status.side == Side::sell) std::swap(buyer, seller);
       buyer->shares += trade.quantity;
       seller->shares -= trade.quantity;
       buyer->cash -= trade.quantity * trade.price;
       seller->cash += trade.quantity * trade.price;
       last_price_ = trade.price;
+      self_trades_ += buyer == seller;
     }
+    trades_ += receipt.trades.size();
+    prevented_ += receipt.cancellations.size();
   }
 
   static void draw(const char* label, const DepthLevel& level) {
@@ -97,12 +117,12 @@ class Simulator {
 
   Book book_;
   std::vector<Trader> traders_ = {
-      {"market maker", plain(), 50, 1, 5},
-      {"pension fund", iceberg(10), 200, 1, 6},
-      {"day trader", plain(), 60, -4, 2},
-      {"block trader", fill_or_kill(), 150, -4, -1},
+      {"market maker", plain(), 50, 1, 5, Prevention::cancel_resting},
+      {"pension fund", iceberg(10), 200, 1, 6, Prevention::cancel_incoming},
+      {"day trader", plain(), 60, -4, 2, Prevention::cancel_resting},
+      {"block trader", fill_or_kill(), 150, -4, -1, Prevention::cancel_incoming},
   };
-  std::unordered_map<OrderId, Trader*> owners_;
+  std::size_t trades_ = 0, self_trades_ = 0, prevented_ = 0;
   Price last_price_ = 1000;
   std::mt19937_64 random_{1};
 };
@@ -111,4 +131,5 @@ int main() {
   Simulator simulator;
   for (int turn = 0; turn < 10'000; turn++) simulator.step();
   simulator.report();
+  simulator.close();
 }
