@@ -1,6 +1,6 @@
 // One side of the book: its levels, in order of price.
 
-part preview, proofs/ladder
+part preview, proofs/ladder, proofs/preview
 
 import sorted { Entry, SortedMap }
 import ./chain { Link, Pool, Slot, has_distinct_slots, index_of }
@@ -8,6 +8,11 @@ import ./level { Level }
 import ./market {
   Cancellation, Counting, DepthLevel, OrderId, Owner, Prevention, Price, Quantity, QueuePosition,
   Quote, Side, Trade,
+}
+import ./reach {
+  apart_from, clearing_queue, emptying, foreign, has_foreign, has_own, is_listed, lists_all,
+  lists_both, lists_only_own, offered, reached_in, reaches_only_own, reaching_first, serving_others,
+  stops_at,
 }
 import ./resting { Resting }
 import ./rules {

@@ -7,6 +7,7 @@ import ./market {
   Cancellation, Counting, DepthLevel, OrderId, Owner, Prevention, Price, Quantity, QueuePosition,
   Trade,
 }
+import ./reach { foreign, offered, reached_in, reaching_first, shown_before }
 import ./resting { Resting, one_more_slice, slices, trading_into_slice }
 import ./rules {
   Queued, after_serving, given, has_no_newcomer, held, in_slot, is_in_queue_order, keeps_waiting,
@@ -77,9 +78,34 @@ pub fn Level.preview(
   edit reached: List<Cancellation>,
 ) -> Quantity {
   proved require @is_in(pool)
+  claim result == min(wanted, offered(@orders(), owner, prevention, counting))
+  claim match prevention {
+    :cancel_resting => reached == old reached + reached_in(@orders(), owner, wanted)
+    :cancel_incoming => reached.size
+      == old reached.size + Int(shown_before(@orders(), owner) is some(shown) and shown < wanted)
+  }
 
   var visible = 0, total = 0, slot = @queue.first
-  for _ in 0..@queue.size {
+  for at in 0..@queue.size {
+    invariant at == @queue.size or slot == @orders()[at].slot
+    invariant 0 <= visible <= total <= @orders()[..at].sum(link => link.item.remaining)
+    invariant foreign(@orders(), owner, :visible_only)
+      == visible + foreign(@orders()[at..], owner, :visible_only)
+    invariant foreign(@orders(), owner, :with_hidden)
+      == total + foreign(@orders()[at..], owner, :with_hidden)
+    invariant if prevention is :cancel_resting {
+      old reached + reached_in(@orders(), owner, wanted)
+        == reached + reached_in(@orders()[at..], owner, wanted - visible)
+    }
+
+    invariant if prevention is :cancel_incoming {
+      reached == old reached and match shown_before(@orders()[at..], owner) {
+        some(later) => shown_before(@orders(), owner) is some(shown) and shown == visible + later
+        none => shown_before(@orders(), owner) is none
+      }
+    }
+
+    prove index_of(@orders(), slot) == at and @orders()[at..][1..] == @orders()[at + 1..]
     if visible >= wanted { return wanted }
     order = @queue.get(pool, slot)
     if order.owner == owner {

@@ -38,15 +38,28 @@ pub spec fn traded_by(trades: [Trade], id: Int) -> Int {
   )
 }
 
-// Whether an order was given a price and a remaining size, and then had `traded` filled.
-pub spec fn is_amended(now: Status, was: Status, price: Int, remaining: Int, traded: Int) -> Bool {
+// Whether an order was given a price and a remaining size, and then had `traded` filled, and
+// `stopped` canceled at an order of its own owner.
+pub spec fn has_entered(
+  now: Status,
+  was: Status,
+  price: Int,
+  remaining: Int,
+  traded: Int,
+  stopped: Int,
+) -> Bool {
   now.side == was.side
     and now.owner == was.owner
     and now.price == price
     and now.quantity == was.quantity + max(remaining - was.remaining, 0)
-    and now.canceled == was.canceled + max(was.remaining - remaining, 0)
+    and now.canceled == was.canceled + max(was.remaining - remaining, 0) + stopped
     and now.filled == was.filled + traded
-    and now.remaining == remaining - traded
+    and now.remaining == remaining - traded - stopped
+}
+
+// The same, for an order that wasn't stopped.
+pub spec fn is_amended(now: Status, was: Status, price: Int, remaining: Int, traded: Int) -> Bool {
+  has_entered(now, was, price, remaining, traded, 0)
 }
 
 // Whether an order is this owner's, and has something remaining.
@@ -54,11 +67,15 @@ pub spec fn is_out(order: Status, owner: Int) -> Bool {
   order.owner == owner and order.remaining > 0
 }
 
-// Whether every order in a queue was there earlier, in the same slot and with the same peak.
+// Whether every order in a queue was there earlier, in the same slot and with the same peak and
+// owner.
 pub spec fn has_no_newcomer(queue: [Queued], earlier: [Queued]) -> Bool {
   every link in queue {
     any was in earlier {
-      was.slot == link.slot and was.item.id == link.item.id and was.item.peak == link.item.peak
+      was.slot == link.slot
+        and was.item.id == link.item.id
+        and was.item.peak == link.item.peak
+        and was.item.owner == link.item.owner
     }
   }
 }
