@@ -5,12 +5,15 @@
 must only panic explicitly
 
 import ./core/engine { Engine, Outcome, no_order, slot_leads_to_order }
+import ./core/ladder { quoted_is_available }
 import ./core/market {
   Cancellation, Counting, DepthLevel, OrderId, Owner, Prevention, Price, Quantity, QueuePosition,
   Quote, Side, Status, Trade, plain_peak,
 }
-import ./core/promises { has_traded_fairly, is_at_back, keeps_others }
-import ./core/rules { Queued, deal_of, is_amended }
+import ./core/promises {
+  canceled_only, cleared, followed_its_choice, has_traded_fairly, is_at_back, keeps_others, stopped,
+}
+import ./core/rules { Queued, deal_of, has_entered, is_amended }
 
 pub type Terms =
   // It shows all that remains of it.
@@ -65,6 +68,8 @@ spec fn Book.total_at(self, side: Side, price: Price) -> Int {
 // The most that an order may show, which is set when it's submitted.
 spec fn Book.peak(self, id: OrderId) -> Int { @engine.ledger.get(id)?.peak else 0 }
 
+spec fn Book.prevention(self, id: OrderId) -> Prevention? { @engine.ledger.get(id)?.prevention }
+
 export fn Book.new() -> Book {
   claim terminates
   claim every id: OrderId { result.status(id) is none }
@@ -75,7 +80,8 @@ export fn Book.new() -> Book {
 // Trades a new order with those that it meets, and queues what's left of it.
 export fn Book.submit(edit self, order: Order) -> Receipt fails Refusal {
   claim terminates
-  spec available = (old @engine).ladder(order.side.opposite()).available(order.price)
+  spec available = (old @engine).ladder(order.side.opposite())
+    .available_to(order.owner, order.prevention, order.price)
   spec is_all_or_none = order.terms is :fill_or_kill
   spec has_bad_peak = order.terms is :iceberg(shown) and shown < 1
   spec would_overflow = not is_all_or_none
@@ -102,6 +108,7 @@ export fn Book.submit(edit self, order: Order) -> Receipt fails Refusal {
   claim if succeeds {
     result.status.side == order.side
       and result.status.owner == order.owner
+      and @prevention(result.id) == order.prevention
       and result.status.price == order.price
       and result.status.quantity == order.quantity
       and result.status.filled == result.trades.sum(trade => trade.quantity)
@@ -113,26 +120,63 @@ export fn Book.submit(edit self, order: Order) -> Receipt fails Refusal {
   // It fills as far as it can, unless it demands a complete fill and can't have one.
   claim if succeeds {
     if is_all_or_none and available < order.quantity {
-      result.trades.is_empty() and result.status.canceled == order.quantity
+      result.trades.is_empty()
+        and result.cancellations.is_empty()
+        and result.status.canceled == order.quantity
     } else {
-      result.status.filled == min(order.quantity, available) and result.status.canceled == 0
+      result.status.filled == min(order.quantity, available)
+        and result.status.canceled == stopped(result.id, result.cancellations)
+        and followed_its_choice(
+          @engine,
+          old @engine,
+          result.id,
+          order.quantity,
+          result.trades,
+          result.cancellations,
+        )
     }
   }
 
   claim if succeeds {
-    has_traded_fairly(@engine, old @engine, result.id, result.trades)
+    has_traded_fairly(
+      @engine,
+      old @engine,
+      result.id,
+      result.trades,
+      cleared(result.id, result.cancellations),
+    )
   }
 
   // Nobody pays or receives anything but what they were just quoted.
   claim if succeeds
+      and order.owner is none
       and (old self).quote(order.side, result.status.filled, :with_hidden) returns quote {
+    deal_of(result.trades).is_quoted_by(quote)
+  }
+
+  claim if succeeds
+      and order.owner is some(owner)
+      and (old self).quote_for(
+        order.side, result.status.filled, :with_hidden, owner, order.prevention,
+      ) returns quote {
     deal_of(result.trades).is_quoted_by(quote)
   }
 
   // An order for what was just quoted, at the quote's worst price, always fills completely.
   claim every asked: Int, counting: Counting {
     if not has_bad_peak
+        and order.owner is none
         and (old self).quote(order.side, asked, counting) returns quote
+        and quote.quantity == order.quantity
+        and quote.worst_price == order.price {
+      succeeds and result.status.filled == order.quantity
+    }
+  }
+
+  claim every asked: Int, counting: Counting {
+    if not has_bad_peak
+        and order.owner is some(owner)
+        and (old self).quote_for(order.side, asked, counting, owner, order.prevention) returns quote
         and quote.quantity == order.quantity
         and quote.worst_price == order.price {
       succeeds and result.status.filled == order.quantity
@@ -179,20 +223,39 @@ export fn Book.amend(edit self, id: OrderId, price: Price, remaining: Int) -> Re
   claim if fails { identical(self, old self) }
   claim if succeeds { result.id == id and @status(id) == result.status }
   claim if succeeds and (old self).status(id) is some(was) {
-    is_amended(result.status, was, price, remaining, result.trades.sum(trade => trade.quantity))
+    has_entered(
+      result.status,
+      was,
+      price,
+      remaining,
+      result.trades.sum(trade => trade.quantity),
+      stopped(id, result.cancellations),
+    )
+      and @prevention(id) == (old self).prevention(id)
       and @peak(id) == (old self).peak(id)
       and keeps_others(@engine, old @engine, was.side, id)
   }
 
-  claim if succeeds { has_traded_fairly(@engine, old @engine, id, result.trades) }
+  claim if succeeds {
+    has_traded_fairly(@engine, old @engine, id, result.trades, cleared(id, result.cancellations))
+  }
 
   // An order that grows or moves goes to the back. Any other keeps its place, and gives up what it
   // hides before what it shows.
   claim if succeeds and (old self).status(id) is some(was) {
     if remaining > was.remaining or price != was.price {
       is_at_back(@engine, id)
+        and followed_its_choice(
+          @engine,
+          old @engine,
+          id,
+          remaining,
+          result.trades,
+          result.cancellations,
+        )
     } else {
       result.trades.is_empty()
+        and result.cancellations.is_empty()
         and @queue_position(id) is some(now)
         and (old self).queue_position(id) is some(before)
         and now.orders_ahead == before.orders_ahead
@@ -238,19 +301,20 @@ export fn Book.cancel(edit self, id: OrderId) -> Quantity fails Refusal {
   claim every side: Side { keeps_others(@engine, old @engine, side, id) }
 
   order = @status(id) else fail :unknown_order
-  if order.remaining > 0 {
-    @engine.lift(id)
-    @engine.restate(id, order.price, 0)
-  }
-
+  @engine.cancel(id, proof_only(no_order))
   order.remaining
 }
 
 // Cancels all of an owner's resting orders, and returns them, lowest id first.
 export fn Book.cancel_all(edit self, owner: Owner) -> List<Cancellation> {
+  claim terminates
+  claim result.map(order => order.id) == (old self).orders_of(owner)
+  claim every order in result { (old self).status(order.id)?.remaining == order.quantity }
+  claim canceled_only(@engine, old @engine, result)
+
   cancellations = @orders_of(owner)
     .map(id => Cancellation { id, quantity: @engine.ledger.account(id).status.remaining })
-  @engine.cancel_each(cancellations)
+  @engine.cancel_each(cancellations, proof_only(no_order))
   cancellations
 }
 
@@ -300,7 +364,7 @@ export fn Book.queue_position(self, id: OrderId) -> QueuePosition? {
 
   order = try @status(id)
   if order.remaining == 0 { return none }
-  proof slot_leads_to_order(@engine.ladder(order.side), @engine.ledger, id)
+  proof slot_leads_to_order(@engine.ladder(order.side), @engine.ledger, no_order, id)
   @engine.ladder(order.side).position(order.price, @engine.ledger.account(id).slot)
 }
 
@@ -334,6 +398,21 @@ export fn Book.quote_for(
   owner: Owner,
   prevention: Prevention = :cancel_incoming,
 ) -> Quote fails Refusal {
+  claim terminates
+  spec ladder = @engine.ladder(side.opposite())
+  spec deal = ladder.deal_for(owner, prevention, quantity, counting)
+  claim succeeds == (quantity >= 1 and deal.is_quotable())
+  claim if succeeds { deal.is_quoted_by(result) }
+  claim succeeds or if quantity < 1 { fails :quantity_not_positive } else { fails :too_large }
+  claim if succeeds and result.worst_price is some(limit) {
+    1 <= result.quantity <= ladder.available_to(owner, prevention, limit)
+      and not ladder.queue(limit).is_empty()
+  } by {
+    if deal.last_price is some(worst) {
+      quoted_is_available(ladder, owner, prevention, quantity, counting, worst)
+    }
+  }
+
   if quantity < 1 { fail :quantity_not_positive }
   other = @engine.ladder(side.opposite())
   preview = other.preview(owner, prevention, other.no_limit(), quantity, counting)

@@ -4,12 +4,23 @@
 part proofs/engine
 
 import ./chain { index_of }
-import ./ladder { Ladder }
-import ./ledger { Ledger, can_hold, is_filled }
+import ./ladder {
+  Ladder, being_stopped, clearing, owner_gets_no_more, reached_is_own, reaching_none, sparing_own,
+}
+import ./ledger { Account, Ledger, can_hold, is_canceled, is_filled }
 import ./market { Cancellation, OrderId, Owner, Peak, Prevention, Price, Quantity, Side, Trade }
-import ./promises { has_traded_fairly, is_at_back, keeps_others }
+import ./promises {
+  canceled_only, cleared, followed_its_choice, has_agreed_prices, has_no_self_trade, has_settled,
+  has_traded_fairly, is_at_back, keeps_others, served_each_queue, stopped, took_best_prices,
+}
+import ./reach {
+  apart_from, has_foreign, has_own, is_listed, lists_only_own, one_more_canceled, one_more_listed,
+}
 import ./resting { Resting }
-import ./rules { Queued, given, held, is_amended, is_better, others, traded_by }
+import ./rules {
+  Queued, deal_of, given, has_entered, is_fairly_served, held, is_amended, is_better, others,
+  traded_by,
+}
 
 pub type Engine { bids: Ladder, offers: Ladder, pub readonly ledger: Ledger }
 
@@ -38,6 +49,7 @@ pub spec fn agrees(ladder: Ladder, ledger: Ledger, in_hand: OrderId) -> Bool {
         ledger.get(link.item.id) is some(account)
           and account.slot == link.slot
           and account.peak == link.item.peak
+          and account.status.owner == link.item.owner
       }
     }
 }
@@ -95,7 +107,7 @@ pub fn Engine.lift(edit self, id: OrderId) {
   claim keeps_others(self, old self, side, id)
   claim identical(@ladder(side.opposite()), (old self).ladder(side.opposite()))
 
-  proof slot_leads_to_order(@ladder(@ledger.account(id).status.side), @ledger, id)
+  proof slot_leads_to_order(@ladder(@ledger.account(id).status.side), @ledger, no_order, id)
   account = @ledger.account(id)
   order = account.status
   @ladder(order.side).reduce(order.price, account.slot, order.remaining)
@@ -112,6 +124,10 @@ pub fn Engine.restate(edit self, id: OrderId, price: Price, remaining: Quantity)
     and can_hold(@ledger.account(id).status, remaining)
     and (@ledger.account(id).status.remaining > 0 or remaining == 0)
   claim @is_sound(id) and @ledger.has(id) and (remaining > 0 or @is_sound(no_order))
+  claim @ledger.size() == (old @ledger).size() and @ledger.differs_only_at(old @ledger, id)
+  claim if remaining == 0 and price == (old @ledger).account(id).status.price {
+    is_canceled(@ledger.account(id), (old @ledger).account(id))
+  }
 
   @ledger.amend(id, price, remaining)
 }
@@ -126,6 +142,7 @@ pub fn Engine.shrink(edit self, id: OrderId, remaining: Quantity) {
   claim @is_sound(no_order) and @ledger.differs_only_at(old @ledger, id)
   claim @ledger.get(id) is some(now)
     and now.peak == was.peak
+    and now.prevention == was.prevention
     and now.slot == was.slot
     and is_amended(now.status, was.status, was.status.price, remaining, 0)
   claim keeps_others(self, old self, side, id)
@@ -137,7 +154,7 @@ pub fn Engine.shrink(edit self, id: OrderId, remaining: Quantity) {
   claim @ladder(side).queue(was.status.price)[at].item.visible
     == min(earlier[at].item.visible, remaining)
 
-  proof slot_leads_to_order(@ladder(@ledger.account(id).status.side), @ledger, id)
+  proof slot_leads_to_order(@ladder(@ledger.account(id).status.side), @ledger, no_order, id)
   account = @ledger.account(id)
   order = account.status
   @ladder(order.side).reduce(order.price, account.slot, order.remaining - remaining)
@@ -145,23 +162,78 @@ pub fn Engine.shrink(edit self, id: OrderId, remaining: Quantity) {
   @ledger.amend(id, order.price, remaining)
 }
 
-// Cancels all that remains of each of these orders.
-pub fn Engine.cancel_each(edit self, cancellations: [Cancellation]) {
-  for cancellation in cancellations {
-    account = @ledger.account(cancellation.id)
-    order = account.status
-    @ladder(order.side).reduce(order.price, account.slot, order.remaining)
-    @ledger.amend(cancellation.id, order.price, 0)
+// Cancels all that remains of an order that isn't in hand. A finished one stays as it is.
+pub fn Engine.cancel(edit self, id: OrderId, in_hand: ProofOnly<OrderId>) {
+  proved require @is_sound(in_hand) and @ledger.has(id) and id != in_hand
+  spec was = (old @ledger).account(id)
+  spec side = was.status.side
+  claim @is_sound(in_hand)
+  claim @ledger.size() == (old @ledger).size() and @ledger.differs_only_at(old @ledger, id)
+  claim @ledger.get(id) is some(now) and is_canceled(now, was)
+  claim every any_side: Side, price: Price {
+    @ladder(any_side).queue(price) == others((old self).ladder(any_side).queue(price), id)
   }
+
+  claim identical(@ladder(side.opposite()), (old self).ladder(side.opposite()))
+
+  account = @ledger.account(id)
+  order = account.status
+  proof resting_only_there(@bids, @ledger, in_hand, id)
+  proof resting_only_there(@offers, @ledger, in_hand, id)
+  if order.remaining == 0 { return }
+
+  proof slot_leads_to_order(@ladder(side), @ledger, in_hand, id)
+  spec queue = @ladder(side).queue(order.price)
+  proof others_without(queue, index_of(queue, account.slot), id)
+  @ladder(order.side).reduce(order.price, account.slot, order.remaining)
+  @ledger.amend(id, order.price, 0)
+  proof agrees_without(@bids, @ledger, old @bids, old @ledger, in_hand, id)
+  proof agrees_without(@offers, @ledger, old @offers, old @ledger, in_hand, id)
+}
+
+pub fn Engine.cancel_each(edit self, canceled: [Cancellation], in_hand: ProofOnly<OrderId>) {
+  proved require @is_sound(in_hand)
+  proved require every order in canceled { @ledger.has(order.id) and order.id != in_hand }
+  claim @is_sound(in_hand) and canceled_only(self, old self, canceled)
+  claim every side: Side {
+    has_one_on(side, canceled, old @ledger) or identical(@ladder(side), (old self).ladder(side))
+  }
+
+  for at, order in canceled {
+    invariant @is_sound(in_hand) and canceled_only(self, old self, canceled[..at])
+    invariant every side: Side {
+      has_one_on(side, canceled, old @ledger) or identical(@ladder(side), (old self).ladder(side))
+    }
+
+    spec earlier = self
+    prove has_one_on(@ledger.account(order.id).status.side, canceled, old @ledger)
+    @cancel(order.id, in_hand)
+    proof canceling_next(self, earlier, old self, canceled, at)
+  }
+}
+
+spec fn has_one_on(side: Side, canceled: [Cancellation], ledger: Ledger) -> Bool {
+  any order in canceled { ledger.get(order.id)?.status.side == side }
+}
+
+spec fn Engine.would_fill(self, id: OrderId) -> Bool {
+  account = @ledger.get(id) else return false
+  order = account.status
+  order.remaining
+    <= @ladder(order.side.opposite()).available_to(order.owner, account.prevention, order.price)
 }
 
 // Whether the order in hand would fill completely if it entered the book.
 pub fn Engine.can_fill(self, id: OrderId) -> Bool {
+  proved require @ledger.has(id)
+  claim result == @would_fill(id)
+
   account = @ledger.account(id)
   order = account.status
   other = @ladder(order.side.opposite())
 
   // This only takes a step for each price, so it's worth asking even for an owned order.
+  proof owner_gets_no_more(other, order.owner, account.prevention, order.price)
   if not other.can_fill(order.price, order.remaining) { return false }
   owner = order.owner else return true
   preview = other.preview(owner, account.prevention, order.price, order.remaining, :with_hidden)
@@ -171,47 +243,112 @@ pub fn Engine.can_fill(self, id: OrderId) -> Bool {
 // Whether an order will fill, or else the total at its price has room for it.
 spec fn Engine.can_enter(self, id: OrderId) -> Bool {
   order = @ledger.get(id)?.status else return false
-  order.remaining <= @ladder(order.side.opposite()).available(order.price)
-    or @ladder(order.side).total_at(order.price) + order.remaining <= Int.max_value()
+  @would_fill(id) or @ladder(order.side).total_at(order.price) + order.remaining <= Int.max_value()
+}
+
+// Whether the order in hand has traded and been canceled as its outcome says, and as it should
+// have.
+pub spec fn has_met(
+  now: Engine,
+  was: Engine,
+  id: OrderId,
+  trades: [Trade],
+  listed: [Cancellation],
+) -> Bool {
+  before = was.ledger.get(id) else return false
+  after = now.ledger.get(id) else return false
+  order = before.status
+  traded = trades.sum(trade => trade.quantity)
+  now.ledger.size() == was.ledger.size()
+    and after.peak == before.peak
+    and after.prevention == before.prevention
+    and has_entered(after.status, order, order.price, order.remaining, traded, stopped(id, listed))
+    and followed_its_choice(now, was, id, order.remaining, trades, listed)
+    and has_traded_fairly(now, was, id, trades, cleared(id, listed))
 }
 
 // Trades the order in hand with those that it meets, and then queues what's left of it.
 pub fn Engine.enter(edit self, id: OrderId) -> Outcome {
   proved require @is_sound(id) and @ledger.has(id) and @can_enter(id)
-  spec was = (old @ledger).account(id)
-  spec order = was.status
-  spec traded = result.trades.sum(trade => trade.quantity)
-  claim @is_sound(no_order) and @ledger.size() == (old @ledger).size()
-  claim @ledger.get(id) is some(now)
-    and now.peak == was.peak
-    and is_amended(now.status, order, order.price, order.remaining, traded)
-  claim traded
-    == min(order.remaining, (old self).ladder(order.side.opposite()).available(order.price))
-  claim has_traded_fairly(self, old self, id, result.trades)
-  claim keeps_others(self, old self, order.side, id) and is_at_back(self, id)
+  claim @is_sound(no_order) and has_met(self, old self, id, result.trades, result.cancellations)
+  claim keeps_others(self, old self, (old @ledger).account(id).status.side, id)
+    and is_at_back(self, id)
 
   outcome = @meet(id)
+  spec met = self
   @rest(id)
+  proof resting_after(self, met, old self, id, outcome.trades, outcome.cancellations)
   outcome
 }
 
 // Trades the order in hand with all that it meets but its owner's orders. Those that it reaches are
 // canceled before it trades, or else it trades only as far as the first, and is canceled itself.
 fn Engine.meet(edit self, id: OrderId) -> Outcome {
+  proved require @is_sound(id) and @ledger.has(id)
+  spec side = (old @ledger).account(id).status.side
+  claim @is_sound(id) and @meets_nothing(id)
+  claim has_met(self, old self, id, result.trades, result.cancellations)
+  claim identical(@ladder(side), (old self).ladder(side))
+
   account = @ledger.account(id)
   order = account.status
-  owner = order.owner else return Outcome { trades: @trade(id, order.remaining) }
-  preview = @ladder(order.side.opposite())
-    .preview(owner, account.prevention, order.price, order.remaining, :with_hidden)
-  if account.prevention is :cancel_incoming and not preview.reached.is_empty() {
-    trades = @trade(id, preview.quantity)
-    @restate(id, order.price, 0)
-    quantity = order.remaining - preview.quantity
-    return Outcome { trades, cancellations: [Cancellation { id, quantity }] }
+  if order.owner is some(owner) {
+    preview = @ladder(order.side.opposite())
+      .preview(owner, account.prevention, order.price, order.remaining, :with_hidden)
+    if not preview.reached.is_empty() {
+      return match account.prevention {
+        :cancel_incoming => @trade_and_stop(id, preview.quantity)
+        :cancel_resting => @clear_and_trade(id, preview.reached)
+      }
+    }
   }
 
-  @cancel_each(preview.reached)
-  Outcome { trades: @trade(id, order.remaining), cancellations: preview.reached }
+  trades = @trade(id, order.remaining)
+  proof meeting_no_own(self, old self, id, trades)
+  Outcome { trades }
+}
+
+// Its owner's orders that the order in hand would come to with quantity left.
+spec fn Engine.reached_by(self, id: OrderId) -> [Cancellation] {
+  order = @ledger.get(id)?.status else return []
+  @ladder(order.side.opposite()).reached(order.owner, order.price, order.remaining)
+}
+
+fn Engine.trade_and_stop(edit self, id: OrderId, ahead: Quantity) -> Outcome {
+  spec order = (old @ledger).account(id).status
+  proved require @is_sound(id) and @ledger.has(id) and not @reached_by(id).is_empty()
+  proved require @ledger.account(id).prevention is :cancel_incoming
+    and ahead
+      == @ladder(order.side.opposite()).available_to(order.owner, :cancel_incoming, order.price)
+  claim @is_sound(id) and @meets_nothing(id)
+  claim has_met(self, old self, id, result.trades, result.cancellations)
+  claim identical(@ladder(order.side), (old self).ladder(order.side))
+
+  proof being_stopped(@ladder(order.side.opposite()), order.owner, order.price, order.remaining)
+  trades = @trade(id, ahead)
+  spec traded = self
+  rest = Cancellation { id, quantity: @ledger.account(id).status.remaining }
+  @restate(id, @ledger.account(id).status.price, 0)
+  prove @ledger.differs_only_at(traded.ledger, id)
+  proof stopping_at_own(self, traded, old self, id, ahead, trades, rest)
+  Outcome { trades, cancellations: [rest] }
+}
+
+fn Engine.clear_and_trade(edit self, id: OrderId, take reached: List<Cancellation>) -> Outcome {
+  proved require @is_sound(id) and @ledger.has(id) and not reached.is_empty()
+  proved require @ledger.account(id).prevention is :cancel_resting and reached == @reached_by(id)
+  spec side = (old @ledger).account(id).status.side
+  claim @is_sound(id) and @meets_nothing(id)
+  claim has_met(self, old self, id, result.trades, result.cancellations)
+  claim identical(@ladder(side), (old self).ladder(side))
+
+  proof reaches_own_accounts(self, id)
+  @cancel_each(reached, proof_only(id))
+  spec emptied = self
+  prove @ledger.get(id) == (old @ledger).get(id)
+  trades = @trade(id, @ledger.account(id).status.remaining)
+  proof passing_over_own(self, emptied, old self, id, trades)
+  Outcome { trades, cancellations: reached }
 }
 
 // Whether an order has nothing left, or nothing rests that it could trade with.
@@ -223,20 +360,30 @@ spec fn Engine.meets_nothing(self, id: OrderId) -> Bool {
   }
 }
 
+// Whether the order in hand has traded up to `wanted` with whoever was next, whatever their owner.
+spec fn has_matched(now: Engine, was: Engine, id: OrderId, wanted: Int, trades: [Trade]) -> Bool {
+  before = was.ledger.get(id) else return false
+  other = before.status.side.opposite()
+  traded = trades.sum(trade => trade.quantity)
+  now.ledger.size() == was.ledger.size()
+    and now.ledger.get(id) is some(after)
+    and is_filled(after, before, traded)
+    and traded == min(wanted, was.ladder(other).available(before.status.price))
+    and deal_of(trades) == was.ladder(other).best_deal(traded, :with_hidden)
+    and has_settled(now, was, id, trades, [])
+    and has_agreed_prices(now, id, trades)
+    and took_best_prices(now, other, trades)
+    and served_each_queue(now, was, other, trades, [])
+}
+
 fn Engine.trade(edit self, id: OrderId, wanted: Quantity) -> List<Trade> {
-  proved require @is_sound(id) and @ledger.has(id)
-  claim @is_sound(id) and @meets_nothing(id)
-  spec was = (old @ledger).account(id)
-  spec traded = result.sum(trade => trade.quantity)
-  claim @ledger.size() == (old @ledger).size()
-    and @ledger.get(id) is some(now)
-    and is_filled(now, was, traded)
-  claim traded == min(
-    was.status.remaining,
-    (old self).ladder(was.status.side.opposite()).available(was.status.price),
-  )
-  claim has_traded_fairly(self, old self, id, result)
-  claim identical(@ladder(was.status.side), (old self).ladder(was.status.side))
+  proved require @is_sound(id)
+    and @ledger.has(id)
+    and wanted <= @ledger.account(id).status.remaining
+  spec was = (old @ledger).account(id).status
+  claim @is_sound(id) and (wanted < was.remaining or @meets_nothing(id))
+  claim has_matched(self, old self, id, wanted, result)
+  claim identical(@ladder(was.side), (old self).ladder(was.side))
 
   order = @ledger.account(id).status
   other = order.side.opposite()
@@ -280,7 +427,10 @@ fn Engine.rest(edit self, id: OrderId) {
   claim @is_sound(no_order)
     and @ledger.size() == (old @ledger).size()
     and @ledger.differs_only_at(old @ledger, id)
-  claim @ledger.get(id) is some(now) and now.status == was.status and now.peak == was.peak
+  claim @ledger.get(id) is some(now)
+    and now.status == was.status
+    and now.peak == was.peak
+    and now.prevention == was.prevention
   claim keeps_others(self, old self, side, id) and is_at_back(self, id)
   claim identical(@ladder(side.opposite()), (old self).ladder(side.opposite()))
 

@@ -148,6 +148,13 @@ fn Ledger.fill(edit self, id: OrderId, quantity: Quantity) {
   if status.owner is some(owner) and status.remaining == 0 { @roster.remove(owner, id) }
 }
 
+// Whether an account differs from what it was only in that all that remained is canceled.
+pub spec fn is_canceled(now: Account, was: Account) -> Bool {
+  now.peak == was.peak
+    and now.prevention == was.prevention
+    and is_amended(now.status, was.status, was.status.price, 0, 0)
+}
+
 // Whether an account differs from what it was only in that this much more has filled.
 pub spec fn is_filled(now: Account, was: Account, quantity: Int) -> Bool {
   now.peak == was.peak

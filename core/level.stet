@@ -85,10 +85,12 @@ pub fn Level.preview(
       == old reached.size + Int(shown_before(@orders(), owner) is some(shown) and shown < wanted)
   }
 
+  // The other owners' orders come to no more than the level's total, so these sums fit.
+  proof reaching_first(@orders(), owner, wanted)
   var visible = 0, total = 0, slot = @queue.first
   for at in 0..@queue.size {
     invariant at == @queue.size or slot == @orders()[at].slot
-    invariant 0 <= visible <= total <= @orders()[..at].sum(link => link.item.remaining)
+    invariant 0 <= visible <= total
     invariant foreign(@orders(), owner, :visible_only)
       == visible + foreign(@orders()[at..], owner, :visible_only)
     invariant foreign(@orders(), owner, :with_hidden)
@@ -112,6 +114,7 @@ pub fn Level.preview(
       reached.push(Cancellation { id: order.id, quantity: order.remaining })
       if prevention is :cancel_incoming { return visible }
     } else {
+      prove total + order.remaining + foreign(@orders()[at + 1..], owner, :with_hidden) <= @total
       visible += order.visible
       total += order.remaining
     }

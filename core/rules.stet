@@ -32,6 +32,8 @@ pub spec fn given(trades: [Trade], price: Int, id: Int) -> Int {
 
 // How much an order traded in some trades, as maker or taker.
 pub spec fn traded_by(trades: [Trade], id: Int) -> Int {
+  claim result >= 0
+
   trades.sum(
     trade => (if trade.maker == id { Int(trade.quantity) } else { 0 })
       + (if trade.taker == id { Int(trade.quantity) } else { 0 })
