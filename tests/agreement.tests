@@ -3,7 +3,7 @@
 import random
 import ../core/market { Counting, Prevention, Side }
 import ../orderbook { Order, Terms }
-import ./pair { Pair }
+import ./pair { Pair, Request }
 
 // With so few prices, orders often meet or share a queue.
 type FewPrices = Int where -2 <= it <= 2
@@ -33,9 +33,11 @@ fn terms_for(peak: SmallPeak?) -> Terms {
   }
 }
 
-fn Pair.take_step(edit self, step: Step) {
+fn Pair.take_step(edit self, step: Step) { @send_and_compare(@request_for(step)) }
+
+fn Pair.request_for(self, step: Step) -> Request {
   next_id = @model.order_count() + 1
-  @send_and_compare(match step {
+  match step {
     :submit(side, price, quantity) => :submit(Order { side, price, quantity })
     :submit_iceberg(side, price, quantity, peak) =>
       :submit(Order { side, price, quantity, terms: :iceberg(peak) })
@@ -46,7 +48,7 @@ fn Pair.take_step(edit self, step: Step) {
     :cancel_all(owner) => :cancel_all(owner)
     :amend(age, price, remaining) => :amend(next_id - age, price, remaining)
     :cancel(age) => :cancel(next_id - age)
-  })
+  }
 }
 
 test "the book agrees with the model" (steps: List<Step>) {
@@ -121,6 +123,30 @@ test "the book agrees with the model over a long day with owners" {
   set_time_limit(120s)
   var pair = Pair {}, rng = random.new(u64(each(0..12)))
   for _ in 0..200 { pair.take_step(random_owned_step(edit rng)) }
+}
+
+// This doesn't use the model. An order with no owner shows what would otherwise have traded.
+test "an order is canceled only if the two would otherwise have traded" (seed: u64) {
+  var pair = Pair {}, rng = random.new(seed)
+  for _ in 0..60 {
+    request = pair.request_for(random_owned_step(edit rng))
+    var before = copy pair.book
+    pair.send(request)
+    :submit(order) = request else continue
+    var after = copy before
+    receipt = after.submit(order) catch _ { continue }  // `send` has checked the refusal.
+    for canceled in receipt.cancellations {
+      var trial = copy before
+      twin = trial.submit(Order { ..order, owner: none })
+      own = twin.trades.first_where(trade => before.status(trade.maker)?.owner == order.owner)
+      expect order.owner is not none and own is not none
+      if order.prevention is :cancel_incoming {
+        expect canceled.id == twin.id
+      } else {
+        expect own?.maker == canceled.id and before.cancel(canceled.id) == canceled.quantity
+      }
+    }
+  }
 }
 
 // About three orders in four have an owner.

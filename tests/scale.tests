@@ -1,7 +1,7 @@
 // Compares the book with the plain model where the numbers are large, or the book is.
 
 import random
-import ../core/market { Side }
+import ../core/market { Owner, Prevention, Side }
 import ../orderbook { Order, Terms }
 import ./pair { Pair, Request }
 
@@ -14,7 +14,12 @@ test "the book agrees with the model on any 64-bit numbers" (requests: List<Requ
 }
 
 // What a day's requests are drawn from. The prices go from low to high.
-type Market { prices: List<Int>, quantities: List<Int>, peaks: List<Int> }
+type Market {
+  prices: List<Int>,
+  quantities: List<Int>,
+  peaks: List<Int>,
+  owners: List<Owner?> = [],
+}
 
 // Returns each number with its neighbors.
 fn around(numbers: [Int]) -> List<Int> {
@@ -41,12 +46,18 @@ fn Market.request(self, pair: Pair, edit rng: random.Rng) -> Request {
     else => :plain
   }
 
-  :submit(Order { side, price, quantity, terms })
+  if @owners.is_empty() { return :submit(Order { side, price, quantity, terms }) }
+  owner = @owners[rng.below(@owners.size)]
+  if owner is some(whose) and rng.below(30) == 0 { return :cancel_all(whose) }
+  :submit(Order { side, price, quantity, terms, owner, prevention: Prevention.all[rng.below(2)] })
 }
 
+// Runs a day without owners, and then one with them.
 fn Market.run_day(self, seed: u64) {
-  var pair = Pair {}, rng = random.new(seed)
-  for _ in 0..60 { pair.send_and_compare(@request(pair, edit rng)) }
+  for market in [self, Market { ..self, owners: [none, 0, lowest, highest] }] {
+    var pair = Pair {}, rng = random.new(seed)
+    for _ in 0..60 { pair.send_and_compare(market.request(pair, edit rng)) }
+  }
 }
 
 test "the book agrees with the model on ordinary lots" (seed: u64) {
