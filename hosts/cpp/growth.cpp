@@ -19,10 +19,21 @@ static Book offers(int size) {
   return book;
 }
 
+// The same, with a different owner for each order: its id. Owner 0 has `size` finished orders.
+static Book owned_offers(int size) {
+  Book book;
+  for (Owner owner = 1; owner <= size; owner++) book.submit(Side::sell, 1, lot, iceberg(1), owner);
+  for (int away = 1; away <= size; away++) {
+    book.submit(Side::sell, 1 + away, lot, plain(), size + away);
+  }
+  for (int order = 0; order < size; order++) book.submit(Side::buy, 0, 1, plain(), 0);
+  book.cancel_all(0);
+  return book;
+}
+
 // This counts processor time, and takes the best of several tries, so a busy machine can pass.
 template <class Request>
-static double time_for(int size, Request request) {
-  Book book = offers(size);
+static double time_for(Book book, int size, Request request) {
   std::clock_t best = std::numeric_limits<std::clock_t>::max();
   for (int attempt = 0; attempt < 5; attempt++) {
     std::clock_t start = std::clock();
@@ -34,8 +45,9 @@ static double time_for(int size, Request request) {
 
 // The larger book is 1,000 times the size. The margin is for cache misses and a coarse clock.
 template <class Request>
-static void check_growth(const char* what, Request request) {
-  double small = time_for(100, request), large = time_for(100'000, request);
+static void check_growth(const char* what, Request request, Book (*make)(int) = offers) {
+  double small = time_for(make(100), 100, request);
+  double large = time_for(make(100'000), 100'000, request);
   std::printf("%6.2f ms when small, %6.2f when large: %s\n", 1e3 * small, 1e3 * large, what);
   CHECK(large <= 30 * small + 0.02);
 }
@@ -63,5 +75,35 @@ int main() {
     CHECK(book.quote(Side::buy, 2, Counting::with_hidden).cost == 2);
     CHECK(book.queue_position(2)->orders_ahead == 1);
     CHECK(book.status(id)->remaining == lot);
+  });
+
+  auto check_with_owners = [](const char* what, auto request) {
+    check_growth(what, request, owned_offers);
+  };
+  check_with_owners("listing and canceling an owner's orders", [](Book& book, OrderId id) {
+    CHECK(book.orders_of(id).size() == 1);
+    book.submit(Side::sell, 1, 1, plain(), 0);
+    CHECK(book.orders_of(0).size() == 1 && book.cancel_all(0).size() == 1);
+  });
+  check_with_owners("an owner's trades and quotes", [](Book& book, OrderId) {
+    for (Prevention choice : {Prevention::cancel_incoming, Prevention::cancel_resting}) {
+      CHECK(book.quote(Side::buy, 2, Counting::with_hidden, 0, choice).cost == 2);
+      for (Terms terms : {plain(), fill_or_kill()}) {
+        CHECK(book.submit(Side::buy, INT64_MAX, 2, terms, 0, choice).trades.size() == 2);
+      }
+    }
+  });
+  check_with_owners("stopping at an own order near the front", [](Book& book, OrderId) {
+    CHECK(book.quote(Side::buy, INT64_MAX, Counting::with_hidden, 2).quantity <= 1);
+    CHECK(book.submit(Side::buy, INT64_MAX, lot, fill_or_kill(), 2).trades.empty());
+    CHECK(book.submit(Side::buy, INT64_MAX, INT64_MAX, plain(), 2).cancellations.size() == 1);
+  });
+  check_with_owners("killing an owned order that wants too much", [](Book& book, OrderId) {
+    CHECK(book.submit(Side::buy, 3, INT64_MAX, fill_or_kill(), 0).trades.empty());
+  });
+  check_with_owners("canceling an own order at the front", [](Book& book, OrderId) {
+    book.submit(Side::sell, 0, 1, plain(), 0);
+    Receipt receipt = book.submit(Side::buy, INT64_MAX, 1, plain(), 0, Prevention::cancel_resting);
+    CHECK(receipt.cancellations.size() == 1 && receipt.trades.size() == 1);
   });
 }

@@ -107,8 +107,39 @@ static void many_prices() {
   });
 }
 
+// Owners 0 and 1 take turns in one queue, and owner 2 has a bid at each of a million prices.
+static void a_few_large_owners() {
+  constexpr std::int64_t half = million / 2, trillion = million * million;
+  Book book;
+  timed("an owned order, in building a book of two million", 2 * million, [&] {
+    for (std::int64_t step = 0; step < million; step++) {
+      book.submit(Side::sell, 1, 2 * trillion, iceberg(1), step % 2);
+      book.submit(Side::buy, step - million, 1, plain(), 2);
+    }
+  });
+  timed("an order that's met, in an owner's quote", million, [&] {
+    Quote quote = book.quote(Side::buy, INT64_MAX, Counting::with_hidden, 1,
+                             Prevention::cancel_resting);
+    CHECK(quote.quantity == million * trillion);
+  });
+  timed("an order that's met, in trading around the owner's", million, [&] {
+    Receipt receipt = book.submit(Side::buy, 1, half * trillion, fill_or_kill(), 1,
+                                  Prevention::cancel_resting);
+    CHECK(receipt.trades.size() == half && receipt.cancellations.size() == half);
+  });
+  timed("listing one of an owner's million", million, [&] {
+    CHECK(book.orders_of(2).size() == million);
+  });
+  timed("canceling one of an owner's million", million, [&] {
+    CHECK(book.cancel_all(2).size() == million);
+  });
+  CHECK(book.orders_of(0).size() == half && book.orders_of(1).empty());
+  CHECK(book.depth(Side::buy).empty());
+}
+
 int main() {
   busy_day();
   one_long_queue();
   many_prices();
+  a_few_large_owners();
 }

@@ -49,6 +49,22 @@ static void orders_that_move_on_leave_no_memory_behind() {
   CHECK(2 * count * 64 <= heap::held && heap::held <= 2 * count * 256);
 }
 
+// Each order has a new owner, and is filled or canceled before the next comes.
+static void owners_that_have_gone_leave_only_their_accounts() {
+  auto held_after_a_day = [](bool has_owners) {
+    Book book;
+    for (Owner number = 0; number < 20'000; number++) {
+      auto owner = has_owners ? std::optional(number) : std::nullopt;
+      OrderId id = book.submit(Side::sell, 1, 1, plain(), owner).id;
+      if (number % 2 == 0) book.submit(Side::buy, 1, 1);
+      book.cancel(id);
+    }
+    return heap::held;
+  };
+
+  CHECK(held_after_a_day(true) <= held_after_a_day(false) + 2048);
+}
+
 // The most orders and prices that one side has had at once.
 struct Busiest {
   std::int64_t orders = 0, prices = 0;
@@ -117,5 +133,6 @@ int main() {
   orderbook_use_allocator(&heap::allocator);
   for (int seed = 0; seed < 100; seed++) memory_stays_in_proportion_to_the_orders(seed);
   orders_that_move_on_leave_no_memory_behind();
+  owners_that_have_gone_leave_only_their_accounts();
   CHECK(heap::held == 0);
 }
