@@ -8,33 +8,58 @@ import ./rules { is_amended, is_out, traded_by }
 // The slot is the order's in the queue at its price, and means nothing once nothing remains.
 pub data Account { status: Status, peak: Peak, prevention: Prevention, slot: Slot }
 
-// Order n's account is at n - 1, so that a zeroed id in C++ names no order.
-pub type Ledger { accounts: List<Account>, roster: Roster }
-  // No quantity is lost or made up.
-  claim every account in @accounts {
-    account.status.quantity
-      == account.status.filled + account.status.canceled + account.status.remaining
+// An account as it's kept. Every order has one for good, so this packs it into 64 bytes: the small
+// fields share a word, and the quantity is the sum of its parts.
+type Row {
+  side: Side,
+  prevention: Prevention,
+  has_owner: Bool,
+  owner: Owner,
+  price: Price,
+  filled: Quantity = 0,
+  canceled: Quantity = 0,
+  remaining: Quantity,
+  peak: Peak,
+  slot: Slot = 0,
+}
+  claim @filled + @canceled + @remaining <= Int.max_value()
+
+fn Row.account(self) -> Account {
+  status = Status {
+    side: @side,
+    price: @price,
+    quantity: @filled + @canceled + @remaining,
+    filled: @filled,
+    canceled: @canceled,
+    remaining: @remaining,
+    owner: if @has_owner { @owner } else { none },
   }
+
+  Account { status, peak: @peak, prevention: @prevention, slot: @slot }
+}
+
+// Order n's row is at n - 1, so that a zeroed id in C++ names no order.
+pub type Ledger { rows: List<Row>, roster: Roster }
   // The roster has just the owned orders that have something remaining.
   claim every owner: Owner, id: OrderId {
     @roster.has(owner, id)
-      == (1 <= id <= @accounts.size and is_out(@accounts[id - 1].status, owner))
+      == (1 <= id <= @rows.size and is_out(@rows[id - 1].account().status, owner))
   }
 
-pub fn Ledger.new() -> Ledger { Ledger { accounts: [], roster: Roster.new() } }
+pub fn Ledger.new() -> Ledger { Ledger { rows: [], roster: Roster.new() } }
 
-pub fn Ledger.size(self) -> Size { @accounts.size }
+pub fn Ledger.size(self) -> Size { @rows.size }
 
-pub fn Ledger.has(self, id: OrderId) -> Bool { 1 <= id <= @accounts.size }
+pub fn Ledger.has(self, id: OrderId) -> Bool { 1 <= id <= @rows.size }
 
 pub fn Ledger.get(self, id: OrderId) -> Account? {
-  if @has(id) { @accounts[id - 1] } else { none }
+  if @has(id) { @rows[id - 1].account() } else { none }
 }
 
 pub fn Ledger.account(self, id: OrderId) -> Account {
   proved require @has(id)
 
-  @accounts[id - 1]
+  @rows[id - 1].account()
 }
 
 // Returns an owner's orders that have something remaining, lowest first.
@@ -73,10 +98,18 @@ pub fn Ledger.open(
     slot: 0,
   }
 
-  status = Status { side, price, quantity, filled: 0, canceled: 0, remaining: quantity, owner }
-  @accounts.push(Account { status, peak, prevention, slot: 0 })
-  if owner is some(whose) and quantity > 0 { @roster.add(whose, @accounts.size) }
-  @accounts.size
+  @rows.push(Row {
+    side,
+    prevention,
+    has_owner: owner is not none,
+    owner: owner else 0,
+    price,
+    remaining: quantity,
+    peak,
+  })
+
+  if owner is some(whose) and quantity > 0 { @roster.add(whose, @rows.size) }
+  @rows.size
 }
 
 pub fn Ledger.set_slot(edit self, id: OrderId, slot: Slot) {
@@ -84,7 +117,7 @@ pub fn Ledger.set_slot(edit self, id: OrderId, slot: Slot) {
   claim @size() == (old self).size() and @differs_only_at(old self, id)
   claim @get(id) == Account { ..(old self).account(id), slot }
 
-  @accounts[id - 1].slot = slot
+  @rows[id - 1].slot = slot
 }
 
 // Whether an order's quantity would still fit in 64 bits, if this much of it remained.
@@ -105,16 +138,11 @@ pub fn Ledger.amend(edit self, id: OrderId, price: Price, remaining: Quantity) {
     and now.slot == was.slot
     and is_amended(now.status, was.status, price, remaining, 0)
 
-  edit status = @accounts[id - 1].status
-  if remaining > status.remaining {
-    status.quantity += remaining - status.remaining
-  } else {
-    status.canceled += status.remaining - remaining
-  }
-
-  status.price = price
-  status.remaining = remaining
-  if status.owner is some(owner) and remaining == 0 { @roster.remove(owner, id) }
+  edit row = @rows[id - 1]
+  row.canceled += max(row.remaining - remaining, 0)
+  row.price = price
+  row.remaining = remaining
+  if row.has_owner and remaining == 0 { @roster.remove(row.owner, id) }
 }
 
 // Fills both orders of each trade.
@@ -142,10 +170,10 @@ fn Ledger.fill(edit self, id: OrderId, quantity: Quantity) {
   claim @size() == (old self).size() and @differs_only_at(old self, id)
   claim @get(id) is some(now) and is_filled(now, (old self).account(id), quantity)
 
-  edit status = @accounts[id - 1].status
-  status.remaining -= quantity
-  status.filled += quantity
-  if status.owner is some(owner) and status.remaining == 0 { @roster.remove(owner, id) }
+  edit row = @rows[id - 1]
+  row.remaining -= quantity
+  row.filled += quantity
+  if row.has_owner and row.remaining == 0 { @roster.remove(row.owner, id) }
 }
 
 // Whether an account differs from what it was only in that all that remained is canceled.

@@ -96,7 +96,7 @@ static void memory_stays_in_proportion_to_the_orders(int seed) {
     offers.note(book.depth(Side::sell));
 
     // A list may have room for twice what it holds, and a few small ones round that up.
-    CHECK(heap::held <= 2 * (88 * accepted + bids.bytes() + offers.bytes()) + 2048);
+    CHECK(heap::held <= 2 * (64 * accepted + bids.bytes() + offers.bytes()) + 2048);
   };
 
   for (int move = 0; move < 40; move++) {
