@@ -191,6 +191,7 @@ pub fn Engine.cancel(edit self, id: OrderId, in_hand: ProofOnly<OrderId>) {
   proof agrees_without(@offers, @ledger, old @offers, old @ledger, in_hand, id)
 }
 
+// Cancels all that remains of each of these orders.
 pub fn Engine.cancel_each(edit self, canceled: [Cancellation], in_hand: ProofOnly<OrderId>) {
   proved require @is_sound(in_hand)
   proved require every order in canceled { @ledger.has(order.id) and order.id != in_hand }
@@ -314,6 +315,7 @@ spec fn Engine.reached_by(self, id: OrderId) -> [Cancellation] {
   @ladder(order.side.opposite()).reached(order.owner, order.price, order.remaining)
 }
 
+// Trades what's `ahead` of its owner's first order, and cancels the rest of the order in hand.
 fn Engine.trade_and_stop(edit self, id: OrderId, ahead: Quantity) -> Outcome {
   spec order = (old @ledger).account(id).status
   proved require @is_sound(id) and @ledger.has(id) and not @reached_by(id).is_empty()
@@ -334,6 +336,7 @@ fn Engine.trade_and_stop(edit self, id: OrderId, ahead: Quantity) -> Outcome {
   Outcome { trades, cancellations: [rest] }
 }
 
+// Cancels its owner's orders that the order in hand would reach, and then trades it.
 fn Engine.clear_and_trade(edit self, id: OrderId, take reached: List<Cancellation>) -> Outcome {
   proved require @is_sound(id) and @ledger.has(id) and not reached.is_empty()
   proved require @ledger.account(id).prevention is :cancel_resting and reached == @reached_by(id)
