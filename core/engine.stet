@@ -13,9 +13,7 @@ import ./promises {
   canceled_only, cleared, followed_its_choice, has_agreed_prices, has_no_self_trade, has_settled,
   has_traded_fairly, is_at_back, keeps_others, served_each_queue, stopped, took_best_prices,
 }
-import ./reach {
-  apart_from, has_foreign, has_own, is_listed, lists_only_own, one_more_canceled, one_more_listed,
-}
+import ./reach { apart_from, has_foreign, has_own, is_listed, lists_only_own, one_more_canceled }
 import ./resting { Resting }
 import ./rules {
   Queued, deal_of, given, has_entered, is_fairly_served, held, is_amended, is_better, others,
@@ -201,13 +199,10 @@ pub fn Engine.cancel_each(edit self, canceled: [Cancellation], in_hand: ProofOnl
   }
 
   for at, order in canceled {
+    // The orders so far are canceled, and nothing else has changed.
     invariant @is_sound(in_hand) and canceled_only(self, old self, canceled[..at])
-    invariant every side: Side {
-      has_one_on(side, canceled, old @ledger) or identical(@ladder(side), (old self).ladder(side))
-    }
 
     spec earlier = self
-    prove has_one_on(@ledger.account(order.id).status.side, canceled, old @ledger)
     @cancel(order.id, in_hand)
     proof canceling_next(self, earlier, old self, canceled, at)
   }
@@ -331,7 +326,6 @@ fn Engine.trade_and_stop(edit self, id: OrderId, ahead: Quantity) -> Outcome {
   spec traded = self
   rest = Cancellation { id, quantity: @ledger.account(id).status.remaining }
   @restate(id, @ledger.account(id).status.price, 0)
-  prove @ledger.differs_only_at(traded.ledger, id)
   proof stopping_at_own(self, traded, old self, id, ahead, trades, rest)
   Outcome { trades, cancellations: [rest] }
 }
@@ -348,7 +342,6 @@ fn Engine.clear_and_trade(edit self, id: OrderId, take reached: List<Cancellatio
   proof reaches_own_accounts(self, id)
   @cancel_each(reached, proof_only(id))
   spec emptied = self
-  prove @ledger.get(id) == (old @ledger).get(id)
   trades = @trade(id, @ledger.account(id).status.remaining)
   proof passing_over_own(self, emptied, old self, id, trades)
   Outcome { trades, cancellations: reached }

@@ -11,8 +11,7 @@ import ./market {
 }
 import ./reach {
   apart_from, clearing_queue, emptying, foreign, has_foreign, has_own, is_listed, lists_all,
-  lists_both, lists_only_own, offered, reached_in, reaches_only_own, reaching_first, serving_others,
-  stops_at,
+  lists_only_own, offered, reached_in, reaches_only_own, reaching_first, serving_others, stops_at,
 }
 import ./resting { Resting }
 import ./rules {

@@ -59,14 +59,6 @@ proof fn others_are_alike(queue: [Queued], earlier: [Queued], at: Int, id: Order
 proof fn others_without(queue: [Queued], at: Int, id: OrderId) {
   require 0 <= at < queue.size and every i, link in queue { (link.item.id == id) == (i == at) }
   claim queue.without(at) == others(queue, id)
-
-  prove others(queue[..at], id) == queue[..at]
-  prove others(queue[at + 1..], id) == queue[at + 1..]
-  prove queue == queue[..at] + [queue[at]] + queue[at + 1..]
-}
-
-proof fn held_by_others(queue: [Queued], id: OrderId, other: OrderId) {
-  claim held(others(queue, id), other) == if other == id { 0 } else { held(queue, other) }
 }
 
 // An order is in no queue but the one that its account names.
@@ -76,9 +68,6 @@ proof fn resting_only_there(ladder: Ladder, ledger: Ledger, in_hand: OrderId, id
     if remaining_at(ledger, ladder.side, price, id) == 0 {
       others(ladder.queue(price), id) == ladder.queue(price)
     }
-  } by {
-    each_link_is_held(ladder.queue(price))
-    prove every link in ladder.queue(price) { link.item.id != id }
   }
 }
 
@@ -99,8 +88,6 @@ proof fn agrees_without(
   prove every price: Price, other: OrderId {
     held(ladder.queue(price), other)
       == if other == id { 0 } else { held(old_ladder.queue(price), other) }
-  } by {
-    held_by_others(old_ladder.queue(price), id, other)
   }
 }
 
@@ -125,12 +112,6 @@ proof fn canceling_next(
   }
 
   claim canceled_only(now, was, canceled[..at + 1])
-
-  prove every other: OrderId {
-    is_listed(canceled[..at + 1], other) == (is_listed(canceled[..at], other) or other == id)
-  } by {
-    one_more_listed(canceled, at, other)
-  }
 
   prove every side: Side, price: Price {
     now.ladder(side).queue(price) == apart_from(was.ladder(side).queue(price), canceled[..at + 1])
@@ -207,34 +188,6 @@ proof fn stopping_at_own(
 
   being_stopped(other, order.owner, order.price, order.remaining)
   matching_fairly(traded, was, id, ahead, trades)
-  staying_fair(now, traded, was, id, trades, [])
-  prove cleared(id, [rest]) == []
-}
-
-// What then becomes of the order in hand doesn't change whether its trades were fair.
-proof fn staying_fair(
-  now: Engine,
-  met: Engine,
-  was: Engine,
-  id: OrderId,
-  trades: [Trade],
-  canceled: [Cancellation],
-) {
-  require now.ledger.has(id)
-    and met.ledger.has(id)
-    and has_traded_fairly(met, was, id, trades, canceled)
-
-  spec after = now.ledger.account(id)
-  spec order = met.ledger.account(id).status
-
-  require identical(now.ladder(order.side.opposite()), met.ladder(order.side.opposite()))
-  require now.ledger.differs_only_at(met.ledger, id)
-    and after.prevention == met.ledger.account(id).prevention
-  require after.status.side == order.side
-    and after.status.price == order.price
-    and after.status.owner == order.owner
-
-  claim has_traded_fairly(now, was, id, trades, canceled)
 }
 
 proof fn resting_after(
@@ -255,8 +208,6 @@ proof fn resting_after(
   require now.ledger.account(id) == Account { ..account, slot: now.ledger.account(id).slot }
 
   claim has_met(now, was, id, trades, listed)
-
-  staying_fair(now, met, was, id, trades, cleared(id, listed))
 }
 
 // The orders that the one in hand reaches have its owner, and are on the other side.
@@ -277,8 +228,6 @@ proof fn reaches_own_accounts(engine: Engine, id: OrderId) {
       reached_is_own(ladder, owner, order.price, order.remaining, other)
       prove every price: Price {
         if has_own(ladder.queue(price), owner, other) { held(ladder.queue(price), other) >= 1 }
-      } by {
-        each_link_is_held(ladder.queue(price))
       }
     }
   }

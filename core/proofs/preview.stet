@@ -96,15 +96,10 @@ proof fn none_reached_from(
     == best_deal_in(entries, traded, :with_hidden)
 
   if entries.last() is some(best) and wanted > 0 {
-    if best.key < lowest {
-      prove every entry in entries { entry.key < lowest }
-      prove total_from(entries, lowest) == 0
-    } else {
+    if best.key >= lowest {
       spec rest = entries[..entries.size - 1]
       spec here = min(wanted, best.value.total)
       reaching_first(best.value.orders(), owner, wanted)
-      prove here == min(wanted, offered(best.value.orders(), owner, prevention, :with_hidden))
-      prove traded == here + min(wanted - here, total_from(rest, lowest))
       none_reached_from(rest, side, lowest, owner, prevention, wanted - here)
     }
   }
@@ -188,7 +183,6 @@ proof fn quoted_from(
     spec left = wanted - min(wanted, offered(best.value.orders(), owner, prevention, counting))
     reaching_first(best.value.orders(), owner, wanted)
     quoted_from(entries[..entries.size - 1], side, owner, prevention, left, counting, limit)
-    prove if deal.last_price == limit { rank(side, limit) <= best.key }
   }
 }
 
@@ -245,12 +239,6 @@ pub proof fn clearing(now: Ladder, was: Ladder, owner: Owner, limit: Price, want
   spec earlier = was.levels.entries()
   levels_are_queues(now)
   levels_are_queues(was)
-  prove every price: Price {
-    queue_among(after, price) == apart_from(queue_among(earlier, price), canceled)
-  } by {
-    finding_queue(now, price)
-    finding_queue(was, price)
-  }
 
   thinning(after, earlier, was.side, canceled)
   clearing_from(after, earlier, was.side, canceled, rank(was.side, limit), owner, wanted)
@@ -266,13 +254,6 @@ spec fn queue_among(entries: [Entry<Int, Level>], price: Price) -> [Queued] {
   if entries.is_empty() { return [] }
   best = entries[entries.size - 1].value
   if best.price == price { best.orders() } else { queue_among(entries[..entries.size - 1], price) }
-}
-
-proof fn finding_queue(ladder: Ladder, price: Price) {
-  claim queue_among(ladder.levels.entries(), price) == ladder.queue(price)
-
-  levels_in_order(ladder)
-  levels_are_queues(ladder)
 }
 
 // Whether these are the earlier levels, without the canceled orders or the levels that this
@@ -327,14 +308,10 @@ proof fn thinning(
   decreases was.size
   claim is_thinned(now, was, canceled)
 
-  if now.last() is some(kept) {
-    without_best(now, side)
-    prove not queue_among(was, kept.value.price).is_empty()
-  }
+  if not now.is_empty() { without_best(now, side) }
 
   if was.last()?.value is some(best) {
     without_best(was, side)
-    prove queue_among(now, best.price) == apart_from(best.orders(), canceled)
     if apart_from(best.orders(), canceled).is_empty() {
       thinning(now, was[..was.size - 1], side, canceled)
     } else {
@@ -367,9 +344,6 @@ proof fn clearing_from(
     spec rest = was[..was.size - 1]
     spec here = if best.key < lowest { 0 } else { wanted }
     spec left = here - foreign(queue, owner, :with_hidden)
-    prove reached_from(was, lowest, owner, wanted)
-      == reached_in(queue, owner, here) + reached_from(rest, lowest, owner, left)
-    lists_both(canceled, reached_in(queue, owner, here), reached_from(rest, lowest, owner, left))
     clearing_queue(queue, owner, here, canceled)
     if apart_from(queue, canceled).is_empty() {
       clearing_from(now, rest, side, canceled, lowest, owner, left)
@@ -417,15 +391,6 @@ spec fn traded_up_to(trades: [Trade], side: Side, key: Int) -> Int {
   trades.sum(trade => if rank(side, trade.price) <= key { Int(trade.quantity) } else { 0 })
 }
 
-proof fn traded_further(trades: [Trade], side: Side, price: Price, key: Int) {
-  require rank(side, price) <= key
-  decreases trades.size
-  claim traded_at(trades, price) + traded_up_to(trades, side, rank(side, price) - 1)
-    <= traded_up_to(trades, side, key)
-
-  if not trades.is_empty() { traded_further(trades[..trades.size - 1], side, price, key) }
-}
-
 // An order that reaches none of its owner's, and trades fairly, trades only with others.
 pub proof fn sparing_own(
   now: Ladder,
@@ -460,7 +425,6 @@ pub proof fn sparing_own(
     emptying(was.queue(entry.value.price), traded_at(trades, entry.value.price))
   }
 
-  finding_queue(was, trade.price)
   sparing_from(
     all,
     was.side,
@@ -472,7 +436,6 @@ pub proof fn sparing_own(
     trade.price,
   )
   serving_others(was.queue(trade.price), owner, at_price(trades, trade.price))
-  prove at_price(trades, trade.price).has(trade)
 }
 
 proof fn sparing_from(
@@ -497,7 +460,6 @@ proof fn sparing_from(
 
   if entries.last() is some(best) {
     spec queue = best.value.orders()
-    traded_further(trades, side, best.value.price, highest)
     reaching_first(queue, owner, wanted)
     if best.key > rank(side, price) {
       spec left = wanted - foreign(queue, owner, :with_hidden)
@@ -513,8 +475,6 @@ proof fn sparing_from(
       )
     } else if best.value.price == price {
       reaching_first(queue, owner, traded_at(trades, price))
-    } else {
-      prove queue_among(entries, price).is_empty()
     }
   }
 }

@@ -42,11 +42,6 @@ pub spec fn lists_all(canceled: [Cancellation], reached: [Cancellation]) -> Bool
   every cancellation in reached { is_listed(canceled, cancellation.id) }
 }
 
-pub proof fn lists_both(canceled: [Cancellation], first: [Cancellation], second: [Cancellation]) {
-  require lists_all(canceled, first + second)
-  claim lists_all(canceled, first) and lists_all(canceled, second)
-}
-
 pub spec fn lists_only_own(canceled: [Cancellation], queue: [Queued], owner: Owner) -> Bool {
   every link in queue {
     if is_listed(canceled, link.item.id) { link.item.owner == owner }
@@ -64,21 +59,9 @@ pub proof fn clearing_queue(queue: [Queued], owner: Owner, wanted: Int, canceled
     == foreign(queue, owner, :with_hidden)
 
   if queue.first()?.item is some(front) {
-    spec rest = apart_from(queue[1..], canceled)
-    prove ([queue[0]] + rest)[1..] == rest
     if front.owner != owner {
       clearing_queue(queue[1..], owner, wanted - front.visible, canceled)
-      prove apart_from(queue, canceled) == [queue[0]] + rest
     } else {
-      if wanted > 0 {
-        lists_both(
-          canceled,
-          [Cancellation { id: front.id, quantity: front.remaining }],
-          reached_in(queue[1..], owner, wanted),
-        )
-        prove apart_from(queue, canceled) == rest
-      }
-
       clearing_queue(queue[1..], owner, wanted, canceled)
     }
   }
@@ -90,16 +73,7 @@ pub proof fn one_more_canceled(queue: [Queued], canceled: [Cancellation], at: In
   claim apart_from(queue, canceled[..at + 1])
     == others(apart_from(queue, canceled[..at]), canceled[at].id)
 
-  if queue.first() is some(front) {
-    one_more_listed(canceled, at, front.item.id)
-    one_more_canceled(queue[1..], canceled, at)
-  }
-}
-
-pub proof fn one_more_listed(canceled: [Cancellation], at: Int, id: Int) {
-  require 0 <= at < canceled.size
-  claim is_listed(canceled[..at + 1], id)
-    == (is_listed(canceled[..at], id) or canceled[at].id == id)
+  if queue.first() is some(front) { one_more_canceled(queue[1..], canceled, at) }
 }
 
 // It takes all that a queue holds to empty it.
