@@ -68,6 +68,10 @@ spec fn Book.total_at(self, side: Side, price: Price) -> Int {
 // The most that an order may show, which is set when it's submitted.
 spec fn Book.peak(self, id: OrderId) -> Int { @engine.ledger.get(id)?.peak else 0 }
 
+spec fn Book.is_all_or_none(self, id: OrderId) -> Bool {
+  @engine.ledger.get(id) is some(account) and account.is_all_or_none
+}
+
 spec fn Book.prevention(self, id: OrderId) -> Prevention? { @engine.ledger.get(id)?.prevention }
 
 export fn Book.new() -> Book {
@@ -109,6 +113,7 @@ export fn Book.submit(edit self, order: Order) -> Receipt fails Refusal {
     result.status.side == order.side
       and result.status.owner == order.owner
       and @prevention(result.id) == order.prevention
+      and @is_all_or_none(result.id) == is_all_or_none
       and result.status.price == order.price
       and result.status.quantity == order.quantity
       and result.status.filled == result.trades.sum(trade => trade.quantity)
@@ -193,7 +198,15 @@ export fn Book.submit(edit self, order: Order) -> Receipt fails Refusal {
   may_rest = order.terms is not :fill_or_kill
   if may_rest and not @has_room(order.side, order.price, order.quantity) { fail :too_large }
 
-  id = @engine.open(order.side, order.price, order.quantity, peak, order.owner, order.prevention)
+  id = @engine.open(
+    order.side,
+    order.price,
+    order.quantity,
+    peak,
+    not may_rest,
+    order.owner,
+    order.prevention,
+  )
   is_killed = not may_rest and not @engine.can_fill(id)
   var outcome = Outcome {}
   if is_killed { @engine.restate(id, order.price, 0) } else { outcome = @engine.enter(id) }
@@ -233,6 +246,7 @@ export fn Book.amend(edit self, id: OrderId, price: Price, remaining: Int) -> Re
     )
       and @prevention(id) == (old self).prevention(id)
       and @peak(id) == (old self).peak(id)
+      and @is_all_or_none(id) == (old self).is_all_or_none(id)
       and keeps_others(@engine, old @engine, was.side, id)
   }
 

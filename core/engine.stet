@@ -7,7 +7,7 @@ import ./chain { index_of }
 import ./ladder {
   Ladder, being_stopped, clearing, owner_gets_no_more, reached_is_own, reaching_none, sparing_own,
 }
-import ./ledger { Account, Ledger, can_hold, is_canceled, is_filled }
+import ./ledger { Account, Ledger, can_hold, has_same_terms, is_canceled, is_filled }
 import ./market { Cancellation, OrderId, Owner, Peak, Prevention, Price, Quantity, Side, Trade }
 import ./promises {
   canceled_only, cleared, followed_its_choice, has_agreed_prices, has_no_self_trade, has_settled,
@@ -81,13 +81,14 @@ pub fn Engine.open(
   price: Price,
   quantity: Quantity,
   peak: Peak,
+  is_all_or_none: Bool,
   owner: Owner?,
   prevention: Prevention,
 ) -> OrderId {
   proved require @is_sound(no_order)
   claim @is_sound(result) and @ledger.has(result)
 
-  @ledger.open(side, price, quantity, peak, owner, prevention)
+  @ledger.open(side, price, quantity, peak, is_all_or_none, owner, prevention)
 }
 
 // Takes a resting order out of its queue, and in hand.
@@ -139,8 +140,7 @@ pub fn Engine.shrink(edit self, id: OrderId, remaining: Quantity) {
   spec side = was.status.side
   claim @is_sound(no_order) and @ledger.differs_only_at(old @ledger, id)
   claim @ledger.get(id) is some(now)
-    and now.peak == was.peak
-    and now.prevention == was.prevention
+    and has_same_terms(now, was)
     and now.slot == was.slot
     and is_amended(now.status, was.status, was.status.price, remaining, 0)
   claim keeps_others(self, old self, side, id)
@@ -256,8 +256,7 @@ pub spec fn has_met(
   order = before.status
   traded = trades.sum(trade => trade.quantity)
   now.ledger.size() == was.ledger.size()
-    and after.peak == before.peak
-    and after.prevention == before.prevention
+    and has_same_terms(after, before)
     and has_entered(after.status, order, order.price, order.remaining, traded, stopped(id, listed))
     and followed_its_choice(now, was, id, order.remaining, trades, listed)
     and has_traded_fairly(now, was, id, trades, cleared(id, listed))
@@ -423,10 +422,7 @@ fn Engine.rest(edit self, id: OrderId) {
   claim @is_sound(no_order)
     and @ledger.size() == (old @ledger).size()
     and @ledger.differs_only_at(old @ledger, id)
-  claim @ledger.get(id) is some(now)
-    and now.status == was.status
-    and now.peak == was.peak
-    and now.prevention == was.prevention
+  claim @ledger.get(id) is some(now) and now.status == was.status and has_same_terms(now, was)
   claim keeps_others(self, old self, side, id) and is_at_back(self, id)
   claim identical(@ladder(side.opposite()), (old self).ladder(side.opposite()))
 

@@ -5,13 +5,21 @@ import ./market { OrderId, Owner, Peak, Prevention, Price, Quantity, Side, Statu
 import ./roster { Roster }
 import ./rules { is_amended, is_out, traded_by }
 
-// The slot is the order's in the queue at its price, and means nothing once nothing remains.
-pub data Account { status: Status, peak: Peak, prevention: Prevention, slot: Slot }
+pub data Account {
+  status: Status,
+  peak: Peak,
+  // Whether it demands a complete fill.
+  is_all_or_none: Bool,
+  prevention: Prevention,
+  // The order's slot in the queue at its price, which means nothing once nothing remains.
+  slot: Slot,
+}
 
 // An account as it's kept. Every order has one for good, so this packs it into 64 bytes: the small
 // fields share a word, and the quantity is the sum of its parts.
 type Row {
   side: Side,
+  is_all_or_none: Bool,
   prevention: Prevention,
   has_owner: Bool,
   owner: Owner,
@@ -35,7 +43,13 @@ fn Row.account(self) -> Account {
     owner: if @has_owner { @owner } else { none },
   }
 
-  Account { status, peak: @peak, prevention: @prevention, slot: @slot }
+  Account {
+    status,
+    peak: @peak,
+    is_all_or_none: @is_all_or_none,
+    prevention: @prevention,
+    slot: @slot,
+  }
 }
 
 // Order n's row is at n - 1, so that a zeroed id in C++ names no order.
@@ -87,6 +101,7 @@ pub fn Ledger.open(
   price: Price,
   quantity: Quantity,
   peak: Peak,
+  is_all_or_none: Bool,
   owner: Owner?,
   prevention: Prevention,
 ) -> OrderId {
@@ -94,12 +109,14 @@ pub fn Ledger.open(
   claim @get(result) == Account {
     status: Status { side, price, quantity, filled: 0, canceled: 0, remaining: quantity, owner },
     peak,
+    is_all_or_none,
     prevention,
     slot: 0,
   }
 
   @rows.push(Row {
     side,
+    is_all_or_none,
     prevention,
     has_owner: owner is not none,
     owner: owner else 0,
@@ -133,8 +150,7 @@ pub fn Ledger.amend(edit self, id: OrderId, price: Price, remaining: Quantity) {
   claim @size() == (old self).size() and @differs_only_at(old self, id)
   claim @get(id) is some(now)
     and (old self).get(id) is some(was)
-    and now.peak == was.peak
-    and now.prevention == was.prevention
+    and has_same_terms(now, was)
     and now.slot == was.slot
     and is_amended(now.status, was.status, price, remaining, 0)
 
@@ -176,17 +192,21 @@ fn Ledger.fill(edit self, id: OrderId, quantity: Quantity) {
   if row.has_owner and row.remaining == 0 { @roster.remove(row.owner, id) }
 }
 
+// Whether an order still has the terms and the choice that it was submitted with.
+pub spec fn has_same_terms(now: Account, was: Account) -> Bool {
+  now.peak == was.peak
+    and now.is_all_or_none == was.is_all_or_none
+    and now.prevention == was.prevention
+}
+
 // Whether an account differs from what it was only in that all that remained is canceled.
 pub spec fn is_canceled(now: Account, was: Account) -> Bool {
-  now.peak == was.peak
-    and now.prevention == was.prevention
-    and is_amended(now.status, was.status, was.status.price, 0, 0)
+  has_same_terms(now, was) and is_amended(now.status, was.status, was.status.price, 0, 0)
 }
 
 // Whether an account differs from what it was only in that this much more has filled.
 pub spec fn is_filled(now: Account, was: Account, quantity: Int) -> Bool {
-  now.peak == was.peak
-    and now.prevention == was.prevention
+  has_same_terms(now, was)
     and now.slot == was.slot
     and is_amended(now.status, was.status, was.status.price, was.status.remaining, quantity)
 }
