@@ -52,6 +52,8 @@ pub type Refusal =
   | too_large
   | unknown_order
   | order_finished
+  | order_resting
+  | more_than_canceled
 
 // The orders for one thing that's traded.
 pub type Book { engine: Engine }
@@ -330,6 +332,29 @@ export fn Book.cancel_all(edit self, owner: Owner) -> List<Cancellation> {
     .map(id => Cancellation { id, quantity: @engine.ledger.account(id).status.remaining })
   @engine.cancel_each(cancellations, proof_only(no_order))
   cancellations
+}
+
+// Brings back some or all of what a finished order has canceled. It's the same order, at its latest
+// price, but it trades and queues as a new one would. One that demands a complete fill is killed
+// again unless all of it is brought back and can fill.
+export fn Book.reinstate(edit self, id: OrderId, quantity: Int) -> Receipt fails Refusal {
+  claim terminates
+  claim if fails { identical(self, old self) }
+  claim if succeeds { result.id == id and @status(id) == result.status }
+
+  account = @engine.ledger.get(id) else fail :unknown_order
+  order = account.status
+  if order.remaining > 0 { fail :order_resting }
+  if quantity < 1 { fail :quantity_not_positive }
+  if quantity > order.canceled { fail :more_than_canceled }
+  may_rest = not account.is_all_or_none
+  if may_rest and not @has_room(order.side, order.price, quantity) { fail :too_large }
+
+  @engine.reopen(id, quantity)
+  is_killed = not may_rest and (quantity < order.quantity or not @engine.can_fill(id))
+  var outcome = Outcome {}
+  if is_killed { @engine.restate(id, order.price, 0) } else { outcome = @engine.enter(id) }
+  @receipt(id, outcome)
 }
 
 // Returns the ids of an owner's resting orders, on both sides, lowest first.

@@ -253,3 +253,83 @@ test "a queue position counts what's shown ahead at the same price" {
   expect book.queue_position(1) == QueuePosition { orders_ahead: 2, visible_ahead: 8, visible: 10 }
   expect book.queue_position(each(0, 4, 5, 6)) is none
 }
+
+test "a reinstated order keeps its id and its fills, but not its place" {
+  var book = Book.new()
+  for quantity in [10, 5] { _ = book.sell(quantity, 100) }
+  _ = book.buy(4, 100)
+  expect book.cancel(1) == 6
+  receipt = book.reinstate(1, 6)
+  expect receipt.id == 1 and receipt.trades == [] and receipt.status == book.status(1)
+  expect book.account(1) == [10, 4, 0, 6]
+  expect book.queue_position(1) == QueuePosition { orders_ahead: 1, visible_ahead: 5, visible: 6 }
+  expect book.buy(1, 99).id == 4
+}
+
+test "an iceberg comes back at its latest price with a full slice, and what an amendment took" {
+  var book = Book.new()
+  _ = book.sell_iceberg(50, 100, 10)
+  _ = book.buy(3, 100)
+  _ = book.amend(1, 102, 20)
+  expect book.cancel(1) == 20
+  _ = book.reinstate(1, 30)
+  expect book.account(1) == [50, 3, 17, 30] and book.shown(:sell) == [(10, 102)]
+}
+
+test "a reinstated order trades as the taker, and may be reinstated again" {
+  var book = Book.new()
+  _ = book.buy(10, 101)
+  _ = book.cancel(1)
+  _ = book.sell(4, 100)
+  expect book.reinstate(1, 3).trades == [Trade { maker: 2, taker: 1, price: 100, quantity: 3 }]
+  expect book.account(1) == [10, 3, 7, 0]
+  expect book.reinstate(1, 7).fills() == [(2, 1, 100)]
+  expect book.account(1) == [10, 4, 0, 6] and book.shown(:buy) == [(6, 101)]
+}
+
+test "a refused reinstatement names the first reason that applies" {
+  var book = Book.new()
+  _ = book.sell(5, 100)
+  expect book.reinstate(2, 0) fails :unknown_order
+  expect book.reinstate(1, 0) fails :order_resting
+  _ = book.cancel(1)
+  expect book.reinstate(1, each(0, Int.min_value())) fails :quantity_not_positive
+  expect book.reinstate(1, 6) fails :more_than_canceled
+  expect book.amend(1, 100, 5) fails :order_finished
+  expect book.reinstate(1, 5).status.remaining == 5
+  expect book.buy(5, 100).fills() == [(1, 5, 100)]
+  expect book.reinstate(1, 1) fails :more_than_canceled
+}
+
+test "the total at a reinstated order's price has to fit in 64 bits" {
+  most = Int.max_value()
+  var book = Book.new()
+  _ = book.sell(most, 100)
+  _ = book.cancel(1)
+  _ = book.sell(1, 100)
+  expect book.reinstate(1, most) fails :too_large
+  expect book.account(1) == [most, 0, most, 0]
+  _ = book.reinstate(1, most - 1)
+  expect book.account(1) == [most, 0, 1, most - 1]
+  expect book.depth(:sell, 9) == [DepthLevel { price: 100, visible: most, orders: 2 }]
+}
+
+test "a killed order that's reinstated still gets all of its quantity or none, and never waits" {
+  var book = Book.new()
+  _ = book.buy_all_or_none(10, 100)
+  _ = book.sell(9, 100)
+  expect book.reinstate(1, each(3, 9, 10)).trades == [] and book.account(1) == [10, 0, 10, 0]
+  expect book.shown(:buy) == [] and book.shown(:sell) == [(9, 100)]
+
+  _ = book.sell(1, 100)
+  expect book.reinstate(1, 9).trades == [] and book.account(1) == [10, 0, 10, 0]
+  expect book.reinstate(1, 10).fills() == [(2, 9, 100), (3, 1, 100)]
+  expect book.account(1) == [10, 10, 0, 0]
+}
+
+test "a killed order isn't refused for the total at its price, which it never joins" {
+  var book = Book.new()
+  _ = book.buy(Int.max_value(), 100)
+  _ = book.buy_all_or_none(5, 100)
+  expect book.reinstate(2, 5).trades == [] and book.account(2) == [5, 0, 5, 0]
+}

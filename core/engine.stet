@@ -91,6 +91,16 @@ pub fn Engine.open(
   @ledger.open(side, price, quantity, peak, is_all_or_none, owner, prevention)
 }
 
+// Takes a finished order in hand again, with some of what it had canceled.
+pub fn Engine.reopen(edit self, id: OrderId, quantity: Quantity) {
+  proved require @is_sound(no_order) and @ledger.has(id)
+  proved require @ledger.account(id).status.remaining == 0
+    and 1 <= quantity <= @ledger.account(id).status.canceled
+  claim @is_sound(id) and @ledger.has(id)
+
+  @ledger.reopen(id, quantity)
+}
+
 // Takes a resting order out of its queue, and in hand.
 pub fn Engine.lift(edit self, id: OrderId) {
   proved require @is_sound(no_order)

@@ -3,7 +3,7 @@
 import ./chain { Slot }
 import ./market { OrderId, Owner, Peak, Prevention, Price, Quantity, Side, Status, Trade }
 import ./roster { Roster }
-import ./rules { is_amended, is_out, traded_by }
+import ./rules { is_amended, is_out, is_reinstated, traded_by }
 
 pub data Account {
   status: Status,
@@ -159,6 +159,22 @@ pub fn Ledger.amend(edit self, id: OrderId, price: Price, remaining: Quantity) {
   row.price = price
   row.remaining = remaining
   if row.has_owner and remaining == 0 { @roster.remove(row.owner, id) }
+}
+
+// Takes some of what a finished order has canceled, and makes it what remains.
+pub fn Ledger.reopen(edit self, id: OrderId, quantity: Quantity) {
+  proved require @has(id) and @account(id).status.remaining == 0
+  proved require 1 <= quantity <= @account(id).status.canceled
+  claim @size() == (old self).size() and @differs_only_at(old self, id)
+  claim @get(id) is some(now)
+    and (old self).get(id) is some(was)
+    and has_same_terms(now, was)
+    and is_reinstated(now.status, was.status, quantity, 0, 0)
+
+  edit row = @rows[id - 1]
+  row.canceled -= quantity
+  row.remaining = quantity
+  if row.has_owner { @roster.add(row.owner, id) }
 }
 
 // Fills both orders of each trade.

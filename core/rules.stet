@@ -64,6 +64,18 @@ pub spec fn is_amended(now: Status, was: Status, price: Int, remaining: Int, tra
   has_entered(now, was, price, remaining, traded, 0)
 }
 
+// Whether a finished order had `quantity` taken off what it had canceled, and then had `traded` of
+// that filled, and `lost` canceled again.
+pub spec fn is_reinstated(now: Status, was: Status, quantity: Int, traded: Int, lost: Int) -> Bool {
+  now.side == was.side
+    and now.owner == was.owner
+    and now.price == was.price
+    and now.quantity == was.quantity
+    and now.canceled == was.canceled - quantity + lost
+    and now.filled == was.filled + traded
+    and now.remaining == quantity - traded - lost
+}
+
 // Whether an order is this owner's, and has something remaining.
 pub spec fn is_out(order: Status, owner: Int) -> Bool {
   order.owner == owner and order.remaining > 0

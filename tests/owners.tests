@@ -179,3 +179,38 @@ test "a vast number of slices around the owner's order takes no time" {
   expect listed(receipt.cancellations) == [(2, 5)]
   expect book.queue_position(3)?.orders_ahead == 0 and book.queue_position(1)?.orders_ahead == 1
 }
+
+test "reinstated orders keep their owner, and are on its list again" {
+  var book = Book.new()
+  _ = book.buy(1, 5, 99)
+  book.sell(1, 7, 101)
+  expect listed(book.cancel_all(1)) == [(1, 5), (2, 7)]
+  expect book.reinstate(2, 7).status.owner == 1 and book.reinstate(1, 5).status.owner == 1
+  expect book.orders_of(1) == [1, 2]
+  expect listed(book.cancel_all(1)) == [(1, 5), (2, 7)]
+}
+
+test "a reinstated order keeps its choice, and doesn't trade with its owner" {
+  prevention = each(Prevention.all)
+  var book = Book.new()
+  _ = book.buy(1, 8, 100, prevention: prevention)
+  _ = book.cancel(1)
+  for owner in [2, 1] { book.sell(owner, 3, 100) }
+  receipt = book.reinstate(1, 7)
+  expect receipt.fills() == [(2, 3)]
+  if prevention is :cancel_incoming {
+    expect listed(receipt.cancellations) == [(1, 4)] and book.account(1) == [8, 3, 5, 0]
+    expect book.orders_of(1) == [3]
+  } else {
+    expect listed(receipt.cancellations) == [(3, 3)] and book.account(1) == [8, 3, 1, 4]
+    expect book.orders_of(1) == [1]
+  }
+}
+
+test "an order that's killed again lists nothing, and cancels none of its owner's" {
+  var book = behind_an_iceberg()
+  _ = book.buy(1, 51, 100, :fill_or_kill, each(Prevention.all))
+  killed = book.reinstate(4, each(10, 50, 51))
+  expect killed.trades == [] and killed.cancellations == [] and book.account(4) == [51, 0, 51, 0]
+  expect book.orders_of(1) == [2]
+}
