@@ -1,7 +1,7 @@
 // Compares the book with the plain model on a small, crowded market. scale.tests has larger ones.
 
 import random
-import ../core/market { Counting, Prevention, Side }
+import ../core/market { Cancellation, Counting, Prevention, Side, Trade }
 import ../orderbook { Order, Terms }
 import ./pair { Pair, Request }
 
@@ -24,6 +24,8 @@ type Step =
   | cancel_all(FewOwners)
   // With no price, the order stays at its own.
   | amend(Age, FewPrices?, SmallQuantity)
+  // With no quantity, it's for all that the order has canceled.
+  | reinstate(Age, SmallQuantity?)
 
 fn terms_for(peak: SmallPeak?) -> Terms {
   match peak {
@@ -48,6 +50,7 @@ fn Pair.request_for(self, step: Step) -> Request {
     :cancel_all(owner) => :cancel_all(owner)
     :amend(age, price, remaining) => :amend(next_id - age, price, remaining)
     :cancel(age) => :cancel(next_id - age)
+    :reinstate(age, quantity) => :reinstate(next_id - age, quantity)
   }
 }
 
@@ -116,19 +119,19 @@ test "an order trades as soon as what's shown ahead of it has, and no sooner" (s
 // Generated lists are short, so this builds up long queues, by mostly keeping the sides apart.
 test "the book agrees with the model over a long day" {
   var pair = Pair {}, rng = random.new(u64(each(0..8)))
-  for _ in 0..200 { pair.take_step(random_step(edit rng)) }
+  for _ in 0..250 { pair.take_step(random_step(edit rng)) }
 }
 
 test "the book agrees with the model over a long day with owners" {
   set_time_limit(120s)
   var pair = Pair {}, rng = random.new(u64(each(0..12)))
-  for _ in 0..200 { pair.take_step(random_owned_step(edit rng)) }
+  for _ in 0..250 { pair.take_step(random_owned_step(edit rng)) }
 }
 
 // This doesn't use the model. An order with no owner shows what would otherwise have traded.
 test "an order is canceled only if the two would otherwise have traded" (seed: u64) {
   var pair = Pair {}, rng = random.new(seed)
-  for _ in 0..60 {
+  for _ in 0..75 {
     request = pair.request_for(random_owned_step(edit rng))
     var before = copy pair.book
     pair.send(request)
@@ -146,6 +149,42 @@ test "an order is canceled only if the two would otherwise have traded" (seed: u
         expect own?.maker == canceled.id and before.cancel(canceled.id) == canceled.quantity
       }
     }
+  }
+}
+
+// Nor does this. A copy of the book is sent a new order instead, which differs only in its id.
+test "a reinstated order does just what a new one would" (seed: u64) {
+  var pair = Pair {}, rng = random.new(seed), orders = List<Order>()
+  for _ in 0..40 {
+    request = pair.request_for(random_owned_step(edit rng))
+    pair.send(request)
+    if request is :submit(order) and pair.book.status(orders.size + 1) is not none {
+      orders.push(order)
+    }
+  }
+
+  for at, order in orders {
+    id = at + 1
+    was = pair.book.status(id) else panic("order {id} was lost")
+    if was.remaining > 0 or was.canceled == 0 { continue }
+
+    // A part of an order that demands a complete fill is killed, where a new one might fill.
+    quantity = if order.terms is :fill_or_kill { was.canceled } else { 1 + rng.below(was.canceled) }
+    var book = copy pair.book, other = copy pair.book
+    receipt = book.reinstate(id, quantity)
+    twin = other.submit(Order { ..order, price: was.price, quantity })
+    expect receipt.trades == twin.trades.map(trade => Trade { ..trade, taker: id })
+    expect receipt.cancellations == twin.cancellations.map(own => if own.id == twin.id {
+      Cancellation { ..own, id }
+    } else {
+      own
+    })
+
+    expect receipt.status.quantity == was.quantity
+    expect receipt.status.filled == was.filled + twin.status.filled
+    expect receipt.status.remaining == twin.status.remaining
+    expect book.queue_position(id) == other.queue_position(twin.id)
+    for side in Side.all { expect book.depth(side, 9) == other.depth(side, 9) }
   }
 }
 
@@ -170,12 +209,14 @@ fn random_step(edit rng: random.Rng) -> Step {
   side = Side.all[rng.below(2)]
   away = if rng.below(4) == 0 { -rng.below(3) } else { 1 + rng.below(2) }
   price = if side is :buy { -away } else { away }
-  match rng.below(12) {
+  match rng.below(15) {
     0 | 1 => :cancel(rng.below(13))
     2 => :amend(rng.below(13), none, rng.below(31))
     3 => :amend(rng.below(13), price, rng.below(31))
     4..=6 => :submit_iceberg(side, price, rng.below(31), rng.below(9))
     7 => :submit_fill_or_kill(side, rng.below(5) - 2, rng.below(31))
+    8 | 9 => :reinstate(rng.below(13), none)
+    10 => :reinstate(rng.below(13), rng.below(11))
     else => :submit(side, price, rng.below(31))
   }
 }

@@ -152,14 +152,32 @@ pub fn Model.submit(edit self, order: Order) -> Receipt {
     fail Refusal.too_large
   }
 
-  id = @open(order)
-  if order.terms is not :fill_or_kill { return @enter(id) }
+  @arrive(@open(order))
+}
 
-  // Try it, and go back if it doesn't fill.
+fn Model.arrive(edit self, id: OrderId) -> Receipt {
+  if @entries[id - 1].terms is not :fill_or_kill { return @enter(id) }
+
+  // Try it, and go back unless the whole order fills.
   var trial = copy self
-  if trial.enter(id).status.filled == order.quantity { return @enter(id) }
+  tried = trial.enter(id).status
+  if tried.filled == tried.quantity { return @enter(id) }
   _ = @cancel(id)
   Receipt { id, status: @entries[id - 1].status, trades: [], cancellations: [] }
+}
+
+pub fn Model.reinstate(edit self, id: OrderId, quantity: Int) -> Receipt {
+  was = @status(id) else fail Refusal.unknown_order
+  if was.remaining != 0 { fail Refusal.order_resting }
+  if quantity <= 0 { fail Refusal.quantity_not_positive }
+  if was.canceled < quantity { fail Refusal.more_than_canceled }
+  if @entries[id - 1].terms is not :fill_or_kill
+      and @would_overflow(was.side, was.price, quantity) {
+    fail Refusal.too_large
+  }
+
+  @entries[id - 1].status = Status { ..was, canceled: was.canceled - quantity, remaining: quantity }
+  @arrive(id)
 }
 
 pub fn Model.amend(edit self, id: OrderId, price: Int, remaining: Int) -> Receipt {

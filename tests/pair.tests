@@ -10,6 +10,8 @@ pub type Request =
   | cancel_all(Owner)
   // With no price, the order stays at its own.
   | amend(OrderId, Int?, Int)
+  // With no quantity, it's for all that the order has canceled.
+  | reinstate(OrderId, Int?)
 
 type Answer =
   | accepted(Receipt)
@@ -18,7 +20,13 @@ type Answer =
   | quoted(Quote)
   | refused(Refusal)
 
-pub data Pair { book: Book = Book.new(), model: Model = Model.new(), trades: List<Trade> = [] }
+pub data Pair {
+  book: Book = Book.new(),
+  model: Model = Model.new(),
+  trades: List<Trade> = [],
+  // Each order that demanded a complete fill, with the quantity that it was submitted for.
+  demands: List<(OrderId, Int)> = [],
+}
 
 fn answer(request: fn() -> Answer fails Refusal) -> Answer {
   request() catch refusal { :refused(refusal) }
@@ -42,6 +50,13 @@ pub fn Pair.send(edit self, request: Request) {
         answer(() => :accepted(@model.amend(id, price, remaining))),
       )
     }
+    :reinstate(id, part) => {
+      quantity = part else @model.status(id)?.canceled else 0
+      (
+        answer(() => :accepted(@book.reinstate(id, quantity))),
+        answer(() => :accepted(@model.reinstate(id, quantity))),
+      )
+    }
     :cancel(id) =>
       (answer(() => :canceled(@book.cancel(id))), answer(() => :canceled(@model.cancel(id))))
     :cancel_all(owner) =>
@@ -49,7 +64,11 @@ pub fn Pair.send(edit self, request: Request) {
   }
 
   expect actual == expected
-  if actual is :accepted(receipt) { @trades.extend(receipt.trades) }
+  :accepted(receipt) = actual else return
+  @trades.extend(receipt.trades)
+  if request is :submit(order) and order.terms is :fill_or_kill {
+    @demands.push((receipt.id, order.quantity))
+  }
 }
 
 // Compares the quotes that an order's owner might ask for before sending it.
@@ -115,6 +134,10 @@ fn Pair.expect_no_harm(self) {
     status = @book.status(id) else panic("order {id} was lost")
     expect status.quantity == status.filled + status.canceled + status.remaining
     expect status.filled == traded[id]
+  }
+
+  for (id, quantity) in @demands {
+    expect @book.status(id)?.remaining == 0 and (traded[id] == 0 or traded[id] == quantity)
   }
 
   if @book.depth(:buy, 1) is [bid] and @book.depth(:sell, 1) is [offer] {

@@ -37,12 +37,14 @@ fn Market.request(self, pair: Pair, edit rng: random.Rng) -> Request {
   price = @price(side, edit rng)
   quantity = @quantities[rng.below(@quantities.size)]
   id = rng.below(pair.model.order_count() + 1)
-  terms: Terms = match rng.below(12) {
+  terms: Terms = match rng.below(15) {
     0 => return :cancel(id)
     1 | 2 => return :amend(id, none, quantity)
     3 => return :amend(id, @price(pair.model.status(id)?.side else side, edit rng), quantity)
     4..=7 => :iceberg(@peaks[rng.below(@peaks.size)])
     8 => :fill_or_kill
+    9 | 10 => return :reinstate(id, none)
+    11 => return :reinstate(id, quantity)
     else => :plain
   }
 
@@ -56,7 +58,7 @@ fn Market.request(self, pair: Pair, edit rng: random.Rng) -> Request {
 fn Market.run_day(self, seed: u64) {
   for market in [self, Market { ..self, owners: [none, 0, lowest, highest] }] {
     var pair = Pair {}, rng = random.new(seed)
-    for _ in 0..60 { pair.send_and_compare(market.request(pair, edit rng)) }
+    for _ in 0..75 { pair.send_and_compare(market.request(pair, edit rng)) }
   }
 }
 
@@ -103,6 +105,9 @@ fn Market.fill_and_drain(self, side: Side, count: Int) {
   pair.compare()
   for _ in 0..count / 10 {
     pair.send(:cancel(1 + rng.below(count)))
+    pulled = 1 + rng.below(count)
+    pair.send(:cancel(pulled))
+    pair.send(:reinstate(pulled, none))
     price = if rng.below(2) == 0 { rng.choice(@prices) } else { none }
     pair.send(:amend(1 + rng.below(count), price, @quantities[rng.below(@quantities.size)]))
   }
