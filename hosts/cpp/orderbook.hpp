@@ -39,6 +39,8 @@ enum class Refusal : orderbook_Refusal {
   too_large = orderbook_Refusal_too_large,
   unknown_order = orderbook_Refusal_unknown_order,
   order_finished = orderbook_Refusal_order_finished,
+  order_resting = orderbook_Refusal_order_resting,
+  more_than_canceled = orderbook_Refusal_more_than_canceled,
 };
 
 // Make an order's terms with one of the functions below.
@@ -64,6 +66,8 @@ class Refused : public std::runtime_error {
       case Refusal::too_large: return "a total wouldn't fit in 64 bits";
       case Refusal::unknown_order: return "there has been no such order";
       case Refusal::order_finished: return "nothing remains of the order";
+      case Refusal::order_resting: return "something still remains of the order";
+      case Refusal::more_than_canceled: return "the order hasn't canceled that much";
     }
     return "the request was refused";
   }
@@ -162,6 +166,10 @@ class Book {
 
   Cancellations cancel_all(Owner owner) {
     return Cancellations(orderbook_Book_cancel_all(&raw_, owner));
+  }
+
+  Receipt reinstate(OrderId id, Quantity quantity) {
+    return receipt(orderbook_Book_reinstate(&raw_, id, quantity));
   }
 
   OrderIds orders_of(Owner owner) const { return OrderIds(orderbook_Book_orders_of(&raw_, owner)); }

@@ -102,6 +102,32 @@ static void orders_can_be_amended() {
   CHECK(refusal_of([&] { book.amend(offer, 100, 1); }) == Refusal::order_finished);
 }
 
+static void orders_can_be_reinstated() {
+  Book book;
+  OrderId bid = book.submit(Side::buy, 101, 10, plain(), 7).id;
+  CHECK(refusal_of([&] { book.reinstate(bid + 1, 0); }) == Refusal::unknown_order);
+  CHECK(refusal_of([&] { book.reinstate(bid, 0); }) == Refusal::order_resting);
+  book.cancel(bid);
+  CHECK(refusal_of([&] { book.reinstate(bid, 0); }) == Refusal::quantity_not_positive);
+  CHECK(refusal_of([&] { book.reinstate(bid, 11); }) == Refusal::more_than_canceled);
+
+  OrderId offer = book.submit(Side::sell, 100, 4).id;
+  Receipt back = book.reinstate(bid, 9);
+  CHECK(back.id == bid && back.status.owner == 7 && back.cancellations.empty());
+  CHECK(back.trades.size() == 1 && back.trades[0].maker == offer && back.trades[0].taker == bid);
+  CHECK(back.status.filled == 4 && back.status.canceled == 1 && back.status.remaining == 5);
+}
+
+static void a_reinstatement_keeps_all_64_bits() {
+  Book book;
+  book.cancel(book.submit(Side::sell, 100, INT64_MAX).id);
+  book.submit(Side::sell, 100, 1);
+  CHECK(refusal_of([&] { book.reinstate(1 + (OrderId{1} << 32), 1); }) == Refusal::unknown_order);
+  CHECK(refusal_of([&] { book.reinstate(1, INT64_MAX); }) == Refusal::too_large);
+  CHECK(book.reinstate(1, INT64_MAX - 1).status.canceled == 1);
+  CHECK(book.depth(Side::sell)[0].visible == INT64_MAX);
+}
+
 static void icebergs_show_their_peak() {
   Book book;
   book.submit(Side::sell, 100, 50, iceberg(8));
@@ -291,6 +317,8 @@ int main() {
   every_choice_is_answered_if_it_exists_and_throws_if_not();
   orders_can_be_canceled();
   orders_can_be_amended();
+  orders_can_be_reinstated();
+  a_reinstatement_keeps_all_64_bits();
   icebergs_show_their_peak();
   fill_or_kill_is_all_or_nothing();
   quotes_give_a_cost();
