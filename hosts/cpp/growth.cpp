@@ -62,6 +62,10 @@ int main() {
   check_growth("shrinking and growing", [](Book& book, OrderId id) {
     for (Quantity remaining : {lot - 1, lot}) book.amend(id, 1, remaining);
   });
+  auto pull_and_reinstate = [](Book& book, OrderId id) {
+    CHECK(book.reinstate(id, book.cancel(id)).status.remaining == lot);
+  };
+  check_growth("canceling and reinstating", pull_and_reinstate);
   check_growth("trading", [](Book& book, OrderId) {
     for (Terms terms : {plain(), fill_or_kill()}) {
       CHECK(book.submit(Side::buy, INT64_MAX, 2, terms).trades.size() == 2);
@@ -85,6 +89,7 @@ int main() {
     book.submit(Side::sell, 1, 1, plain(), 0);
     CHECK(book.orders_of(0).size() == 1 && book.cancel_all(0).size() == 1);
   });
+  check_with_owners("canceling and reinstating an owned order", pull_and_reinstate);
   check_with_owners("an owner's trades and quotes", [](Book& book, OrderId) {
     for (Prevention choice : {Prevention::cancel_incoming, Prevention::cancel_resting}) {
       CHECK(book.quote(Side::buy, 2, Counting::with_hidden, 0, choice).cost == 2);

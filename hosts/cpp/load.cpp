@@ -137,9 +137,35 @@ static void a_few_large_owners() {
   CHECK(book.depth(Side::buy).empty());
 }
 
+// One owner pulls a million orders at a thousand prices, and wants them back.
+static void a_scare() {
+  Book book;
+  timed("submitting one of an owner's million", million, [&] {
+    for (int step = 0; step < million; step++) book.submit(Side::sell, step % 1000, 5, plain(), 1);
+  });
+  Cancellations pulled = book.cancel_all(1);
+  timed("reinstating one of them", million, [&] {
+    for (const Cancellation& own : pulled) book.reinstate(own.id, own.quantity);
+  });
+  timed("canceling and reinstating the same one", million, [&] {
+    for (int step = 0; step < million; step++) book.reinstate(1, book.cancel(1));
+  });
+  CHECK(book.orders_of(1).size() == million && book.queue_position(1)->orders_ahead == 999);
+
+  book.cancel_all(1);
+  OrderId bid = book.submit(Side::buy, 1000, 5 * million, fill_or_kill()).id;
+  for (OrderId id = million; id >= 1; id--) book.reinstate(id, 5);
+  timed("a trade, in reinstating an order that takes them all", million, [&] {
+    Receipt receipt = book.reinstate(bid, 5 * million);
+    CHECK(receipt.trades.size() == million && receipt.trades[0].maker == million - 999);
+  });
+  CHECK(bid == million + 1 && book.orders_of(1).empty());
+}
+
 int main() {
   busy_day();
   one_long_queue();
   many_prices();
   a_few_large_owners();
+  a_scare();
 }

@@ -65,6 +65,22 @@ static void owners_that_have_gone_leave_only_their_accounts() {
   CHECK(held_after_a_day(true) <= held_after_a_day(false) + 2048);
 }
 
+// Two prices close and open again each time, and a third keeps one order throughout.
+static void reinstating_over_and_over_takes_no_more_memory() {
+  Book book;
+  book.submit(Side::sell, 0, 1);
+  for (int order = 0; order < 30; order++) book.submit(Side::sell, order % 3, 9, iceberg(2), 7);
+  auto held_after = [&](int scares) {
+    for (int scare = 0; scare < scares; scare++) {
+      for (const Cancellation& own : book.cancel_all(7)) book.reinstate(own.id, own.quantity);
+    }
+    return heap::held;
+  };
+
+  std::int64_t at_first = held_after(1);
+  CHECK(held_after(10'000) <= at_first && book.orders_of(7).size() == 30);
+}
+
 // The most orders and prices that one side has had at once.
 struct Busiest {
   std::int64_t orders = 0, prices = 0;
@@ -134,5 +150,6 @@ int main() {
   for (int seed = 0; seed < 100; seed++) memory_stays_in_proportion_to_the_orders(seed);
   orders_that_move_on_leave_no_memory_behind();
   owners_that_have_gone_leave_only_their_accounts();
+  reinstating_over_and_over_takes_no_more_memory();
   CHECK(heap::held == 0);
 }
