@@ -13,7 +13,7 @@ import ./core/market {
 import ./core/promises {
   canceled_only, cleared, followed_its_choice, has_traded_fairly, is_at_back, keeps_others, stopped,
 }
-import ./core/rules { Queued, deal_of, has_entered, is_amended }
+import ./core/rules { Queued, deal_of, has_entered, is_amended, is_reinstated }
 
 pub type Terms =
   // It shows all that remains of it.
@@ -339,8 +339,70 @@ export fn Book.cancel_all(edit self, owner: Owner) -> List<Cancellation> {
 // again unless all of it is brought back and can fill.
 export fn Book.reinstate(edit self, id: OrderId, quantity: Int) -> Receipt fails Refusal {
   claim terminates
+  spec is_all_or_none = (old self).is_all_or_none(id)
+  claim match (old self).status(id) {
+    none => fails :unknown_order
+    some(was) => if was.remaining > 0 {
+      fails :order_resting
+    } else if quantity < 1 {
+      fails :quantity_not_positive
+    } else if quantity > was.canceled {
+      fails :more_than_canceled
+    } else if not is_all_or_none
+        and (old self).total_at(was.side, was.price) + quantity > Int.max_value() {
+      fails :too_large
+    } else {
+      succeeds
+    }
+  }
+
   claim if fails { identical(self, old self) }
   claim if succeeds { result.id == id and @status(id) == result.status }
+  claim @peak(id) == (old self).peak(id)
+    and @prevention(id) == (old self).prevention(id)
+    and @is_all_or_none(id) == is_all_or_none
+
+  // It fills as far as it can, unless it demands a complete fill and wouldn't have one.
+  claim if succeeds and (old self).status(id) is some(was) and @prevention(id) is some(choice) {
+    available = (old @engine).ladder(was.side.opposite()).available_to(was.owner, choice, was.price)
+    traded = result.trades.sum(trade => trade.quantity)
+    if is_all_or_none and min(quantity, available) < was.quantity {
+      result.status == was and result.trades.is_empty() and result.cancellations.is_empty()
+    } else {
+      is_reinstated(result.status, was, quantity, traded, stopped(id, result.cancellations))
+        and followed_its_choice(
+          @engine,
+          old @engine,
+          id,
+          quantity,
+          result.trades,
+          result.cancellations,
+        )
+    }
+  }
+
+  claim if succeeds {
+    has_traded_fairly(@engine, old @engine, id, result.trades, cleared(id, result.cancellations))
+  }
+
+  claim if succeeds {
+    keeps_others(@engine, old @engine, result.status.side, id) and is_at_back(@engine, id)
+  }
+
+  // No id is used up, no order's total changes, and no trade is undone.
+  claim every any_id: OrderId {
+    match (old self).status(any_id) {
+      some(was) =>
+        @status(any_id) is some(now) and now.quantity == was.quantity and now.filled >= was.filled
+      none => @status(any_id) is none
+    }
+  }
+
+  // An order that demands a complete fill is never left waiting, or with only a part.
+  claim if succeeds and is_all_or_none {
+    result.status.remaining == 0
+      and (result.trades.is_empty() or result.status.filled == result.status.quantity)
+  }
 
   account = @engine.ledger.get(id) else fail :unknown_order
   order = account.status
