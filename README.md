@@ -1,5 +1,5 @@
 # orderbook
-A limit order book for a trading simulator in C++, written in Stet. It matches orders by price and then by arrival, queues the rest, and answers questions about depth, cost and queue position. Orders can be amended or canceled, show only part of their size, or demand a complete fill. They can also name an owner, and an owner never trades with itself.
+A limit order book for a trading simulator in C++, written in Stet. It matches orders by price and then by arrival, queues the rest, and answers questions about depth, cost and queue position. Orders can be amended, canceled and reinstated, show only part of their size, or demand a complete fill. They can also name an owner, and an owner never trades with itself.
 
 ## Using it
 Save this as example.cpp.
@@ -44,21 +44,24 @@ For a small simulator with traders and a chart, build hosts/cpp/simulator.cpp in
 | `amend(id, price, remaining)` | Sets a resting order's price and how much of it remains. If it grows or moves, it goes to the back, and may trade. |
 | `cancel(id)` | Cancels what remains, and returns how much that was. |
 | `cancel_all(owner)` | Cancels an owner's resting orders, and returns each id with the quantity canceled, lowest id first. |
+| `reinstate(id, quantity)` | Brings back some or all of what an order has canceled, once nothing remains of it. It keeps its id, its fills, its latest price and all else that it was submitted with, but trades and queues as a new order would. It returns a receipt, as `submit` does. |
 | `orders_of(owner)` | Gives the ids of an owner's resting orders, on both sides, lowest first. |
 | `status(id)` | Gives an order's owner, if it has one, its quantity, and how much has filled, been canceled and remains. |
 | `queue_position(id)` | Gives the number of orders ahead at the same price, and what they show. |
 | `depth(side, count)` | Gives the visible quantity at each of the best prices, or with no count, at all of them. |
 | `quote(side, quantity, counting, owner, prevention)` | Gives the cost of buying or selling now, with or without hidden quantity. If it names an owner, it's for an order with that owner and choice, and the C function is `quote_for`. |
 
-An owner is any 64-bit number, and an order without one trades with anybody. When a new or amended order would trade next with one of its own owner's, the choice that it was submitted with decides what happens:
+An owner is any 64-bit number, and an order without one trades with anybody. When a new, amended or reinstated order would trade next with one of its own owner's, the choice that it was submitted with decides what happens:
 - `Prevention::cancel_incoming`, the default, keeps its trades so far and cancels the rest of it.
 - `Prevention::cancel_resting` cancels all of the resting order, and carries on.
 
 The receipt's `cancellations` has the id and quantity of each order that was canceled in this way.
 
+Reinstating is refused with `order_resting` while something remains of the order, and with `more_than_canceled` for more than it has canceled. An order that demands a complete fill still does when it's reinstated, so it's killed again unless all of it is brought back and can fill.
+
 Prices and quantities are 64-bit integers. A bad request throws `Refused`, and changes nothing. A `Side`, `Counting`, `Terms` or `Prevention` that isn't one of the named ones throws `std::invalid_argument` instead. Several threads may read a book at once, but a change needs it to itself. NOTES.md has the finer rules.
 
-On a mix of five million orders, cancellations and amendments, a request without an owner takes about 160 ns, which is a tenth more than on the same machine before there were owners. `queue_position` takes a step for each order that's ahead. A quote, or an order that demands a complete fill, takes one for each price that it reaches, even if the order is then canceled. An owned order or quote also takes one for each order that it meets, or would meet if it weren't killed. `orders_of` and `cancel_all` take time for that owner's resting orders, which they find in a sorted index.
+On a mix of five million orders, cancellations and amendments, a request without an owner takes about 160 ns, which is a tenth more than on the same machine before there were owners. Reinstating an order takes about as long as submitting it. `queue_position` takes a step for each order that's ahead. A quote, or an order that demands a complete fill, takes one for each price that it reaches, even if the order is then canceled. An owned order or quote also takes one for each order that it meets, or would meet if it weren't killed. `orders_of` and `cancel_all` take time for that owner's resting orders, which they find in a sorted index.
 
 A book keeps 64 bytes for every order that it has accepted, even a finished one. Each side also keeps room for the most that it has held at once, at 64 bytes an order and 56 a price. An owned order takes 16 more while it rests. Spare room can double all of that, and where prices have thinned out, each can take about 500 bytes. Running out of memory ends the process.
 
@@ -68,12 +71,13 @@ These hold for every sequence of requests, with any 64-bit prices and quantities
 - Better prices trade first. A trade is between a buyer and a seller, at the resting order's price, and within the other's limit.
 - At one price, an order trades only if those ahead of it gave all that they showed, and gives hidden quantity only if everyone did. The orders that didn't trade stay in order. Here and in the next line, the queue is taken without any orders that the request canceled.
 - What each order gives, where it then stands and what it shows are just as if its queue had traded one slice at a time. When an iceberg's slice has traded, it goes to the back and shows its peak, or all that remains if that's less.
-- A new order joins the back of its queue and shows a full slice, and so does one that grows or moves. One that shrinks keeps its place, and gives up what it hides first.
+- A new order joins the back of its queue and shows a full slice, and so does one that grows, moves or is reinstated. One that shrinks keeps its place, and gives up what it hides first.
 - A plain order always shows all that remains of it, and an iceberg never shows more than its peak. Depth and queue positions count just what the orders show.
 - The best bid is always below the best offer.
-- An order that demands a complete fill gets one if there's enough within its limit that its owner and choice let it trade with. Otherwise it's canceled, lists nothing and changes no other order.
-- A quote gives the quantity, cost and last price of the best that's on the other side, counting hidden quantity only if it's asked to. An owner's quote stops at its first order, or passes over its orders, as its choice says. An order's trades come to exactly what a quote with hidden quantity, and the same owner and choice, would just have given, for as much as the order filled.
-- An order for the quantity that was just quoted, with the quote's worst price, owner and choice, fills completely, whether or not the quote counted hidden quantity.
+- An order that demands a complete fill gets one if there's enough within its limit that its owner and choice let it trade with, unless only a part of it was reinstated. Otherwise it's canceled, lists nothing and changes no other order.
+- Reinstating takes the quantity off what the order has canceled, and keeps its side, price and terms. It uses up no id, changes no order's total quantity, and lowers no order's filled quantity.
+- A quote gives the quantity, cost and last price of the best that's on the other side, counting hidden quantity only if it's asked to. An owner's quote stops at its first order, or passes over its orders, as its choice says. An order's trades come to exactly what a quote with hidden quantity, and the same owner and choice, would just have given, for as much as it traded.
+- A new order for the quantity that was just quoted, with the quote's worst price, owner and choice, fills completely, whether or not the quote counted hidden quantity.
 - No trade is between two orders with the same owner. An order keeps its owner and its choice for good.
 - An order that reaches none of its owner's cancels nothing in this way. Otherwise, cancel incoming trades all that comes before the first and cancels just the rest of itself, and cancel resting cancels just the orders that it reaches, in full. The receipt lists exactly those, in order. An order counts as reached if the incoming one wants more than others have at better prices and show ahead of it.
 - An owner's list is exactly its orders that have something remaining, lowest id first. `cancel_all` cancels and returns just those, and changes no other.
@@ -84,8 +88,8 @@ The proofs stop at the library's C functions. They take the compiler and the cla
 
 ## What's only tested
 - How long a call takes. test/hosts.sh checks that small requests aren't far slower in a book that's 1,000 times as large, with and without owners. It prints the times for a million orders in one queue and a million prices, but doesn't hold those to a limit.
-- How much memory a book holds. test/hosts.sh counts it after every request, on days when up to 300 orders keep changing their prices, and checks that owners whose orders have finished leave nothing extra behind.
+- How much memory a book holds. test/hosts.sh counts it after every request, on days when up to 300 orders keep changing their prices, and checks that owners whose orders have finished leave nothing extra behind, and that canceling and reinstating the same orders 10,000 times takes no more.
 - That "reached", as it's defined above, is just when trading a slice at a time would come to the order, so that the two would otherwise have traded. The model checks that, and so does sending the same order with no owner to a copy of the book.
 - The C++ class in hosts/cpp/orderbook.hpp, including that it passes all 64 bits of each number, and that threads can read a book together. test/hosts.sh runs its tests under sanitizers, and the simulator.
 
-In case a claim says the wrong thing, tests/ also compares every call's answer with a plain model that shares no logic with the book. It does so on a small crowded market, on ordinary lots, at the edges of 32 and 64 bits, on 1,500 prices and on a queue of 1,500 orders. All but the last two are also run with owners.
+In case a claim says the wrong thing, tests/ also compares every call's answer with a plain model that shares no logic with the book. It does so on a small crowded market, on ordinary lots, at the edges of 32 and 64 bits, on 1,500 prices and on a queue of 1,500 orders. All but the last two are also run with owners. Another test compares each reinstated order with a new one that's sent to a copy of the book.
