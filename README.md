@@ -69,20 +69,24 @@ A book keeps 64 bytes for every order that it has accepted, even a finished one.
 These hold for every sequence of requests, with any 64-bit prices and quantities. The claims are on the calls in orderbook.stet, in terms that spec functions in core/ define, mostly in promises.stet and rules.stet, and for owners in reach.stet and preview.stet.
 - Every order's quantity is what has filled, plus what was canceled, plus what remains. The queues hold exactly what remains. A trade fills both of its orders by its quantity, and nothing else fills an order.
 - Better prices trade first. A trade is between a buyer and a seller, at the resting order's price, and within the other's limit.
-- At one price, an order trades only if those ahead of it gave all that they showed, and gives hidden quantity only if everyone did. The orders that didn't trade stay in order. Here and in the next line, the queue is taken without any orders that the request canceled.
+- At one price, an order trades only if those ahead of it gave all that they showed, and gives hidden quantity only if everyone did. The orders that didn't trade stay in order. An order that the request cancels gives nothing, and holds up nobody.
 - What each order gives, where it then stands and what it shows are just as if its queue had traded one slice at a time. When an iceberg's slice has traded, it goes to the back and shows its peak, or all that remains if that's less.
 - A new order joins the back of its queue and shows a full slice, and so does one that grows, moves or is reinstated. One that shrinks keeps its place, and gives up what it hides first.
 - A plain order always shows all that remains of it, and an iceberg never shows more than its peak. Depth and queue positions count just what the orders show.
 - The best bid is always below the best offer.
-- An order that demands a complete fill gets one if there's enough within its limit that its owner and choice let it trade with, unless only a part of it was reinstated. Otherwise it's canceled, lists nothing and changes no other order.
-- Reinstating takes the quantity off what the order has canceled, and keeps its side, price and terms. It uses up no id, changes no order's total quantity, and lowers no order's filled quantity.
-- A quote gives the quantity, cost and last price of the best that's on the other side, counting hidden quantity only if it's asked to. An owner's quote stops at its first order, or passes over its orders, as its choice says. An order's trades come to exactly what a quote with hidden quantity, and the same owner and choice, would just have given, for as much as it traded.
-- A new order for the quantity that was just quoted, with the quote's worst price, owner and choice, fills completely, whether or not the quote counted hidden quantity.
+- An order that demands a complete fill gets one if enough rests within its limit, counting only what its owner and choice let it trade with. If there isn't enough, or only part of the order was reinstated, it's killed: all of it is canceled, its receipt lists nothing, and no other order changes.
+- Reinstating takes the quantity off what the order has canceled, and enters it with the same side, price and terms. As with a new order, it may be canceled again at once. Reinstating uses up no id, changes no order's total quantity, and lowers no order's filled quantity.
+- A quote gives the quantity, cost and last price of the best that's on the other side, counting hidden quantity only if it's asked to. An owner's quote stops at that owner's first order, or passes over that owner's orders, as its choice says.
+- An order's trades cost exactly what it would just have been quoted for the quantity that it traded, with the same owner and choice, and counting hidden quantity.
+- A new order for the quantity that was just quoted, with the quote's worst price, owner and choice, fills completely. That holds even if the quote left out hidden quantity, but the cost may then differ.
 - No trade is between two orders with the same owner. An order keeps its owner and its choice for good.
-- An order that reaches none of its owner's cancels nothing in this way. Otherwise, cancel incoming trades all that comes before the first and cancels just the rest of itself, and cancel resting cancels just the orders that it reaches, in full. The receipt lists exactly those, in order. An order counts as reached if the incoming one wants more than others have at better prices and show ahead of it.
+- An incoming order *reaches* one of its owner's that rests within its limit, if it wants more than others have at better prices plus what they show ahead of that one. If it reaches none, its choice cancels nothing.
+- Unless it's killed, an order that does reach one follows its choice. With cancel incoming, it trades all that comes before the first, and the rest of it is canceled. With cancel resting, the orders that it reaches are canceled in full. No other order is canceled, and the receipt lists exactly these, in order.
 - An owner's list is exactly its orders that have something remaining, lowest id first. `cancel_all` cancels and returns just those, and changes no other.
 - A request or a quote is refused only for the reasons in NOTES.md, names the first that applies, and changes nothing. Accepted orders are numbered from 1, with no gaps.
 - Every call finishes. No price, quantity or cost overflows, and no index is out of range.
+
+One gap bears on reinstating. That a canceled order keeps its terms and its choice is proved of the step that `cancel` takes, `Engine.cancel`, but only tested of `cancel` as a whole.
 
 The proofs stop at the library's C functions. They take the compiler and the claims of Stet's SortedMap on trust, and suppose that memory doesn't run out. Counts of orders and prices, whose limits are far beyond any memory, are checked at run time.
 
