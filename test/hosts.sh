@@ -16,6 +16,9 @@ cc -O2 -fsanitize=address,undefined -c dist/c/orderbook_rt.c -o dist/sanitized_r
 compile tests -fsanitize=address,undefined -fno-sanitize-recover=all dist/sanitized_rt.o
 dist/tests
 
+compile numbers
+dist/numbers
+
 # This one replaces the allocator, which takes the runtime.
 cc -O2 -c dist/c/orderbook_rt.c -o dist/rt.o
 compile memory dist/rt.o

@@ -3,6 +3,7 @@
 
 #include <cstdio>
 #include <cstdlib>
+#include <stdexcept>
 
 #define CHECK(...)                                                                      \
   do {                                                                                  \
@@ -11,3 +12,13 @@
       std::exit(1);                                                                     \
     }                                                                                   \
   } while (false)
+
+template <class Request>
+bool is_invalid(Request request) {
+  try {
+    request();
+    return false;
+  } catch (const std::invalid_argument&) {
+    return true;
+  }
+}

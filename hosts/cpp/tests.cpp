@@ -40,16 +40,6 @@ static void bad_orders_throw() {
   CHECK(refusal_of([&] { book.submit(Side::buy, 100, 1); }) == Refusal::too_large);
 }
 
-template <class Request>
-static bool is_invalid(Request request) {
-  try {
-    request();
-    return false;
-  } catch (const std::invalid_argument&) {
-    return true;
-  }
-}
-
 // Market data often writes a sale as -1.
 static void a_side_that_does_not_exist_throws() {
   Book book;
