@@ -1,4 +1,7 @@
 // Tests which numbers a caller may pass, and that the book acts on just the ones that it was given.
+#include <atomic>
+#include <limits>
+#include <string>
 #include <type_traits>
 
 #include "check.hpp"
@@ -8,7 +11,7 @@ using namespace orderbook;
 
 // An expression that passes `number` to `book`, as a function that `builds` can ask about.
 #define CALL(...) \
-  [](Book& book, auto&& number) -> decltype(__VA_ARGS__) { return __VA_ARGS__; }
+  [](Book& book, auto&& number) -> std::decay_t<decltype(__VA_ARGS__)> { return __VA_ARGS__; }
 
 template <class Number, class Call>
 static bool builds(Call) {
@@ -46,8 +49,134 @@ static void a_large_unsigned_number_does_not_turn_negative() {
   CHECK(receipt.id == 3 && receipt.status.price == INT64_MAX);
 }
 
+// Says what a call answered, and all that the book then holds.
+template <class Call, class Number>
+static std::string outcome(Call call, Number&& number) {
+  Book book;
+  book.submit(Side::sell, 1, INT64_MAX - 1, plain(), 1);
+  book.cancel(book.submit(Side::sell, 100, INT64_MAX).id);
+  for (Owner owner : {INT64_MIN, Owner{-1}, INT64_MAX}) {
+    book.submit(Side::buy, owner % 3 - 2, 5, iceberg(2), owner);
+  }
+
+  std::string text;
+  try {
+    text = std::to_string(call(book, number));
+  } catch (const std::exception& error) {
+    text = dynamic_cast<const std::invalid_argument*>(&error) ? "invalid" : error.what();
+  }
+
+  for (OrderId id = 1; auto order = book.status(id); id++) {
+    Quantity shown = book.queue_position(id).value_or(QueuePosition{}).visible;
+    for (auto part : {order->price, order->quantity, order->filled, order->remaining, shown}) {
+      text += " " + std::to_string(part);
+    }
+    text += order->owner ? " of " + std::to_string(*order->owner) : " of nobody";
+  }
+  return text;
+}
+
+// What a number is for: a price, quantity or peak, an id or owner, or a count of prices.
+enum class Role { amount, name, count };
+
+// Whatever its type, a number means what the signed 64-bit one of the same value does.
+template <class Number, class Call>
+static void check_value(Role role, Call call, Number number) {
+  std::string expected;
+  if (number < 1 || std::uint64_t(number) <= INT64_MAX || role == Role::name) {
+    expected = outcome(call, std::int64_t(number));
+  } else if (role == Role::count) {
+    expected = outcome(call, INT64_MAX);
+  } else {
+    expected = outcome([](Book&, int) -> int { throw std::invalid_argument(""); }, 0);
+  }
+  CHECK(outcome(call, number) == expected);
+}
+
+template <class Number, class Call>
+static void check_type(Role role, Call call) {
+  constexpr Number least = std::numeric_limits<Number>::min();
+  constexpr Number most = std::numeric_limits<Number>::max(), half = most / 2;
+  for (Number number : {least, Number(-1), Number(0), Number(1), Number(2), Number(100), half,
+                        Number(half + 1), Number(half + 6), most}) {
+    check_value(role, call, number);
+  }
+}
+
+template <class... Numbers, class Call>
+static void check_types(Role role, Call call) {
+  (check_type<Numbers>(role, call), ...);
+}
+
+template <class... Numbers, class Call>
+static bool none_builds(Call call) {
+  return (!builds<Numbers>(call) && ...) && (!builds<const Numbers&>(call) && ...);
+}
+
+enum Lots { odd_lot = 2 };
+__extension__ using Wide = __int128;
+
+template <class Call>
+static void check_argument(Role role, Call call) {
+  CHECK(none_builds<float, double, long double, std::atomic<double>, std::optional<double>>(call));
+  CHECK(none_builds<Wide>(call));
+  check_types<char, signed char, unsigned char, short, unsigned short, int, unsigned, long,
+              unsigned long, long long, unsigned long long>(role, call);
+
+  // What stands for a whole number is taken as that number.
+  CHECK(outcome(call, odd_lot) == outcome(call, 2));
+  CHECK(outcome(call, std::atomic<std::uint64_t>(UINT64_MAX)) == outcome(call, UINT64_MAX));
+}
+
+// An owner may also be an optional.
+template <class Call>
+static void check_optional_owner(Call call) {
+  check_argument(Role::name, call);
+  CHECK(outcome(call, std::optional<Owner>(-1)) == outcome(call, -1));
+  CHECK(outcome(call, std::optional<std::uint64_t>(UINT64_MAX)) == outcome(call, -1));
+  CHECK(outcome(call, std::optional<int>()) == outcome(call, std::nullopt));
+}
+
+// This has a line for each number that each call takes.
+static void every_number_is_taken_as_given_or_not_at_all() {
+  check_argument(Role::amount, CALL(book.submit(Side::sell, number, 5).id));
+  check_argument(Role::amount, CALL(book.submit(Side::sell, 100, number).id));
+  check_argument(Role::amount, CALL(book.submit(Side::sell, 9, INT64_MAX, iceberg(number)).id));
+  check_optional_owner(CALL(book.submit(Side::sell, -9, 15, plain(), number).id));
+  check_argument(Role::name, CALL(book.amend(number, 100, 5).id));
+  check_argument(Role::amount, CALL(book.amend(1, number, 5).id));
+  check_argument(Role::amount, CALL(book.amend(1, 100, number).id));
+  check_argument(Role::name, CALL(book.cancel(number)));
+  check_argument(Role::name, CALL(book.cancel_all(number).size()));
+  check_argument(Role::name, CALL(book.reinstate(number, 5).id));
+  check_argument(Role::amount, CALL(book.reinstate(2, number).id));
+  check_argument(Role::name, CALL(book.orders_of(number).size()));
+  check_argument(Role::name, CALL(book.status(number).has_value()));
+  check_argument(Role::name, CALL(book.queue_position(number).has_value()));
+  check_argument(Role::count, CALL(book.depth(Side::buy, number).size()));
+  check_argument(Role::amount, CALL(book.quote(Side::buy, number, Counting::with_hidden).cost));
+  check_argument(Role::amount, CALL(book.quote(Side::buy, number, Counting::with_hidden, 7).cost));
+  check_optional_owner(CALL(book.quote(Side::sell, 15, Counting::with_hidden, number).cost));
+}
+
+// Neither of these can be passed by a plain reference.
+struct Packed {
+  static const int lot = 5;  // It has no definition.
+  unsigned price : 20;
+};
+
+static void other_ways_to_write_a_whole_number_build() {
+  Book book;
+  Packed packed{100};
+  CHECK(book.submit(Side::sell, packed.price, Packed::lot).status.quantity == 5);
+  CHECK(book.submit(Side::sell, {}, {5}, plain(), {7}).status.price == 0);
+  CHECK(!book.submit(Side::sell, 100, 5, plain(), {}).status.owner);
+}
+
 int main() {
   a_fraction_does_not_build();
   a_large_unsigned_number_does_not_turn_negative();
+  every_number_is_taken_as_given_or_not_at_all();
+  other_ways_to_write_a_whole_number_build();
   std::puts("The tests of numbers passed.");
 }
