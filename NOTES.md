@@ -16,6 +16,7 @@
 11. **Preventing such a trade cancels only the order that the incoming order's choice names,** and only when the two would otherwise have traded.
 12. **An owner's list is exactly its orders that have something remaining.**
 13. **Reinstating never changes an order's total quantity, and never undoes a trade.**
+14. **The book never acts on a price or quantity other than the one that the caller gave.**
 
 ## Other rules
 - A book numbers the orders that it accepts from 1.
@@ -32,6 +33,8 @@
 - An owner's quote without hidden quantity stops at the owner's first order under cancel incoming, and passes over the owner's orders under cancel resting. A price at which it gets nothing is never its worst price.
 - Listing or canceling an owner's orders takes time for those that are resting, and not for the book or its history. An owned order or quote takes time for the orders that it meets, and not for those behind.
 - In C++, a book that has been moved from is like a new one, and a list is empty.
+- In C++, a number wider than 64 bits doesn't build, just as a floating-point one doesn't. An enum or a class that converts to a whole number counts as that number.
+- A number that's too large to be a price, quantity or peak is rejected before any refusal. For a peak, it's `iceberg` that throws.
 - A depth of fewer than 1 price is empty.
 - A request is refused if its quantity or peak is less than 1, if it amends or cancels an id that was never given, or if it amends a finished order.
 - A request is also refused if an order's quantity, the total that would rest at one price, or a quote's cost wouldn't fit in 64 bits.

@@ -59,7 +59,9 @@ The receipt's `cancellations` has the id and quantity of each order that was can
 
 Reinstating is refused with `order_resting` while something remains of the order, and with `more_than_canceled` for more than it has canceled. An order that demands a complete fill still does when it's reinstated, so it's killed again unless all of it is brought back and can fill.
 
-Prices and quantities are 64-bit integers. A bad request throws `Refused`, and changes nothing. A `Side`, `Counting`, `Terms` or `Prevention` that isn't one of the named ones throws `std::invalid_argument` instead. Several threads may read a book at once, but a change needs it to itself. NOTES.md has the finer rules.
+Prices and quantities are signed 64-bit integers. Each number that a call takes may be of any standard whole type, signed or unsigned, but a floating-point one doesn't build, even if it's whole. An unsigned count beyond 2^63 - 1 asks for all the prices, and an unsigned id or owner is the signed one with the same 64 bits. That's the C++ class's doing: the C functions beneath it take an `int64_t`, and convert to it as any C function does.
+
+A bad request throws `Refused`, and changes nothing. A `Side`, `Counting`, `Terms` or `Prevention` that isn't one of the named ones throws `std::invalid_argument` instead, and so does an unsigned price, quantity or peak beyond 2^63 - 1. Several threads may read a book at once, but a change needs it to itself. NOTES.md has the finer rules.
 
 On a mix of five million orders, cancellations and amendments, a request without an owner takes about 160 ns, which is a tenth more than on the same machine before there were owners. Reinstating an order takes about as long as submitting it. `queue_position` takes a step for each order that's ahead. A quote, or an order that demands a complete fill, takes one for each price that it reaches, even if the order is then canceled. An owned order or quote also takes one for each order that it meets, or would meet if it weren't killed. `orders_of` and `cancel_all` take time for that owner's resting orders, which they find in a sorted index.
 
@@ -94,6 +96,6 @@ The proofs stop at the library's C functions. They take the compiler and the cla
 - How long a call takes. test/hosts.sh checks that small requests aren't far slower in a book that's 1,000 times as large, with and without owners. It prints the times for a million orders in one queue and a million prices, but doesn't hold those to a limit.
 - How much memory a book holds. test/hosts.sh counts it after every request, on days when up to 300 orders keep changing their prices, and checks that owners whose orders have finished leave nothing extra behind, and that canceling and reinstating the same orders 10,000 times takes no more.
 - That "reached", as it's defined above, is just when trading a slice at a time would come to the order, so that the two would otherwise have traded. The model checks that, and so does sending the same order with no owner to a copy of the book.
-- The C++ class in hosts/cpp/orderbook.hpp, including that it passes all 64 bits of each number, and that threads can read a book together. test/hosts.sh runs its tests under sanitizers, and the simulator.
+- The C++ class in hosts/cpp/orderbook.hpp, including that it passes each number just as it was given or not at all, and that threads can read a book together. test/hosts.sh runs its tests under sanitizers, and the simulator.
 
 In case a claim says the wrong thing, tests/ also compares every call's answer with a plain model that shares no logic with the book. It does so on a small crowded market, on ordinary lots, at the edges of 32 and 64 bits, on 1,500 prices and on a queue of 1,500 orders. All but the last two are also run with owners. Another test compares each reinstated order with a new one that's sent to a copy of the book.

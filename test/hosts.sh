@@ -16,7 +16,8 @@ cc -O2 -fsanitize=address,undefined -c dist/c/orderbook_rt.c -o dist/sanitized_r
 compile tests -fsanitize=address,undefined -fno-sanitize-recover=all dist/sanitized_rt.o
 dist/tests
 
-compile numbers
+# A whole number of any type has to build with no warning. Optimizing this one would only be slow.
+compile numbers -O0 -Wconversion -Wsign-conversion -Wpedantic
 dist/numbers
 
 # This one replaces the allocator, which takes the runtime.

@@ -6,6 +6,7 @@
 #include <cstdint>
 #include <optional>
 #include <stdexcept>
+#include <type_traits>
 #include <utility>
 
 // Without this the C types are hidden, and GCC warns about every class that holds a Book.
@@ -20,6 +21,43 @@ using OrderId = std::int64_t;
 using Owner = std::int64_t;
 using Price = std::int64_t;
 using Quantity = std::int64_t;
+
+// Each number that a call takes is one of these, since C++ would silently change a fraction or a
+// large unsigned number to fit an int64_t. Pass any whole number of up to 64 bits.
+class WholeNumber {
+  // Unary plus gives the number that an enum, or a class such as std::atomic, stands for.
+  template <class T, class Number = decltype(+std::declval<T>())>
+  using IfWhole = std::enable_if_t<std::is_integral_v<Number> && sizeof(Number) <= 8, bool>;
+
+ public:
+  WholeNumber() = default;
+
+  // This takes a copy, since a bit-field or a constant with no definition has no address.
+  template <class T, IfWhole<T> = true, std::enable_if_t<std::is_scalar_v<T>, bool> = true>
+  WholeNumber(T number)
+      : value_(static_cast<std::int64_t>(number)),
+        is_too_large_(std::is_unsigned_v<decltype(+number)> && value_ < 0) {}
+
+  template <class T, IfWhole<T> = true,
+            std::enable_if_t<!std::is_scalar_v<std::decay_t<T>>, bool> = true>
+  WholeNumber(T&& wrapper) : WholeNumber(+std::forward<T>(wrapper)) {}
+
+  // A price, a quantity or a peak has to fit.
+  std::int64_t as_amount() const {
+    if (!is_too_large_) return value_;
+    throw std::invalid_argument("a price, quantity or peak has to be at most 2^63 - 1");
+  }
+
+  // An id or an owner only names something, so its 64 bits are kept, whatever their sign.
+  std::int64_t as_name() const { return value_; }
+
+  // No book has 2^63 - 1 prices, so a larger count asks for no more than that does.
+  std::int64_t as_count() const { return is_too_large_ ? INT64_MAX : value_; }
+
+ private:
+  std::int64_t value_ = 0;
+  bool is_too_large_ = false;
+};
 
 enum class Side : orderbook_Side { buy = orderbook_Side_buy, sell = orderbook_Side_sell };
 
@@ -47,7 +85,7 @@ enum class Refusal : orderbook_Refusal {
 using Terms = orderbook_Terms;
 
 inline Terms plain() { return {orderbook_Terms_plain, {}}; }
-inline Terms iceberg(Quantity peak) { return {orderbook_Terms_iceberg, {peak}}; }
+inline Terms iceberg(WholeNumber peak) { return {orderbook_Terms_iceberg, {peak.as_amount()}}; }
 inline Terms fill_or_kill() { return {orderbook_Terms_fill_or_kill, {}}; }
 
 // Thrown for a request that the book refuses. The book is then as it was.
@@ -146,57 +184,61 @@ class Book {
   }
   ~Book() { orderbook_drop_Book(&raw_); }
 
-  Receipt submit(Side side, Price price, Quantity quantity, Terms terms = plain(),
-                 std::optional<Owner> owner = std::nullopt,
+  Receipt submit(Side side, WholeNumber price, WholeNumber quantity, Terms terms = plain(),
+                 std::optional<WholeNumber> owner = std::nullopt,
                  Prevention prevention = Prevention::cancel_incoming) {
-    orderbook_Order order{checked(side), price, quantity, checked(terms),
-                          {owner.has_value(), owner.value_or(0)}, checked(prevention)};
+    orderbook_Order order{checked(side), price.as_amount(), quantity.as_amount(), checked(terms),
+                          {owner.has_value(), owner ? owner->as_name() : 0}, checked(prevention)};
     return receipt(orderbook_Book_submit(&raw_, &order));
   }
 
-  Receipt amend(OrderId id, Price price, Quantity remaining) {
-    return receipt(orderbook_Book_amend(&raw_, id, price, remaining));
+  Receipt amend(WholeNumber id, WholeNumber price, WholeNumber remaining) {
+    return receipt(
+        orderbook_Book_amend(&raw_, id.as_name(), price.as_amount(), remaining.as_amount()));
   }
 
-  Quantity cancel(OrderId id) {
-    auto result = orderbook_Book_cancel(&raw_, id);
+  Quantity cancel(WholeNumber id) {
+    auto result = orderbook_Book_cancel(&raw_, id.as_name());
     if (result.kind == orderbook_IntOrRefusal_failed) throw Refused(result.failed);
     return result.ok;
   }
 
-  Cancellations cancel_all(Owner owner) {
-    return Cancellations(orderbook_Book_cancel_all(&raw_, owner));
+  Cancellations cancel_all(WholeNumber owner) {
+    return Cancellations(orderbook_Book_cancel_all(&raw_, owner.as_name()));
   }
 
-  Receipt reinstate(OrderId id, Quantity quantity) {
-    return receipt(orderbook_Book_reinstate(&raw_, id, quantity));
+  Receipt reinstate(WholeNumber id, WholeNumber quantity) {
+    return receipt(orderbook_Book_reinstate(&raw_, id.as_name(), quantity.as_amount()));
   }
 
-  OrderIds orders_of(Owner owner) const { return OrderIds(orderbook_Book_orders_of(&raw_, owner)); }
+  OrderIds orders_of(WholeNumber owner) const {
+    return OrderIds(orderbook_Book_orders_of(&raw_, owner.as_name()));
+  }
 
-  std::optional<Status> status(OrderId id) const {
-    auto found = orderbook_Book_status(&raw_, id);
+  std::optional<Status> status(WholeNumber id) const {
+    auto found = orderbook_Book_status(&raw_, id.as_name());
     if (!found.is_some) return std::nullopt;
     return convert(found.value);
   }
 
-  std::optional<QueuePosition> queue_position(OrderId id) const {
-    auto found = orderbook_Book_queue_position(&raw_, id);
+  std::optional<QueuePosition> queue_position(WholeNumber id) const {
+    auto found = orderbook_Book_queue_position(&raw_, id.as_name());
     if (!found.is_some) return std::nullopt;
     return found.value;
   }
 
-  Depth depth(Side side, std::int64_t count = INT64_MAX) const {
-    return Depth(orderbook_Book_depth(&raw_, checked(side), count));
+  Depth depth(Side side, WholeNumber count = INT64_MAX) const {
+    return Depth(orderbook_Book_depth(&raw_, checked(side), count.as_count()));
   }
 
-  Quote quote(Side side, Quantity quantity, Counting counting,
-              std::optional<Owner> owner = std::nullopt,
+  Quote quote(Side side, WholeNumber quantity, Counting counting,
+              std::optional<WholeNumber> owner = std::nullopt,
               Prevention prevention = Prevention::cancel_incoming) const {
     orderbook_Prevention choice = checked(prevention);
-    auto result = owner ? orderbook_Book_quote_for(&raw_, checked(side), quantity,
-                                                   checked(counting), *owner, choice)
-                        : orderbook_Book_quote(&raw_, checked(side), quantity, checked(counting));
+    Quantity wanted = quantity.as_amount();
+    auto result = owner ? orderbook_Book_quote_for(&raw_, checked(side), wanted,
+                                                   checked(counting), owner->as_name(), choice)
+                        : orderbook_Book_quote(&raw_, checked(side), wanted, checked(counting));
     if (result.kind == orderbook_QuoteOrRefusal_failed) throw Refused(result.failed);
     Quote quote{result.ok.quantity, result.ok.cost, std::nullopt};
     if (result.ok.worst_price.is_some) quote.worst_price = result.ok.worst_price.value;

@@ -47,7 +47,7 @@ static void a_side_that_does_not_exist_throws() {
   CHECK(book.submit(Side::sell, 100, 10).id == 1);
 }
 
-// Apart from numbers, which may be anything, these one-byte choices are all that a caller passes.
+// Apart from numbers, which numbers.cpp tests, these one-byte choices are all that a caller passes.
 static void every_choice_is_answered_if_it_exists_and_throws_if_not() {
   for (int byte = 0; byte < 256; byte++) {
     Book book;
