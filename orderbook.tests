@@ -333,3 +333,10 @@ test "a killed order isn't refused for the total at its price, which it never jo
   _ = book.buy_all_or_none(5, 100)
   expect book.reinstate(2, 5).trades == [] and book.account(2) == [5, 0, 5, 0]
 }
+
+test "reinstating part of an order that demands a complete fill is refused" {
+  var book = Book.new()
+  _ = book.sell(3, 100)
+  _ = book.buy_all_or_none(10, 100)
+  expect book.reinstate(2, 3) fails _
+}
