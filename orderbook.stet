@@ -389,6 +389,12 @@ export fn Book.reinstate(edit self, id: OrderId, quantity: Int) -> Receipt fails
     keeps_others(@engine, old @engine, result.status.side, id) and is_at_back(@engine, id)
   }
 
+  // A reinstatement that's accepted is never in vain: if enough is on offer, all of it fills.
+  claim if succeeds and (old self).status(id) is some(was) and @prevention(id) is some(choice) {
+    available = (old @engine).ladder(was.side.opposite()).available_to(was.owner, choice, was.price)
+    available < quantity or result.status.filled == was.filled + quantity
+  }
+
   // No id is used up, no order's total changes, and no trade is undone.
   claim every any_id: OrderId {
     match (old self).status(any_id) {

@@ -168,23 +168,27 @@ test "a reinstated order does just what a new one would" (seed: u64) {
     was = pair.book.status(id) else panic("order {id} was lost")
     if was.remaining > 0 or was.canceled == 0 { continue }
 
-    // A part of an order that demands a complete fill is killed, where a new one might fill.
-    quantity = if order.terms is :fill_or_kill { was.canceled } else { 1 + rng.below(was.canceled) }
-    var book = copy pair.book, other = copy pair.book
-    receipt = book.reinstate(id, quantity)
-    twin = other.submit(Order { ..order, price: was.price, quantity })
-    expect receipt.trades == twin.trades.map(trade => Trade { ..trade, taker: id })
-    expect receipt.cancellations == twin.cancellations.map(own => if own.id == twin.id {
-      Cancellation { ..own, id }
-    } else {
-      own
-    })
+    for quantity in [1 + rng.below(was.canceled), was.canceled] {
+      var book = copy pair.book, other = copy pair.book
+      receipt = book.reinstate(id, quantity) catch _ {
+        expect order.terms is :fill_or_kill and quantity < order.quantity
+        continue
+      }
 
-    expect receipt.status.quantity == was.quantity
-    expect receipt.status.filled == was.filled + twin.status.filled
-    expect receipt.status.remaining == twin.status.remaining
-    expect book.queue_position(id) == other.queue_position(twin.id)
-    for side in Side.all { expect book.depth(side, 9) == other.depth(side, 9) }
+      twin = other.submit(Order { ..order, price: was.price, quantity })
+      expect receipt.trades == twin.trades.map(trade => Trade { ..trade, taker: id })
+      expect receipt.cancellations == twin.cancellations.map(own => if own.id == twin.id {
+        Cancellation { ..own, id }
+      } else {
+        own
+      })
+
+      expect receipt.status.quantity == was.quantity
+      expect receipt.status.filled == was.filled + twin.status.filled
+      expect receipt.status.remaining == twin.status.remaining
+      expect book.queue_position(id) == other.queue_position(twin.id)
+      for side in Side.all { expect book.depth(side, 9) == other.depth(side, 9) }
+    }
   }
 }
 
