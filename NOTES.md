@@ -1,6 +1,6 @@
 # Notes
 ## Open questions about the spec
-- **May a killed order that demands a complete fill be reinstated in part, and trade?** The ticket allows any amount up to what was canceled, but filling 3 of such an order for 10 would break rule 5, which the ticket doesn't name. So the rule wins. The request is accepted, since none of the ticket's refusals applies, and the order is killed again with no trade. Reinstated in full, it fills if it can.
+None.
 
 ## Rules that must always hold
 1. **No quantity is lost or made up.** Every order's quantity is exactly what has filled, plus what was canceled, plus what remains, and each trade fills both of its orders by the same amount.
@@ -38,5 +38,5 @@
 - A depth of fewer than 1 price is empty.
 - A request is refused if its quantity or peak is less than 1, if it amends or cancels an id that was never given, or if it amends a finished order.
 - A request is also refused if an order's quantity, the total that would rest at one price, or a quote's cost wouldn't fit in 64 bits.
-- A reinstatement is refused for the first of these that applies: an unknown id, an order that has something remaining, a quantity less than 1, more than the order has canceled, and a total at its price that's too large. An order that demands a complete fill never rests, so whether it's new or reinstated, it isn't refused for that total.
+- A reinstatement is refused for the first of these that applies: an unknown id, an order that has something remaining, a quantity less than 1, more than the order has canceled, less than the whole of an order that demands a complete fill, and a total at its price that's too large. An order that demands a complete fill never rests, so whether it's new or reinstated, it isn't refused for that total.
 - Any other refusal names the first of these that applies: an unknown id, a finished order, the quantity, the peak, and a total that's too large.

@@ -57,7 +57,7 @@ An owner is any 64-bit number, and an order without one trades with anybody. Whe
 
 The receipt's `cancellations` has the id and quantity of each order that was canceled in this way.
 
-Reinstating is refused with `order_resting` while something remains of the order, and with `more_than_canceled` for more than it has canceled. An order that demands a complete fill still does when it's reinstated, so it's killed again unless all of it is brought back and can fill.
+Reinstating is refused with `order_resting` while something remains of the order, and with `more_than_canceled` for more than it has canceled. An order that demands a complete fill still does when it's reinstated, so bringing back only part of it is refused with `less_than_whole`, whatever is on offer. Brought back whole, it's killed again unless it can fill.
 
 Prices and quantities are signed 64-bit integers. Each number that a call takes may be of any standard whole type, signed or unsigned, but a floating-point one doesn't build, even if it's whole. An unsigned count beyond 2^63 - 1 asks for all the prices, and an unsigned id or owner is the signed one with the same 64 bits. That's the C++ class's doing: the C functions beneath it take an `int64_t`, and convert to it as any C function does.
 
@@ -76,8 +76,8 @@ These hold for every sequence of requests, with any 64-bit prices and quantities
 - A new order joins the back of its queue and shows a full slice, and so does one that grows, moves or is reinstated. One that shrinks keeps its place, and gives up what it hides first.
 - A plain order always shows all that remains of it, and an iceberg never shows more than its peak. Depth and queue positions count just what the orders show.
 - The best bid is always below the best offer.
-- An order that demands a complete fill gets one if enough rests within its limit, counting only what its owner and choice let it trade with. If there isn't enough, or only part of the order was reinstated, it's killed: all of it is canceled, its receipt lists nothing, and no other order changes.
-- Reinstating takes the quantity off what the order has canceled, and enters it with the same side, price and terms. As with a new order, it may be canceled again at once. Reinstating uses up no id, changes no order's total quantity, and lowers no order's filled quantity.
+- An order that demands a complete fill gets one if enough rests within its limit, counting only what its owner and choice let it trade with. If there isn't enough, it's killed: all of it is canceled, its receipt lists nothing, and no other order changes.
+- Reinstating takes the quantity off what the order has canceled, and enters it with the same side, price and terms. As with a new order, it may be canceled again at once, but if the request is accepted and there's enough for it to trade with, all that was brought back fills. Reinstating uses up no id, changes no order's total quantity, and lowers no order's filled quantity.
 - A quote gives the quantity, cost and last price of the best that's on the other side, counting hidden quantity only if it's asked to. An owner's quote stops at that owner's first order, or passes over that owner's orders, as its choice says.
 - An order's trades cost exactly what it would just have been quoted for the quantity that it traded, with the same owner and choice, and counting hidden quantity.
 - A new order for the quantity that was just quoted, with the quote's worst price, owner and choice, fills completely. That holds even if the quote left out hidden quantity, but the cost may then differ.

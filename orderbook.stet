@@ -54,6 +54,7 @@ pub type Refusal =
   | order_finished
   | order_resting
   | more_than_canceled
+  | less_than_whole
 
 // The orders for one thing that's traded.
 pub type Book { engine: Engine }
@@ -335,8 +336,8 @@ export fn Book.cancel_all(edit self, owner: Owner) -> List<Cancellation> {
 }
 
 // Brings back some or all of what a finished order has canceled. It's the same order, at its latest
-// price, but it trades and queues as a new one would. One that demands a complete fill is killed
-// again unless all of it is brought back and can fill.
+// price, but it trades and queues as a new one would. One that demands a complete fill has to be
+// brought back whole, and is killed again unless it can fill.
 export fn Book.reinstate(edit self, id: OrderId, quantity: Int) -> Receipt fails Refusal {
   claim terminates
   spec is_all_or_none = (old self).is_all_or_none(id)
@@ -348,6 +349,8 @@ export fn Book.reinstate(edit self, id: OrderId, quantity: Int) -> Receipt fails
       fails :quantity_not_positive
     } else if quantity > was.canceled {
       fails :more_than_canceled
+    } else if is_all_or_none and quantity < was.quantity {
+      fails :less_than_whole
     } else if not is_all_or_none
         and (old self).total_at(was.side, was.price) + quantity > Int.max_value() {
       fails :too_large
@@ -366,7 +369,7 @@ export fn Book.reinstate(edit self, id: OrderId, quantity: Int) -> Receipt fails
   claim if succeeds and (old self).status(id) is some(was) and @prevention(id) is some(choice) {
     available = (old @engine).ladder(was.side.opposite()).available_to(was.owner, choice, was.price)
     traded = result.trades.sum(trade => trade.quantity)
-    if is_all_or_none and min(quantity, available) < was.quantity {
+    if is_all_or_none and available < quantity {
       result.status == was and result.trades.is_empty() and result.cancellations.is_empty()
     } else {
       is_reinstated(result.status, was, quantity, traded, stopped(id, result.cancellations))
@@ -415,11 +418,12 @@ export fn Book.reinstate(edit self, id: OrderId, quantity: Int) -> Receipt fails
   if order.remaining > 0 { fail :order_resting }
   if quantity < 1 { fail :quantity_not_positive }
   if quantity > order.canceled { fail :more_than_canceled }
+  if account.is_all_or_none and quantity < order.quantity { fail :less_than_whole }
   may_rest = not account.is_all_or_none
   if may_rest and not @has_room(order.side, order.price, quantity) { fail :too_large }
 
   @engine.reopen(id, quantity)
-  is_killed = not may_rest and (quantity < order.quantity or not @engine.can_fill(id))
+  is_killed = not may_rest and not @engine.can_fill(id)
   var outcome = Outcome {}
   if is_killed { @engine.restate(id, order.price, 0) } else { outcome = @engine.enter(id) }
   @receipt(id, outcome)

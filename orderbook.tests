@@ -318,11 +318,13 @@ test "a killed order that's reinstated still gets all of its quantity or none, a
   var book = Book.new()
   _ = book.buy_all_or_none(10, 100)
   _ = book.sell(9, 100)
-  expect book.reinstate(1, each(3, 9, 10)).trades == [] and book.account(1) == [10, 0, 10, 0]
+  expect book.reinstate(1, each(3, 9)) fails :less_than_whole
+  expect book.reinstate(1, 10).trades == [] and book.account(1) == [10, 0, 10, 0]
   expect book.shown(:buy) == [] and book.shown(:sell) == [(9, 100)]
 
   _ = book.sell(1, 100)
-  expect book.reinstate(1, 9).trades == [] and book.account(1) == [10, 0, 10, 0]
+  expect book.reinstate(1, 9) fails :less_than_whole
+  expect book.account(1) == [10, 0, 10, 0]
   expect book.reinstate(1, 10).fills() == [(2, 9, 100), (3, 1, 100)]
   expect book.account(1) == [10, 10, 0, 0]
 }
@@ -338,5 +340,13 @@ test "reinstating part of an order that demands a complete fill is refused" {
   var book = Book.new()
   _ = book.sell(3, 100)
   _ = book.buy_all_or_none(10, 100)
-  expect book.reinstate(2, 3) fails _
+  expect book.reinstate(2, 3) fails :less_than_whole
+  expect book.reinstate(2, 0) fails :quantity_not_positive
+  expect book.reinstate(2, 11) fails :more_than_canceled
+  expect book.reinstate(2, 10).trades == [] and book.account(2) == [10, 0, 10, 0]
+
+  _ = book.sell(7, 100)
+  expect book.reinstate(2, 9) fails :less_than_whole
+  expect book.reinstate(2, 10).fills() == [(1, 3, 100), (3, 7, 100)]
+  expect book.reinstate(2, 1) fails :more_than_canceled
 }

@@ -170,7 +170,7 @@ test "a reinstated order does just what a new one would" (seed: u64) {
 
     for quantity in [1 + rng.below(was.canceled), was.canceled] {
       var book = copy pair.book, other = copy pair.book
-      receipt = book.reinstate(id, quantity) catch _ {
+      receipt = book.reinstate(id, quantity) catch :less_than_whole {
         expect order.terms is :fill_or_kill and quantity < order.quantity
         continue
       }

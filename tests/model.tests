@@ -171,6 +171,10 @@ pub fn Model.reinstate(edit self, id: OrderId, quantity: Int) -> Receipt {
   if was.remaining != 0 { fail Refusal.order_resting }
   if quantity <= 0 { fail Refusal.quantity_not_positive }
   if was.canceled < quantity { fail Refusal.more_than_canceled }
+  if @entries[id - 1].terms is :fill_or_kill and quantity != was.quantity {
+    fail Refusal.less_than_whole
+  }
+
   if @entries[id - 1].terms is not :fill_or_kill
       and @would_overflow(was.side, was.price, quantity) {
     fail Refusal.too_large

@@ -210,7 +210,8 @@ test "a reinstated order keeps its choice, and doesn't trade with its owner" {
 test "an order that's killed again lists nothing, and cancels none of its owner's" {
   var book = behind_an_iceberg()
   _ = book.buy(1, 51, 100, :fill_or_kill, each(Prevention.all))
-  killed = book.reinstate(4, each(10, 50, 51))
+  expect book.reinstate(4, each(10, 50)) fails :less_than_whole
+  killed = book.reinstate(4, 51)
   expect killed.trades == [] and killed.cancellations == [] and book.account(4) == [51, 0, 51, 0]
   expect book.orders_of(1) == [2]
 }

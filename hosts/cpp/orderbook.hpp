@@ -79,6 +79,7 @@ enum class Refusal : orderbook_Refusal {
   order_finished = orderbook_Refusal_order_finished,
   order_resting = orderbook_Refusal_order_resting,
   more_than_canceled = orderbook_Refusal_more_than_canceled,
+  less_than_whole = orderbook_Refusal_less_than_whole,
 };
 
 // Make an order's terms with one of the functions below.
@@ -106,6 +107,7 @@ class Refused : public std::runtime_error {
       case Refusal::order_finished: return "nothing remains of the order";
       case Refusal::order_resting: return "something still remains of the order";
       case Refusal::more_than_canceled: return "the order hasn't canceled that much";
+      case Refusal::less_than_whole: return "a fill-or-kill order has to be reinstated whole";
     }
     return "the request was refused";
   }

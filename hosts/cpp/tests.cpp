@@ -108,6 +108,25 @@ static void orders_can_be_reinstated() {
   CHECK(back.status.filled == 4 && back.status.canceled == 1 && back.status.remaining == 5);
 }
 
+static void fill_or_kill_is_reinstated_whole_or_not_at_all() {
+  Book book;
+  OrderId bid = book.submit(Side::buy, 100, 10, fill_or_kill()).id;
+  book.submit(Side::sell, 100, 10);
+  CHECK(refusal_of([&] { book.reinstate(bid, 9); }) == Refusal::less_than_whole);
+  CHECK(book.reinstate(bid, 10).status.filled == 10);
+}
+
+// A caller may have stored these.
+static void refusals_keep_their_values() {
+  int value = 0;
+  for (Refusal reason : {Refusal::quantity_not_positive, Refusal::peak_not_positive,
+                         Refusal::too_large, Refusal::unknown_order, Refusal::order_finished,
+                         Refusal::order_resting, Refusal::more_than_canceled,
+                         Refusal::less_than_whole}) {
+    CHECK(int(reason) == value++);
+  }
+}
+
 static void a_reinstatement_keeps_all_64_bits() {
   Book book;
   book.cancel(book.submit(Side::sell, 100, INT64_MAX).id);
@@ -308,6 +327,8 @@ int main() {
   orders_can_be_canceled();
   orders_can_be_amended();
   orders_can_be_reinstated();
+  fill_or_kill_is_reinstated_whole_or_not_at_all();
+  refusals_keep_their_values();
   a_reinstatement_keeps_all_64_bits();
   icebergs_show_their_peak();
   fill_or_kill_is_all_or_nothing();
