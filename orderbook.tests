@@ -175,6 +175,16 @@ test "hidden quantity trades before a worse price, in one trade" {
   expect book.buy(26, 101).fills() == [(2, 25, 100), (1, 1, 101)]
 }
 
+test "a sweep takes a vast iceberg's slices in one trade, in its place in the queue" {
+  vast = 1_000_000_000_000
+  var book = Book.new()
+  _ = book.sell(100, 100)
+  _ = book.sell_iceberg(vast, 100, 1)
+  _ = book.sell(100, 100)
+  expect book.buy(vast + 199, 100).fills() == [(1, 100, 100), (2, vast - 1, 100), (3, 100, 100)]
+  expect book.shown(:sell) == [(1, 100)]
+}
+
 test "an arriving iceberg trades with its whole size, and then shows a full slice" {
   var book = Book.new()
   _ = book.buy(23, 100)

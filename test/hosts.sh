@@ -33,5 +33,8 @@ grep -q '^0 of [1-9][0-9]* trades had the same trader' dist/simulator.txt
 compile growth
 dist/growth
 
+compile sweeps
+dist/sweeps
+
 compile load
 dist/load

@@ -1,0 +1,72 @@
+// Checks that one iceberg doesn't make a sweep of a long queue much slower. Walking the queue over
+// and over would still give the right answer, so no claim or model would notice.
+#include <algorithm>
+#include <chrono>
+#include <numeric>
+#include <random>
+#include <vector>
+
+#include "check.hpp"
+#include "orderbook.hpp"
+
+using namespace orderbook;
+
+constexpr Price price = 100;
+constexpr Quantity lot = 100;
+
+// A queue of plain lots and one odd order, and an order that trades with them all.
+struct Sweep {
+  int orders;
+  Quantity odd_size, odd_peak;
+  // How much of the queue the sweep leaves.
+  Quantity left = 0;
+  // The orders are canceled and reinstated in random order, which scatters them in memory.
+  bool is_scattered = false;
+  OrderId odd_id = orders / 2;
+};
+
+static double seconds_for(const Sweep& sweep, Terms odd_terms) {
+  Book book;
+  for (OrderId id = 1; id <= sweep.orders; id++) {
+    bool is_odd = id == sweep.odd_id;
+    book.submit(Side::sell, price, is_odd ? sweep.odd_size : lot, is_odd ? odd_terms : plain());
+  }
+
+  if (sweep.is_scattered) {
+    std::vector<OrderId> ids(sweep.orders);
+    std::iota(ids.begin(), ids.end(), 1);
+    std::shuffle(ids.begin(), ids.end(), std::mt19937_64(1));
+    for (OrderId id : ids) book.reinstate(id, book.cancel(id));
+  }
+
+  Quantity wanted = (sweep.orders - 1) * lot + sweep.odd_size - sweep.left;
+  auto start = std::chrono::steady_clock::now();
+  Receipt receipt = book.submit(Side::buy, price, wanted);
+  std::chrono::duration<double> elapsed = std::chrono::steady_clock::now() - start;
+  CHECK(receipt.status.filled == wanted);
+  return elapsed.count();
+}
+
+// Returns how many times as long the sweep takes when the odd order is an iceberg. It takes the
+// best of several tries, so a busy machine can pass.
+static double slowdown(const Sweep& sweep, int tries) {
+  double without = 1e9, with = 1e9;
+  for (int attempt = 0; attempt < tries; attempt++) {
+    without = std::min(without, seconds_for(sweep, plain()));
+    with = std::min(with, seconds_for(sweep, iceberg(sweep.odd_peak)));
+  }
+  return with / without;
+}
+
+static void check_slowdown(const char* what, double times) {
+  std::printf("%5.1f times as long with an iceberg: %s\n", times, what);
+  CHECK(times <= 4);
+}
+
+int main() {
+  constexpr int million = 1'000'000;
+  check_slowdown("10,000 scattered, and one shows 99", slowdown({10'000, lot, 99, 0, true}, 9));
+  check_slowdown("a million scattered, and one shows 99", slowdown({million, lot, 99, 0, true}, 2));
+  check_slowdown("a million, around 10^12 that shows 1",
+                 slowdown({million + 1, Quantity{million} * million, 1, 1}, 3));
+}
