@@ -23,13 +23,16 @@ struct Sweep {
   // The orders are canceled and reinstated in random order, which scatters them in memory.
   bool is_scattered = false;
   OrderId odd_id = orders / 2;
+  Side resting = Side::sell;
+  // Whose the sweep is.
+  std::optional<Owner> owner = std::nullopt;
 };
 
 static double seconds_for(const Sweep& sweep, Terms odd_terms) {
   Book book;
   for (OrderId id = 1; id <= sweep.orders; id++) {
     bool is_odd = id == sweep.odd_id;
-    book.submit(Side::sell, price, is_odd ? sweep.odd_size : lot, is_odd ? odd_terms : plain());
+    book.submit(sweep.resting, price, is_odd ? sweep.odd_size : lot, is_odd ? odd_terms : plain());
   }
 
   if (sweep.is_scattered) {
@@ -40,8 +43,9 @@ static double seconds_for(const Sweep& sweep, Terms odd_terms) {
   }
 
   Quantity wanted = (sweep.orders - 1) * lot + sweep.odd_size - sweep.left;
+  Side side = sweep.resting == Side::sell ? Side::buy : Side::sell;
   auto start = std::chrono::steady_clock::now();
-  Receipt receipt = book.submit(Side::buy, price, wanted);
+  Receipt receipt = book.submit(side, price, wanted, plain(), sweep.owner);
   std::chrono::duration<double> elapsed = std::chrono::steady_clock::now() - start;
   CHECK(receipt.status.filled == wanted);
   return elapsed.count();
@@ -63,7 +67,35 @@ static void check_slowdown(const char* what, double times) {
   CHECK(times <= 4);
 }
 
+// Draws icebergs of every magnitude of size and peak, anywhere in the queue, and sweeps that take
+// all or most of it. Returns the worst slowdown.
+static double worst_drawn_slowdown() {
+  std::mt19937_64 random(1);
+  auto up_to = [&](Quantity most) { return 1 + Quantity(random() % most); };
+  auto any_magnitude = [&](Quantity most) { return up_to(1 + ((most - 1) >> random() % 63)); };
+
+  double worst = 0;
+  for (int draw = 0; draw < 100; draw++) {
+    constexpr int orders = 10'000;
+    Quantity size = 1 + any_magnitude(INT64_MAX - orders * lot);
+    Sweep sweep{orders, size, any_magnitude(size - 1)};
+    OrderId places[] = {1, up_to(orders), orders};
+    sweep.odd_id = places[random() % 3];
+
+    // Were the odd order plain, a sweep that ended in it would spare those behind it.
+    bool is_last = sweep.odd_id == orders;
+    Quantity leftovers[] = {0, 1, up_to(is_last ? size : orders * lot / 4)};
+    sweep.left = leftovers[random() % 3];
+    sweep.is_scattered = sweep.left <= 1 && random() % 2 == 0;
+    if (random() % 2 == 0) sweep.resting = Side::buy;
+    if (random() % 2 == 0) sweep.owner = 1;
+    worst = std::max(worst, slowdown(sweep, 7));
+  }
+  return worst;
+}
+
 int main() {
+  check_slowdown("the worst of 100 drawn sweeps", worst_drawn_slowdown());
   constexpr int million = 1'000'000;
   check_slowdown("10,000 scattered, and one shows 99", slowdown({10'000, lot, 99, 0, true}, 9));
   check_slowdown("a million scattered, and one shows 99", slowdown({million, lot, 99, 0, true}, 2));
