@@ -32,6 +32,7 @@ None.
 - A quote for more than the book has is for all that it has.
 - An owner's quote without hidden quantity stops at the owner's first order under cancel incoming, and passes over the owner's orders under cancel resting. A price at which it gets nothing is never its worst price.
 - Listing or canceling an owner's orders takes time for those that are resting, and not for the book or its history. An owned order or quote takes time for the orders that it meets, and not for those behind.
+- A sweep of all or most of a long queue takes no more than about four times as long with one iceberg in it as with none, whatever that iceberg's size and peak. A small trade takes no time for the orders that it doesn't meet.
 - In C++, a book that has been moved from is like a new one, and a list is empty.
 - In C++, a number wider than 64 bits doesn't build, just as a floating-point one doesn't. An enum or a class that converts to a whole number counts as that number.
 - A number that's too large to be a price, quantity or peak is rejected before any refusal. For a peak, it's `iceberg` that throws.

@@ -63,9 +63,9 @@ Prices and quantities are signed 64-bit integers. Each number that a call takes 
 
 A bad request throws `Refused`, and changes nothing. A `Side`, `Counting`, `Terms` or `Prevention` that isn't one of the named ones throws `std::invalid_argument` instead, and so does an unsigned price, quantity or peak beyond 2^63 - 1. Several threads may read a book at once, but a change needs it to itself. NOTES.md has the finer rules.
 
-On a mix of five million orders, cancellations and amendments, a request without an owner takes about 160 ns, which is a tenth more than on the same machine before there were owners. Reinstating an order takes about as long as submitting it. `queue_position` takes a step for each order that's ahead. A quote, or an order that demands a complete fill, takes one for each price that it reaches, even if the order is then canceled. An owned order or quote also takes one for each order that it meets, or would meet if it weren't killed. `orders_of` and `cancel_all` take time for that owner's resting orders, which they find in a sorted index.
+On a mix of five million orders, cancellations and amendments, a request without an owner takes about 160 ns, which is a tenth more than on the same machine before there were owners. Reinstating an order takes about as long as submitting it. A trade that goes beyond what a price shows takes a second step for each order there, and up to 63 quick ones for each that hides something, so one iceberg makes a long sweep take up to about twice as long. `queue_position` takes a step for each order that's ahead. A quote, or an order that demands a complete fill, takes one for each price that it reaches, even if the order is then canceled. An owned order or quote also takes one for each order that it meets, or would meet if it weren't killed. `orders_of` and `cancel_all` take time for that owner's resting orders, which they find in a sorted index.
 
-A book keeps 64 bytes for every order that it has accepted, even a finished one. Each side also keeps room for the most that it has held at once, at 64 bytes an order and 56 a price. An owned order takes 16 more while it rests. Spare room can double all of that, and where prices have thinned out, each can take about 500 bytes. Running out of memory ends the process.
+A book keeps 64 bytes for every order that it has accepted, even a finished one. Each side also keeps room for the most that it has held at once, at 64 bytes an order and 56 a price. An owned order takes 16 more while it rests, and an iceberg 48 more during a trade that reaches what's hidden at its price. Spare room can double all of that, and where prices have thinned out, each can take about 500 bytes. Running out of memory ends the process.
 
 ## What's proved
 These hold for every sequence of requests, with any 64-bit prices and quantities. The claims are on the calls in orderbook.stet, in terms that spec functions in core/ define, mostly in promises.stet and rules.stet, and for owners in reach.stet and preview.stet.
@@ -93,7 +93,7 @@ One gap bears on reinstating. That a canceled order keeps its terms and its choi
 The proofs stop at the library's C functions. They take the compiler and the claims of Stet's SortedMap on trust, and suppose that memory doesn't run out. Counts of orders and prices, whose limits are far beyond any memory, are checked at run time.
 
 ## What's only tested
-- How long a call takes. test/hosts.sh checks that small requests aren't far slower in a book that's 1,000 times as large, with and without owners. It prints the times for a million orders in one queue and a million prices, but doesn't hold those to a limit.
+- How long a call takes. test/hosts.sh checks that small requests aren't far slower in a book that's 1,000 times as large, with and without owners, and that a sweep of a long queue takes at most four times as long with one iceberg in it, of any size and peak. It prints the other times for a million orders in one queue and a million prices, but doesn't hold those to a limit.
 - How much memory a book holds. test/hosts.sh counts it after every request, on days when up to 300 orders keep changing their prices, and checks that owners whose orders have finished leave nothing extra behind, and that canceling and reinstating the same orders 10,000 times takes no more.
 - That "reached", as it's defined above, is just when trading a slice at a time would come to the order, so that the two would otherwise have traded. The model checks that, and so does sending the same order with no owner to a copy of the book.
 - The C++ class in hosts/cpp/orderbook.hpp, including that it passes each number just as it was given or not at all, and that threads can read a book together. test/hosts.sh runs its tests under sanitizers, and the simulator.

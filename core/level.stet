@@ -191,8 +191,8 @@ pub fn Level.trade(
   claim keeps_waiting(@orders(), was, trades.size - start)
 
   traded = min(wanted, @total)
-  rounds = @whole_rounds(pool, traded)
-  var left = traded, left_in_last_round = traded - @in_rounds(pool, rounds), slot = @queue.first
+  (rounds, in_whole_rounds) = @whole_rounds(pool, traded)
+  var left = traded, left_in_last_round = traded - in_whole_rounds, slot = @queue.first
 
   // This many orders have traded, and the next to trade is at this position.
   spec var done = 0
@@ -308,42 +308,71 @@ spec fn all_slices(queue: [Queued], count: Int) -> Int {
   queue.sum(link => slices(link.item, count))
 }
 
-// Returns how many whole rounds of the queue come before the round in which `quantity` is reached.
-fn Level.whole_rounds(self, pool: Pool<Resting>, quantity: Quantity) -> Quantity {
-  proved require @is_in(pool) and quantity <= @total
-  claim all_slices(@orders(), result) <= quantity <= all_slices(@orders(), result + 1)
-  claim result < Int.max_value()
-
-  if quantity <= @visible { return 0 }
-
-  var too_few = 1, enough = quantity  // Each round gives at least 1.
-  while enough - too_few > 1 {
-    invariant 1 <= too_few < enough
-    invariant all_slices(@orders(), too_few) < quantity <= all_slices(@orders(), enough)
-
-    middle = too_few + (enough - too_few) / 2
-    if @in_rounds(pool, middle) < quantity { too_few = middle } else { enough = middle }
-  }
-
-  too_few
+// What some orders would give after their first slice, if each gave this many.
+spec fn later_slices(orders: [Resting], count: Int) -> Int {
+  orders.sum(order => slices(order, count) - order.visible)
 }
 
-fn Level.in_rounds(self, pool: Pool<Resting>, rounds: Quantity) -> Quantity {
+// Returns how many whole rounds of the queue come before the round in which `quantity` is reached,
+// and how much they trade.
+fn Level.whole_rounds(self, pool: Pool<Resting>, quantity: Quantity) -> (Quantity, Quantity) {
+  proved require @is_in(pool) and quantity <= @total
+  spec rounds = result.0
+  claim result.1 == all_slices(@orders(), rounds)
+  claim all_slices(@orders(), rounds) <= quantity <= all_slices(@orders(), rounds + 1)
+  claim rounds < Int.max_value()
+
+  if quantity <= @visible { return (0, 0) }
+
+  // The search may take 63 steps, so it leaves out the orders that the first round finishes.
+  hiding = @hiding_orders(pool)
+  var too_few = 1, in_too_few = @visible, enough = quantity  // Each round gives at least 1.
+  while enough - too_few > 1 {
+    invariant 1 <= too_few < enough and in_too_few == all_slices(@orders(), too_few)
+    invariant in_too_few < quantity <= all_slices(@orders(), enough)
+
+    middle = too_few + (enough - too_few) / 2
+    in_middle = @visible + in_later_slices(hiding, middle)
+    if in_middle < quantity {
+      too_few = middle
+      in_too_few = in_middle
+    } else {
+      enough = middle
+    }
+  }
+
+  (too_few, in_too_few)
+}
+
+// Returns the orders that hide something, which are all that's left after a round of the queue.
+fn Level.hiding_orders(self, pool: Pool<Resting>) -> List<Resting> {
   proved require @is_in(pool)
-  claim result == all_slices(@orders(), rounds)
+  claim every rounds: Int {
+    rounds < 1 or all_slices(@orders(), rounds) == @visible + later_slices(result, rounds)
+  }
 
-  if rounds == 0 { return 0 }
-
-  var sum = 0, slot = @queue.first
+  var hiding = List<Resting>(), slot = @queue.first
   for at in 0..@queue.size {
     invariant at == @queue.size or slot == @orders()[at].slot
-    invariant sum == all_slices(@orders()[..at], rounds)
+    invariant every rounds: Int {
+      rounds < 1
+        or all_slices(@orders()[..at], rounds)
+          == @orders()[..at].sum(link => link.item.visible) + later_slices(hiding, rounds)
+    }
 
-    sum += @queue.get(pool, slot).in_slices(rounds)
+    order = @queue.get(pool, slot)
+    if order.visible < order.remaining { hiding.push(order) }
     slot = @queue.after(pool, slot)
   }
 
-  sum
+  hiding
+}
+
+fn in_later_slices(orders: [Resting], count: Quantity) -> Quantity {
+  proved require count >= 1 and later_slices(orders, count) <= Int.max_value()
+  claim result == later_slices(orders, count)
+
+  orders.sum(order => order.in_slices(count) - order.visible)
 }
 
 fn Level.update(edit self, edit pool: Pool<Resting>, slot: Slot, order: Resting) {
