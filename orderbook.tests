@@ -250,6 +250,14 @@ test "a quote is refused only if its final cost doesn't fit in 64 bits" {
   expect book.quote(:buy, 4, :with_hidden).cost == -2
 }
 
+test "a trade is made even if its value doesn't fit in 64 bits" {
+  (quantity, price) = (1_000_000_000, 10_000_000_000)
+  var book = Book.new()
+  _ = book.sell(quantity, price)
+  expect book.quote(:buy, quantity, each(Counting.all)) fails :too_large
+  expect book.buy(quantity, price).fills() == [(1, quantity, price)]
+}
+
 test "a queue position counts what's shown ahead at the same price" {
   var book = Book.new()
   _ = book.sell_iceberg(50, 100, 10)
