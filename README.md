@@ -61,6 +61,8 @@ Reinstating is refused with `order_resting` while something remains of the order
 
 Prices and quantities are signed 64-bit integers. Each number that a call takes may be of any standard whole type, signed or unsigned, but a floating-point one doesn't build, even if it's whole. An unsigned count beyond 2^63 - 1 asks for all the prices, and an unsigned id or owner is the signed one with the same 64 bits. That's the C++ class's doing: the C functions beneath it take an `int64_t`, and convert to it as any C function does.
 
+The book checks that a quote's cost fits in 64 bits, and refuses the quote with `too_large` if it doesn't. **A trade's value is the caller's to check.** A trade is made even if its price times its quantity doesn't fit, as when 10^9 are sold at 10^10, so that product, or a sum of them, can overflow in your code. `pay` in hosts/cpp/simulator.cpp shows how to check.
+
 A bad request throws `Refused`, and changes nothing. A `Side`, `Counting`, `Terms` or `Prevention` that isn't one of the named ones throws `std::invalid_argument` instead, and so does an unsigned price, quantity or peak beyond 2^63 - 1. Several threads may read a book at once, but a change needs it to itself. NOTES.md has the finer rules.
 
 On a mix of five million orders, cancellations and amendments, a request without an owner takes about 160 ns, which is a tenth more than on the same machine before there were owners. Reinstating an order takes about as long as submitting it. A trade that goes beyond what a price shows takes a second step for each order there, and up to 63 quick ones for each that hides something, so one iceberg makes a long sweep take up to about twice as long. `queue_position` takes a step for each order that's ahead. A quote, or an order that demands a complete fill, takes one for each price that it reaches, even if the order is then canceled. An owned order or quote also takes one for each order that it meets, or would meet if it weren't killed. `orders_of` and `cancel_all` take time for that owner's resting orders, which they find in a sorted index.
@@ -86,7 +88,7 @@ These hold for every sequence of requests, with any 64-bit prices and quantities
 - Unless it's killed, an order that does reach one follows its choice. With cancel incoming, it trades all that comes before the first, and the rest of it is canceled. With cancel resting, the orders that it reaches are canceled in full. No other order is canceled, and the receipt lists exactly these, in order.
 - An owner's list is exactly its orders that have something remaining, lowest id first. `cancel_all` cancels and returns just those, and changes no other.
 - A request or a quote is refused only for the reasons in NOTES.md, names the first that applies, and changes nothing. Accepted orders are numbered from 1, with no gaps.
-- Every call finishes. No price, quantity or cost overflows, and no index is out of range.
+- Every call finishes. Nothing that the book works out overflows, and no index is out of range. That covers a quote's cost, but not a trade's value, which the book never works out.
 
 One gap bears on reinstating. That a canceled order keeps its terms and its choice is proved of the step that `cancel` takes, `Engine.cancel`, but only tested of `cancel` as a whole.
 

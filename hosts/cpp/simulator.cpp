@@ -1,4 +1,5 @@
 // A small trading simulator. It keeps the traders and draws the chart, and the book does the rest.
+#include <cstdlib>
 #include <iomanip>
 #include <iostream>
 #include <random>
@@ -101,13 +102,23 @@ class Simulator {
       if (receipt.status.side == Side::sell) std::swap(buyer, seller);
       buyer->shares += trade.quantity;
       seller->shares -= trade.quantity;
-      buyer->cash -= trade.quantity * trade.price;
-      seller->cash += trade.quantity * trade.price;
+      pay(*buyer, *seller, trade);
       last_price_ = trade.price;
       self_trades_ += buyer == seller;
     }
     trades_ += receipt.trades.size();
     prevented_ += receipt.cancellations.size();
+  }
+
+  // The book makes a trade whatever it's worth, so its value is ours to check.
+  static void pay(Trader& buyer, Trader& seller, const Trade& trade) {
+    std::int64_t value;
+    if (__builtin_mul_overflow(trade.quantity, trade.price, &value) ||
+        __builtin_sub_overflow(buyer.cash, value, &buyer.cash) ||
+        __builtin_add_overflow(seller.cash, value, &seller.cash)) {
+      std::cerr << "A trader's cash wouldn't fit in 64 bits.\n";
+      std::exit(1);
+    }
   }
 
   static void draw(const char* label, const DepthLevel& level) {
