@@ -207,6 +207,17 @@ test "a reinstated order keeps its choice, and doesn't trade with its owner" {
   }
 }
 
+test "an order keeps its peak and its choice when it's canceled, even twice" {
+  var book = Book.new()
+  _ = book.buy(1, 30, 100, :iceberg(5), :cancel_resting)
+  expect book.cancel(1) == 30 and book.cancel(1) == 0
+  book.sell(1, 4, 100)
+  receipt = book.reinstate(1, 30)
+  expect receipt.trades == [] and listed(receipt.cancellations) == [(2, 4)]
+  expect book.account(1) == [30, 0, 0, 30]
+  expect book.depth(:buy, 9).map(level => (Int(level.visible), level.price)) == [(5, 100)]
+}
+
 test "an order that's killed again lists nothing, and cancels none of its owner's" {
   var book = behind_an_iceberg()
   _ = book.buy(1, 51, 100, :fill_or_kill, each(Prevention.all))
