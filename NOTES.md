@@ -17,6 +17,7 @@ None.
 12. **An owner's list is exactly its orders that have something remaining.**
 13. **Reinstating never changes an order's total quantity, and never undoes a trade.**
 14. **The book never acts on a price or quantity other than the one that the caller gave.**
+15. **An order keeps its terms, owner and choice through every request.**
 
 ## Other rules
 - A book numbers the orders that it accepts from 1.

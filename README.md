@@ -83,14 +83,13 @@ These hold for every sequence of requests, with any 64-bit prices and quantities
 - A quote gives the quantity, cost and last price of the best that's on the other side, counting hidden quantity only if it's asked to. An owner's quote stops at that owner's first order, or passes over that owner's orders, as its choice says.
 - An order's trades cost exactly what it would just have been quoted for the quantity that it traded, with the same owner and choice, and counting hidden quantity.
 - A new order for the quantity that was just quoted, with the quote's worst price, owner and choice, fills completely. That holds even if the quote left out hidden quantity, but the cost may then differ.
-- No trade is between two orders with the same owner. An order keeps its owner and its choice for good.
+- No trade is between two orders with the same owner.
+- An order keeps its side, its terms, its owner and its choice for good, through every request, and even once it's finished.
 - An incoming order *reaches* one of its owner's that rests within its limit, if it wants more than others have at better prices plus what they show ahead of that one. If it reaches none, its choice cancels nothing.
 - Unless it's killed, an order that does reach one follows its choice. With cancel incoming, it trades all that comes before the first, and the rest of it is canceled. With cancel resting, the orders that it reaches are canceled in full. No other order is canceled, and the receipt lists exactly these, in order.
 - An owner's list is exactly its orders that have something remaining, lowest id first. `cancel_all` cancels and returns just those, and changes no other.
 - A request or a quote is refused only for the reasons in NOTES.md, names the first that applies, and changes nothing. Accepted orders are numbered from 1, with no gaps.
 - Every call finishes. Nothing that the book works out overflows, and no index is out of range. That covers a quote's cost, but not a trade's value, which the book never works out.
-
-One gap bears on reinstating. That a canceled order keeps its terms and its choice is proved of the step that `cancel` takes, `Engine.cancel`, but only tested of `cancel` as a whole.
 
 The proofs stop at the library's C functions. They take the compiler and the claims of Stet's SortedMap on trust, and suppose that memory doesn't run out. Counts of orders and prices, whose limits are far beyond any memory, are checked at run time.
 

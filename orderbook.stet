@@ -60,6 +60,22 @@ pub type Refusal =
 pub type Book { engine: Engine }
   // The queues hold exactly what the accounts say remains, and every bid is below every offer.
   claim @engine.is_sound(no_order)
+  claim every method { @keeps_terms_of(old self) }
+
+// Whether each order of an earlier book, even a finished one, still has its side, terms, owner and
+// choice.
+spec fn Book.keeps_terms_of(self, earlier: Book) -> Bool {
+  every id: OrderId {
+    if earlier.status(id) is some(was) {
+      @status(id) is some(now)
+        and now.side == was.side
+        and now.owner == was.owner
+        and @peak(id) == earlier.peak(id)
+        and @is_all_or_none(id) == earlier.is_all_or_none(id)
+        and @prevention(id) == earlier.prevention(id)
+    }
+  }
+}
 
 // The orders at one price, from front to back.
 spec fn Book.queue(self, side: Side, price: Price) -> [Queued] { @engine.ladder(side).queue(price) }
