@@ -94,7 +94,7 @@ These hold for every sequence of requests, with any 64-bit prices and quantities
 The proofs stop at the library's C functions. They take the compiler and the claims of Stet's SortedMap on trust, and suppose that memory doesn't run out. Counts of orders and prices, whose limits are far beyond any memory, are checked at run time.
 
 ## What's only tested
-- How long a call takes. test/hosts.sh checks that small requests aren't far slower in a book that's 1,000 times as large, with and without owners, and that a sweep of a long queue takes at most four times as long with one iceberg in it, of any size and peak. It prints the other times for a million orders in one queue and a million prices, but doesn't hold those to a limit.
+- How long a call takes. test/hosts.sh checks that small requests aren't far slower in a book that's 1,000 times as large, with and without owners, and that a sweep of a long queue takes at most four times as long with one iceberg in it, whose size and peak are drawn from all magnitudes. It prints the other times for a million orders in one queue and a million prices, but doesn't hold those to a limit.
 - How much memory a book holds. test/hosts.sh counts it after every request, on days when up to 300 orders keep changing their prices, and checks that owners whose orders have finished leave nothing extra behind, and that canceling and reinstating the same orders 10,000 times takes no more.
 - That "reached", as it's defined above, is just when trading a slice at a time would come to the order, so that the two would otherwise have traded. The model checks that, and so does sending the same order with no owner to a copy of the book.
 - The C++ class in hosts/cpp/orderbook.hpp, including that it passes each number just as it was given or not at all, and that threads can read a book together. test/hosts.sh runs its tests under sanitizers, and the simulator.
