@@ -339,3 +339,35 @@ test "reinstating part of an order that demands a complete fill is refused" {
   expect fills(book.reinstate(2, 10)) == [(1, 3, 100), (3, 7, 100)]
   expect book.reinstate(2, 1) fails :more_than_canceled
 }
+
+test "a quote and a complete fill count hidden quantity at prices around zero" {
+  var book = Book.new()
+  _ = buy(edit book, 5, 1)
+  _ = buy(edit book, 10, 0, :iceberg(4))
+  _ = buy(edit book, 5, -2)
+  expect book.quote(:sell, 18, :with_hidden) == Quote { quantity: 18, cost: -1, worst_price: -2 }
+  expect book.quote(:sell, 18, :visible_only) == Quote { quantity: 14, cost: -5, worst_price: -2 }
+  expect sell(edit book, 16, 0, :fill_or_kill).trades == [] and account(book, 4) == [16, 0, 16, 0]
+  expect fills(sell(edit book, 15, 0, :fill_or_kill)) == [(1, 5, 1), (2, 10, 0)]
+}
+
+test "what amendments took away can be reinstated, beyond what canceling returned" {
+  var book = Book.new()
+  _ = sell(edit book, 10, 100)
+  for remaining in [1, 10] { _ = book.amend(1, 100, remaining) }
+  expect book.cancel(1) == 10 and account(book, 1) == [19, 0, 19, 0]
+  expect book.reinstate(1, 20) fails :more_than_canceled
+  _ = book.reinstate(1, 19)
+  expect shown(book, :sell) == [(19, 100)]
+}
+
+test "what an iceberg hides counts toward the total at its price" {
+  var book = Book.new()
+  _ = sell(edit book, Int.max_value(), 100, :iceberg(10))
+  expect sell(edit book, 1, 100) fails :too_large
+  expect sell(edit book, 1, 100, :fill_or_kill).id == 2 and account(book, 2) == [1, 0, 1, 0]
+  expect buy(edit book, 1, 100).id == 3
+  expect sell(edit book, 1, 100).id == 4
+  expect book.queue_position(4) == QueuePosition { orders_ahead: 1, visible_ahead: 9, visible: 1 }
+  expect sell(edit book, 1, 100) fails :too_large
+}

@@ -189,3 +189,48 @@ test "an order that's killed again lists nothing, and cancels none of its owner'
   expect killed.trades == [] and killed.cancellations == [] and account(book, 4) == [51, 0, 51, 0]
   expect book.orders_of(1) == [2]
 }
+
+test "an amendment's receipt lists its owner's order, and not what the amendment took away" {
+  var book = Book.new()
+  _ = sell(edit book, 4, 100, owner: 2)
+  _ = sell(edit book, 5, 100, owner: 1)
+  _ = sell(edit book, 6, 101, owner: 3)
+  _ = buy(edit book, 20, 99, :iceberg(3), owner: 1, prevention: :cancel_resting)
+  receipt = book.amend(4, 101, 18)
+  expect fills(receipt) == [(1, 4, 100), (3, 6, 101)] and listed(receipt.cancellations) == [(2, 5)]
+  expect account(book, 4) == [20, 10, 2, 8]
+  expect shown(book, :buy) == [(3, 101)] and shown(book, :sell) == []
+}
+
+test "a reinstated order is stopped again for as long as its owner's is in the way" {
+  var book = Book.new()
+  _ = sell(edit book, 3, 100, owner: 2)
+  _ = sell(edit book, 5, 100, owner: 1)
+  _ = sell(edit book, 4, 100, owner: 3)
+  first = buy(edit book, 10, 100, owner: 1)
+  expect fills(first) == [(1, 3, 100)] and listed(first.cancellations) == [(4, 7)]
+  again = book.reinstate(4, 7)
+  expect again.trades == [] and listed(again.cancellations) == [(4, 7)]
+
+  _ = book.cancel(2)
+  unblocked = book.reinstate(4, 7)
+  expect fills(unblocked) == [(3, 4, 100)] and unblocked.status.remaining == 3
+  offer = book.reinstate(2, 5)
+  expect offer.trades == [] and listed(offer.cancellations) == [(2, 5)]
+  expect book.orders_of(1) == [4]
+}
+
+test "an owner's orders queue as they're reinstated, but are still listed by id" {
+  var book = Book.new()
+  _ = sell(edit book, 30, 100, :iceberg(10), owner: 1)
+  _ = sell(edit book, 5, 100, owner: 1)
+  _ = sell(edit book, 2, 100, owner: 2)
+  _ = buy(edit book, 4, 100)
+  expect listed(book.cancel_all(1)) == [(1, 26), (2, 5)]
+  _ = book.reinstate(2, 5)
+  _ = book.reinstate(1, 26)
+  expect book.orders_of(1) == [1, 2]
+  expect book.queue_position(1) == QueuePosition { orders_ahead: 2, visible_ahead: 7, visible: 10 }
+  expect fills(buy(edit book, 20, 100)) == [(3, 2, 100), (2, 5, 100), (1, 13, 100)]
+  expect shown(book, :sell) == [(7, 100)]
+}
