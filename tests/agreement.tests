@@ -15,11 +15,18 @@ type SmallPeak = Int where 0 <= it <= 8
 // exist.
 type Age = Int where 0 <= it <= 12
 
-type Step =
-  | submit(Side, FewPrices, SmallQuantity)
-  | submit_iceberg(Side, FewPrices, SmallQuantity, SmallPeak)
-  | submit_fill_or_kill(Side, FewPrices, SmallQuantity)
-  | submit_owned(Side, FewPrices, SmallQuantity, SmallPeak?, FewOwners, Prevention)
+type SmallTerms = plain | iceberg(SmallPeak) | fill_or_kill
+
+type SmallOrder {
+  side: Side,
+  price: FewPrices,
+  quantity: SmallQuantity,
+  terms: SmallTerms,
+  owner: FewOwners? = none,
+  prevention: Prevention = :cancel_incoming,
+}
+
+type Change =
   | cancel(Age)
   | cancel_all(FewOwners)
   // With no price, the order stays at its own.
@@ -27,11 +34,23 @@ type Step =
   // With no quantity, it's for all that the order has canceled.
   | reinstate(Age, SmallQuantity?)
 
-fn terms_for(peak: SmallPeak?) -> Terms {
-  match peak {
-    none => :plain
-    some(0) => :fill_or_kill
-    some(most) => :iceberg(most)
+// The changes share one case, so that about half of the generated steps add an order.
+type Step = submit(SmallOrder) | change(Change)
+
+fn SmallOrder.order(self) -> Order {
+  terms: Terms = match @terms {
+    :plain => :plain
+    :iceberg(peak) => :iceberg(peak)
+    :fill_or_kill => :fill_or_kill
+  }
+
+  Order {
+    side: @side,
+    price: @price,
+    quantity: @quantity,
+    terms,
+    owner: @owner,
+    prevention: @prevention,
   }
 }
 
@@ -40,17 +59,11 @@ fn Pair.take_step(edit self, step: Step) { @send_and_compare(@request_for(step))
 fn Pair.request_for(self, step: Step) -> Request {
   next_id = @model.order_count() + 1
   match step {
-    :submit(side, price, quantity) => :submit(Order { side, price, quantity })
-    :submit_iceberg(side, price, quantity, peak) =>
-      :submit(Order { side, price, quantity, terms: :iceberg(peak) })
-    :submit_fill_or_kill(side, price, quantity) =>
-      :submit(Order { side, price, quantity, terms: :fill_or_kill })
-    :submit_owned(side, price, quantity, peak, owner, prevention) =>
-      :submit(Order { side, price, quantity, terms: terms_for(peak), owner, prevention })
-    :cancel_all(owner) => :cancel_all(owner)
-    :amend(age, price, remaining) => :amend(next_id - age, price, remaining)
-    :cancel(age) => :cancel(next_id - age)
-    :reinstate(age, quantity) => :reinstate(next_id - age, quantity)
+    :submit(small) => :submit(small.order())
+    :change(:cancel(age)) => :cancel(next_id - age)
+    :change(:cancel_all(owner)) => :cancel_all(owner)
+    :change(:amend(age, price, remaining)) => :amend(next_id - age, price, remaining)
+    :change(:reinstate(age, quantity)) => :reinstate(next_id - age, quantity)
   }
 }
 
@@ -119,19 +132,19 @@ test "an order trades as soon as what's shown ahead of it has, and no sooner" (s
 // Generated lists are short, so this builds up long queues, by mostly keeping the sides apart.
 test "the book agrees with the model over a long day" {
   var pair = Pair {}, rng = random.new(u64(each(0..8)))
-  for _ in 0..250 { pair.take_step(random_step(edit rng)) }
+  for _ in 0..270 { pair.take_step(random_step(edit rng)) }
 }
 
 test "the book agrees with the model over a long day with owners" {
   set_time_limit(120s)
   var pair = Pair {}, rng = random.new(u64(each(0..12)))
-  for _ in 0..250 { pair.take_step(random_owned_step(edit rng)) }
+  for _ in 0..270 { pair.take_step(random_owned_step(edit rng)) }
 }
 
 // This doesn't use the model. An order with no owner shows what would otherwise have traded.
 test "an order is canceled only if the two would otherwise have traded" (seed: u64) {
   var pair = Pair {}, rng = random.new(seed)
-  for _ in 0..75 {
+  for _ in 0..80 {
     request = pair.request_for(random_owned_step(edit rng))
     var before = copy pair.book
     pair.send(request)
@@ -155,7 +168,7 @@ test "an order is canceled only if the two would otherwise have traded" (seed: u
 // Nor does this. A copy of the book is sent a new order instead, which differs only in its id.
 test "a reinstated order does just what a new one would" (seed: u64) {
   var pair = Pair {}, rng = random.new(seed), orders = List<Order>()
-  for _ in 0..40 {
+  for _ in 0..45 {
     request = pair.request_for(random_owned_step(edit rng))
     pair.send(request)
     if request is :submit(order) and pair.book.status(orders.size + 1) is not none {
@@ -195,32 +208,28 @@ test "a reinstated order does just what a new one would" (seed: u64) {
 // About three orders in four have an owner.
 fn random_owned_step(edit rng: random.Rng) -> Step {
   owner = rng.below(3) - 1
-  if rng.below(40) == 0 { return :cancel_all(owner) }
+  if rng.below(40) == 0 { return :change(:cancel_all(owner)) }
   step = random_step(edit rng)
-  if rng.below(4) == 0 { return step }
-  choice = Prevention.all[rng.below(2)]
-  match step {
-    :submit(side, price, quantity) => :submit_owned(side, price, quantity, none, owner, choice)
-    :submit_iceberg(side, price, quantity, peak) =>
-      :submit_owned(side, price, quantity, peak, owner, choice)
-    :submit_fill_or_kill(side, price, quantity) =>
-      :submit_owned(side, price, quantity, 0, owner, choice)
-    else => step
+  if step is :submit(order) and rng.below(4) > 0 {
+    return :submit(SmallOrder { ..order, owner, prevention: Prevention.all[rng.below(2)] })
   }
+
+  step
 }
 
 fn random_step(edit rng: random.Rng) -> Step {
   side = Side.all[rng.below(2)]
   away = if rng.below(4) == 0 { -rng.below(3) } else { 1 + rng.below(2) }
   price = if side is :buy { -away } else { away }
-  match rng.below(15) {
-    0 | 1 => :cancel(rng.below(13))
-    2 => :amend(rng.below(13), none, rng.below(31))
-    3 => :amend(rng.below(13), price, rng.below(31))
-    4..=6 => :submit_iceberg(side, price, rng.below(31), rng.below(9))
-    7 => :submit_fill_or_kill(side, rng.below(5) - 2, rng.below(31))
-    8 | 9 => :reinstate(rng.below(13), none)
-    10 => :reinstate(rng.below(13), rng.below(11))
-    else => :submit(side, price, rng.below(31))
+  quantity = rng.below(31)
+  match rng.below(16) {
+    0 | 1 => :change(:cancel(rng.below(13)))
+    2 => :change(:amend(rng.below(13), none, quantity))
+    3 => :change(:amend(rng.below(13), price, quantity))
+    4 | 5 => :change(:reinstate(rng.below(13), none))
+    6 => :change(:reinstate(rng.below(13), rng.below(11)))
+    7..=9 => :submit(SmallOrder { side, price, quantity, terms: :iceberg(rng.below(9)) })
+    10 | 11 => :submit(SmallOrder { side, price: rng.below(5) - 2, quantity, terms: :fill_or_kill })
+    else => :submit(SmallOrder { side, price, quantity, terms: :plain })
   }
 }
