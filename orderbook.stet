@@ -71,7 +71,7 @@ spec fn Book.keeps_terms_of(self, earlier: Book) -> Bool {
         and now.side == was.side
         and now.owner == was.owner
         and @peak(id) == earlier.peak(id)
-        and @is_all_or_none(id) == earlier.is_all_or_none(id)
+        and @is_fill_or_kill(id) == earlier.is_fill_or_kill(id)
         and @prevention(id) == earlier.prevention(id)
     }
   }
@@ -87,8 +87,8 @@ spec fn Book.total_at(self, side: Side, price: Price) -> Int {
 // The most that an order may show, which is set when it's submitted.
 spec fn Book.peak(self, id: OrderId) -> Int { @engine.ledger.get(id)?.peak else 0 }
 
-spec fn Book.is_all_or_none(self, id: OrderId) -> Bool {
-  @engine.ledger.get(id) is some(account) and account.is_all_or_none
+spec fn Book.is_fill_or_kill(self, id: OrderId) -> Bool {
+  @engine.ledger.get(id) is some(account) and account.is_fill_or_kill
 }
 
 spec fn Book.prevention(self, id: OrderId) -> Prevention? { @engine.ledger.get(id)?.prevention }
@@ -105,9 +105,8 @@ export fn Book.submit(edit self, order: Order) -> Receipt fails Refusal {
   claim terminates
   spec available = (old @engine).ladder(order.side.opposite())
     .available_to(order.owner, order.prevention, order.price)
-  spec is_all_or_none = order.terms is :fill_or_kill
   spec has_bad_peak = order.terms is :iceberg(shown) and shown < 1
-  spec would_overflow = not is_all_or_none
+  spec would_overflow = order.terms is not :fill_or_kill
     and (old self).total_at(order.side, order.price) + order.quantity > Int.max_value()
   claim fails == (order.quantity < 1 or has_bad_peak or would_overflow)
   claim if order.quantity < 1 {
@@ -132,7 +131,7 @@ export fn Book.submit(edit self, order: Order) -> Receipt fails Refusal {
     result.status.side == order.side
       and result.status.owner == order.owner
       and @prevention(result.id) == order.prevention
-      and @is_all_or_none(result.id) == is_all_or_none
+      and @is_fill_or_kill(result.id) == (order.terms is :fill_or_kill)
       and result.status.price == order.price
       and result.status.quantity == order.quantity
       and result.status.filled == result.trades.sum(trade => trade.quantity)
@@ -143,7 +142,7 @@ export fn Book.submit(edit self, order: Order) -> Receipt fails Refusal {
 
   // It fills as far as it can, unless it demands a complete fill and can't have one.
   claim if succeeds {
-    if is_all_or_none and available < order.quantity {
+    if order.terms is :fill_or_kill and available < order.quantity {
       result.trades.is_empty()
         and result.cancellations.is_empty()
         and result.status.canceled == order.quantity
@@ -214,21 +213,13 @@ export fn Book.submit(edit self, order: Order) -> Receipt fails Refusal {
   if order.quantity < 1 { fail :quantity_not_positive }
   peak = if order.terms is :iceberg(most) { most } else { plain_peak }
   if peak < 1 { fail :peak_not_positive }
-  may_rest = order.terms is not :fill_or_kill
-  if may_rest and not @has_room(order.side, order.price, order.quantity) { fail :too_large }
+  is_fill_or_kill = order.terms is :fill_or_kill
+  if not @can_admit(order.side, order.price, order.quantity, is_fill_or_kill) { fail :too_large }
 
   id = @engine.open(
-    order.side,
-    order.price,
-    order.quantity,
-    peak,
-    not may_rest,
-    order.owner,
-    order.prevention,
+    order.side, order.price, order.quantity, peak, is_fill_or_kill, order.owner, order.prevention,
   )
-  is_killed = not may_rest and not @engine.can_fill(id)
-  var outcome = Outcome {}
-  if is_killed { @engine.restate(id, order.price, 0) } else { outcome = @engine.enter(id) }
+  outcome = @engine.enter_or_kill(id, is_fill_or_kill)
   @receipt(id, outcome)
 }
 
@@ -265,7 +256,7 @@ export fn Book.amend(edit self, id: OrderId, price: Price, remaining: Int) -> Re
     )
       and @prevention(id) == (old self).prevention(id)
       and @peak(id) == (old self).peak(id)
-      and @is_all_or_none(id) == (old self).is_all_or_none(id)
+      and @is_fill_or_kill(id) == (old self).is_fill_or_kill(id)
       and keeps_others(@engine, old @engine, was.side, id)
   }
 
@@ -356,7 +347,7 @@ export fn Book.cancel_all(edit self, owner: Owner) -> List<Cancellation> {
 // brought back whole, and is killed again unless it can fill.
 export fn Book.reinstate(edit self, id: OrderId, quantity: Int) -> Receipt fails Refusal {
   claim terminates
-  spec is_all_or_none = (old self).is_all_or_none(id)
+  spec is_fill_or_kill = (old self).is_fill_or_kill(id)
   claim match (old self).status(id) {
     none => fails :unknown_order
     some(was) => if was.remaining > 0 {
@@ -365,9 +356,9 @@ export fn Book.reinstate(edit self, id: OrderId, quantity: Int) -> Receipt fails
       fails :quantity_not_positive
     } else if quantity > was.canceled {
       fails :more_than_canceled
-    } else if is_all_or_none and quantity < was.quantity {
+    } else if is_fill_or_kill and quantity < was.quantity {
       fails :less_than_whole
-    } else if not is_all_or_none
+    } else if not is_fill_or_kill
         and (old self).total_at(was.side, was.price) + quantity > Int.max_value() {
       fails :too_large
     } else {
@@ -379,13 +370,13 @@ export fn Book.reinstate(edit self, id: OrderId, quantity: Int) -> Receipt fails
   claim if succeeds { result.id == id and @status(id) == result.status }
   claim @peak(id) == (old self).peak(id)
     and @prevention(id) == (old self).prevention(id)
-    and @is_all_or_none(id) == is_all_or_none
+    and @is_fill_or_kill(id) == is_fill_or_kill
 
   // It fills as far as it can, unless it demands a complete fill and wouldn't have one.
   claim if succeeds and (old self).status(id) is some(was) and @prevention(id) is some(choice) {
     available = (old @engine).ladder(was.side.opposite()).available_to(was.owner, choice, was.price)
     traded = result.trades.sum(trade => trade.quantity)
-    if is_all_or_none and available < quantity {
+    if is_fill_or_kill and available < quantity {
       result.status == was and result.trades.is_empty() and result.cancellations.is_empty()
     } else {
       is_reinstated(result.status, was, quantity, traded, stopped(id, result.cancellations))
@@ -424,7 +415,7 @@ export fn Book.reinstate(edit self, id: OrderId, quantity: Int) -> Receipt fails
   }
 
   // An order that demands a complete fill is never left waiting, or with only a part.
-  claim if succeeds and is_all_or_none {
+  claim if succeeds and is_fill_or_kill {
     result.status.remaining == 0
       and (result.trades.is_empty() or result.status.filled == result.status.quantity)
   }
@@ -434,14 +425,11 @@ export fn Book.reinstate(edit self, id: OrderId, quantity: Int) -> Receipt fails
   if order.remaining > 0 { fail :order_resting }
   if quantity < 1 { fail :quantity_not_positive }
   if quantity > order.canceled { fail :more_than_canceled }
-  if account.is_all_or_none and quantity < order.quantity { fail :less_than_whole }
-  may_rest = not account.is_all_or_none
-  if may_rest and not @has_room(order.side, order.price, quantity) { fail :too_large }
+  if account.is_fill_or_kill and quantity < order.quantity { fail :less_than_whole }
+  if not @can_admit(order.side, order.price, quantity, account.is_fill_or_kill) { fail :too_large }
 
   @engine.reopen(id, quantity)
-  is_killed = not may_rest and not @engine.can_fill(id)
-  var outcome = Outcome {}
-  if is_killed { @engine.restate(id, order.price, 0) } else { outcome = @engine.enter(id) }
+  outcome = @engine.enter_or_kill(id, account.is_fill_or_kill)
   @receipt(id, outcome)
 }
 
@@ -545,6 +533,18 @@ export fn Book.quote_for(
   preview = other.preview(owner, prevention, other.no_limit(), quantity, counting)
   cost = Int.of(preview.cost) else fail :too_large
   Quote { quantity: preview.quantity, cost, worst_price: preview.worst_price }
+}
+
+// Whether there's room for a new or reinstated order. A fill-or-kill one never rests, so it needs
+// none.
+fn Book.can_admit(
+  self,
+  side: Side,
+  price: Price,
+  quantity: Quantity,
+  is_fill_or_kill: Bool,
+) -> Bool {
+  is_fill_or_kill or @has_room(side, price, quantity)
 }
 
 // Whether the total at a price would still fit in 64 bits with this much more.

@@ -81,14 +81,14 @@ pub fn Engine.open(
   price: Price,
   quantity: Quantity,
   peak: Peak,
-  is_all_or_none: Bool,
+  is_fill_or_kill: Bool,
   owner: Owner?,
   prevention: Prevention,
 ) -> OrderId {
   proved require @is_sound(no_order)
   claim @is_sound(result) and @ledger.has(result)
 
-  @ledger.open(side, price, quantity, peak, is_all_or_none, owner, prevention)
+  @ledger.open(side, price, quantity, peak, is_fill_or_kill, owner, prevention)
 }
 
 // Takes a finished order in hand again, with some of what it had canceled.
@@ -126,19 +126,24 @@ pub fn Engine.lift(edit self, id: OrderId) {
     == others((old self).ladder(side).queue(order.price), id)
 }
 
-// Sets the price of the order in hand, and what remains of it. With nothing left, it's finished.
+// Sets the price of the order in hand, and what remains of it.
 pub fn Engine.restate(edit self, id: OrderId, price: Price, remaining: Quantity) {
-  proved require @is_sound(id)
-    and @ledger.has(id)
-    and can_hold(@ledger.account(id).status, remaining)
-    and (@ledger.account(id).status.remaining > 0 or remaining == 0)
-  claim @is_sound(id) and @ledger.has(id) and (remaining > 0 or @is_sound(no_order))
+  proved require @is_sound(id) and @ledger.has(id) and @ledger.account(id).status.remaining > 0
+  proved require remaining > 0 and can_hold(@ledger.account(id).status, remaining)
+  claim @is_sound(id) and @ledger.has(id)
   claim @ledger.size() == (old @ledger).size() and @ledger.differs_only_at(old @ledger, id)
-  claim if remaining == 0 and price == (old @ledger).account(id).status.price {
-    is_canceled(@ledger.account(id), (old @ledger).account(id))
-  }
 
   @ledger.amend(id, price, remaining)
+}
+
+// Cancels all that remains of the order in hand, which is then finished.
+fn Engine.cancel_in_hand(edit self, id: OrderId) {
+  proved require @is_sound(id) and @ledger.has(id)
+  claim @is_sound(id) and @is_sound(no_order) and @ledger.has(id)
+  claim @ledger.size() == (old @ledger).size() and @ledger.differs_only_at(old @ledger, id)
+  claim is_canceled(@ledger.account(id), (old @ledger).account(id))
+
+  @ledger.cancel(id)
 }
 
 // Cancels part of a resting order, which keeps its place.
@@ -194,7 +199,7 @@ pub fn Engine.cancel(edit self, id: OrderId, in_hand: ProofOnly<OrderId>) {
   spec queue = @ladder(side).queue(order.price)
   proof others_without(queue, index_of(queue, account.slot), id)
   @ladder(order.side).reduce(order.price, account.slot, order.remaining)
-  @ledger.amend(id, order.price, 0)
+  @ledger.cancel(id)
   proof agrees_without(@bids, @ledger, old @bids, old @ledger, in_hand, id)
   proof agrees_without(@offers, @ledger, old @offers, old @ledger, in_hand, id)
 }
@@ -230,7 +235,7 @@ spec fn Engine.would_fill(self, id: OrderId) -> Bool {
 }
 
 // Whether the order in hand would fill completely if it entered the book.
-pub fn Engine.can_fill(self, id: OrderId) -> Bool {
+fn Engine.can_fill(self, id: OrderId) -> Bool {
   proved require @ledger.has(id)
   claim result == @would_fill(id)
 
@@ -270,6 +275,31 @@ pub spec fn has_met(
     and has_entered(after.status, order, order.price, order.remaining, traded, stopped(id, listed))
     and followed_its_choice(now, was, id, order.remaining, trades, listed)
     and has_traded_fairly(now, was, id, trades, cleared(id, listed))
+}
+
+// Enters the order in hand, unless it's fill or kill and wouldn't fill. Then it's killed: all of it
+// is canceled, and no other order changes. It's inline to save each request a call.
+pub inline fn Engine.enter_or_kill(edit self, id: OrderId, is_fill_or_kill: Bool) -> Outcome {
+  proved require @is_sound(id) and @ledger.get(id)?.is_fill_or_kill == is_fill_or_kill
+  proved require is_fill_or_kill or @can_enter(id)
+  spec was = (old @ledger).account(id)
+  claim @is_sound(no_order) and @ledger.has(id)
+  claim keeps_others(self, old self, was.status.side, id) and is_at_back(self, id)
+  claim if is_fill_or_kill and not (old self).would_fill(id) {
+    result.trades.is_empty()
+      and result.cancellations.is_empty()
+      and is_canceled(@ledger.account(id), was)
+      and @ledger.differs_only_at(old @ledger, id)
+  } else {
+    has_met(self, old self, id, result.trades, result.cancellations)
+  }
+
+  if is_fill_or_kill and not @can_fill(id) {
+    @cancel_in_hand(id)
+    return Outcome {}
+  }
+
+  @enter(id)
 }
 
 // Trades the order in hand with those that it meets, and then queues what's left of it.
@@ -334,7 +364,7 @@ fn Engine.trade_and_stop(edit self, id: OrderId, ahead: Quantity) -> Outcome {
   trades = @trade(id, ahead)
   spec traded = self
   rest = Cancellation { id, quantity: @ledger.account(id).status.remaining }
-  @restate(id, @ledger.account(id).status.price, 0)
+  @cancel_in_hand(id)
   proof stopping_at_own(self, traded, old self, id, ahead, trades, rest)
   Outcome { trades, cancellations: [rest] }
 }

@@ -9,7 +9,7 @@ pub data Account {
   status: Status,
   peak: Peak,
   // Whether it demands a complete fill.
-  is_all_or_none: Bool,
+  is_fill_or_kill: Bool,
   prevention: Prevention,
   // The order's slot in the queue at its price, which means nothing once nothing remains.
   slot: Slot,
@@ -19,7 +19,7 @@ pub data Account {
 // fields share a word, and the quantity is the sum of its parts.
 type Row {
   side: Side,
-  is_all_or_none: Bool,
+  is_fill_or_kill: Bool,
   prevention: Prevention,
   has_owner: Bool,
   owner: Owner,
@@ -46,7 +46,7 @@ fn Row.account(self) -> Account {
   Account {
     status,
     peak: @peak,
-    is_all_or_none: @is_all_or_none,
+    is_fill_or_kill: @is_fill_or_kill,
     prevention: @prevention,
     slot: @slot,
   }
@@ -101,7 +101,7 @@ pub fn Ledger.open(
   price: Price,
   quantity: Quantity,
   peak: Peak,
-  is_all_or_none: Bool,
+  is_fill_or_kill: Bool,
   owner: Owner?,
   prevention: Prevention,
 ) -> OrderId {
@@ -109,14 +109,14 @@ pub fn Ledger.open(
   claim @get(result) == Account {
     status: Status { side, price, quantity, filled: 0, canceled: 0, remaining: quantity, owner },
     peak,
-    is_all_or_none,
+    is_fill_or_kill,
     prevention,
     slot: 0,
   }
 
   @rows.push(Row {
     side,
-    is_all_or_none,
+    is_fill_or_kill,
     prevention,
     has_owner: owner is not none,
     owner: owner else 0,
@@ -145,8 +145,8 @@ pub spec fn can_hold(order: Status, remaining: Int) -> Bool {
 // Sets an order's price and what remains of it. What's taken away counts as canceled, and what's
 // added counts toward the order's quantity.
 pub fn Ledger.amend(edit self, id: OrderId, price: Price, remaining: Quantity) {
-  proved require @has(id) and can_hold(@account(id).status, remaining)
-  proved require @account(id).status.remaining > 0 or remaining == 0
+  proved require @has(id) and @account(id).status.remaining > 0
+  proved require remaining > 0 and can_hold(@account(id).status, remaining)
   claim @size() == (old self).size() and @differs_only_at(old self, id)
   claim @get(id) is some(now)
     and (old self).get(id) is some(was)
@@ -158,7 +158,18 @@ pub fn Ledger.amend(edit self, id: OrderId, price: Price, remaining: Quantity) {
   row.canceled += max(row.remaining - remaining, 0)
   row.price = price
   row.remaining = remaining
-  if row.has_owner and remaining == 0 { @roster.remove(row.owner, id) }
+}
+
+// Cancels all that remains of an order.
+pub fn Ledger.cancel(edit self, id: OrderId) {
+  proved require @has(id)
+  claim @size() == (old self).size() and @differs_only_at(old self, id)
+  claim @get(id) is some(now) and is_canceled(now, (old self).account(id))
+
+  edit row = @rows[id - 1]
+  row.canceled += row.remaining
+  row.remaining = 0
+  if row.has_owner { @roster.remove(row.owner, id) }
 }
 
 // Takes some of what a finished order has canceled, and makes it what remains.
@@ -211,7 +222,7 @@ fn Ledger.fill(edit self, id: OrderId, quantity: Quantity) {
 // Whether an order still has the terms and the choice that it was submitted with.
 pub spec fn has_same_terms(now: Account, was: Account) -> Bool {
   now.peak == was.peak
-    and now.is_all_or_none == was.is_all_or_none
+    and now.is_fill_or_kill == was.is_fill_or_kill
     and now.prevention == was.prevention
 }
 
