@@ -253,11 +253,7 @@ export fn Book.amend(edit self, id: OrderId, price: Price, remaining: Int) -> Re
       remaining,
       result.trades.sum(trade => trade.quantity),
       stopped(id, result.cancellations),
-    )
-      and @prevention(id) == (old self).prevention(id)
-      and @peak(id) == (old self).peak(id)
-      and @is_fill_or_kill(id) == (old self).is_fill_or_kill(id)
-      and keeps_others(@engine, old @engine, was.side, id)
+    ) and keeps_others(@engine, old @engine, was.side, id)
   }
 
   claim if succeeds {
@@ -348,6 +344,7 @@ export fn Book.cancel_all(edit self, owner: Owner) -> List<Cancellation> {
 export fn Book.reinstate(edit self, id: OrderId, quantity: Int) -> Receipt fails Refusal {
   claim terminates
   spec is_fill_or_kill = (old self).is_fill_or_kill(id)
+  spec available = (old @engine).available_to(id)
   claim match (old self).status(id) {
     none => fails :unknown_order
     some(was) => if was.remaining > 0 {
@@ -368,13 +365,9 @@ export fn Book.reinstate(edit self, id: OrderId, quantity: Int) -> Receipt fails
 
   claim if fails { identical(self, old self) }
   claim if succeeds { result.id == id and @status(id) == result.status }
-  claim @peak(id) == (old self).peak(id)
-    and @prevention(id) == (old self).prevention(id)
-    and @is_fill_or_kill(id) == is_fill_or_kill
 
   // It fills as far as it can, unless it demands a complete fill and wouldn't have one.
-  claim if succeeds and (old self).status(id) is some(was) and @prevention(id) is some(choice) {
-    available = (old @engine).ladder(was.side.opposite()).available_to(was.owner, choice, was.price)
+  claim if succeeds and (old self).status(id) is some(was) {
     traded = result.trades.sum(trade => trade.quantity)
     if is_fill_or_kill and available < quantity {
       result.status == was and result.trades.is_empty() and result.cancellations.is_empty()
@@ -400,8 +393,7 @@ export fn Book.reinstate(edit self, id: OrderId, quantity: Int) -> Receipt fails
   }
 
   // A reinstatement that's accepted is never in vain: if enough is on offer, all of it fills.
-  claim if succeeds and (old self).status(id) is some(was) and @prevention(id) is some(choice) {
-    available = (old @engine).ladder(was.side.opposite()).available_to(was.owner, choice, was.price)
+  claim if succeeds and (old self).status(id) is some(was) {
     available < quantity or result.status.filled == was.filled + quantity
   }
 

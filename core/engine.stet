@@ -227,11 +227,15 @@ spec fn has_one_on(side: Side, canceled: [Cancellation], ledger: Ledger) -> Bool
   any order in canceled { ledger.get(order.id)?.status.side == side }
 }
 
-spec fn Engine.would_fill(self, id: OrderId) -> Bool {
-  account = @ledger.get(id) else return false
+// The most that an order could get from the other side, at its price and under its choice.
+pub spec fn Engine.available_to(self, id: OrderId) -> Int {
+  account = @ledger.get(id) else return 0
   order = account.status
-  order.remaining
-    <= @ladder(order.side.opposite()).available_to(order.owner, account.prevention, order.price)
+  @ladder(order.side.opposite()).available_to(order.owner, account.prevention, order.price)
+}
+
+spec fn Engine.would_fill(self, id: OrderId) -> Bool {
+  @ledger.get(id)?.status is some(order) and order.remaining <= @available_to(id)
 }
 
 // Whether the order in hand would fill completely if it entered the book.
