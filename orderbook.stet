@@ -13,7 +13,7 @@ import ./core/market {
 import ./core/promises {
   canceled_only, cleared, followed_its_choice, has_traded_fairly, is_at_back, keeps_others, stopped,
 }
-import ./core/rules { Queued, deal_of, has_entered, is_amended, is_reinstated }
+import ./core/rules { Queued, deal_of, has_canceled_the_rest, has_entered, is_reinstated }
 
 pub type Terms =
   // It shows all that remains of it.
@@ -312,7 +312,7 @@ export fn Book.cancel(edit self, id: OrderId) -> Quantity fails Refusal {
     succeeds
       and result == was.remaining
       and @status(id) is some(now)
-      and is_amended(now, was, was.price, 0, 0)
+      and has_canceled_the_rest(now, was)
   } else {
     fails :unknown_order and identical(self, old self)
   }

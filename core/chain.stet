@@ -11,7 +11,7 @@ type Node<T: Plain> {
   previous: Slot,
   next: Slot,
   // The name of the chain that it's in, or none if it's vacant.
-  owner: ProofOnly<Int?>,
+  chain_name: ProofOnly<Int?>,
 }
 
 pub data Link<T: Plain> { slot: Slot, item: T }
@@ -26,7 +26,7 @@ pub type Pool<T: Plain> {
   vacant: ProofOnly<List<Slot>> = proof_only([]),
 }
   // No chain has a vacant slot, and each is listed once.
-  claim every slot in @vacant { @nodes.get(slot) is some(node) and node.owner is none }
+  claim every slot in @vacant { @nodes.get(slot) is some(node) and node.chain_name is none }
   claim every j in 0..@vacant.size {
     every i in 0..j { @vacant[i] != @vacant[j] }
   }
@@ -52,7 +52,7 @@ pub type Chain<T: Plain> {
 pub spec fn Chain.is_in(self, pool: Pool<T>) -> Bool {
   (every link in @links {
     pool.nodes.get(link.slot) is some(node)
-      and node.owner == @name
+      and node.chain_name == @name
       and identical(node.item, link.item)
   })
     and every i in 1..@links.size {
@@ -126,7 +126,7 @@ pub fn Chain.push(edit self, edit pool: Pool<T>, item: T) -> Slot {
   claim if old pool.vacancies > 0 { result == old pool.first_vacant }
   claim @is_in(pool) and pool.differs_only_in(old pool, @name)
 
-  node = Node { item, previous: @last, next: 0, owner: proof_only(some(@name)) }
+  node = Node { item, previous: @last, next: 0, chain_name: proof_only(some(@name)) }
   var slot = pool.nodes.size
   if pool.vacancies > 0 {
     slot = pool.first_vacant
@@ -161,7 +161,7 @@ pub fn Chain.remove(edit self, edit pool: Pool<T>, slot: Slot) {
   @links = proof_only(@links.without(at))
 
   pool.nodes[slot].next = pool.first_vacant
-  pool.nodes[slot].owner = proof_only(none)
+  pool.nodes[slot].chain_name = proof_only(none)
   pool.first_vacant = slot
   pool.vacancies += 1
   pool.vacant = proof_only(pool.vacant + [slot])

@@ -157,7 +157,7 @@ pub fn Engine.shrink(edit self, id: OrderId, remaining: Quantity) {
   claim @ledger.get(id) is some(now)
     and has_same_terms(now, was)
     and now.slot == was.slot
-    and is_amended(now.status, was.status, was.status.price, remaining, 0)
+    and is_amended(now.status, was.status, was.status.price, remaining)
   claim keeps_others(self, old self, side, id)
   claim identical(@ladder(side.opposite()), (old self).ladder(side.opposite()))
 

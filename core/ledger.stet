@@ -3,7 +3,9 @@
 import ./chain { Slot }
 import ./market { OrderId, Owner, Peak, Prevention, Price, Quantity, Side, Status, Trade }
 import ./roster { Roster }
-import ./rules { is_amended, is_out, is_reinstated, traded_by }
+import ./rules {
+  has_canceled_the_rest, has_filled, is_amended, is_reinstated, is_resting_order_of, traded_by,
+}
 
 pub data Account {
   status: Status,
@@ -57,7 +59,7 @@ pub type Ledger { rows: List<Row>, roster: Roster }
   // The roster has just the owned orders that have something remaining.
   claim every owner: Owner, id: OrderId {
     @roster.has(owner, id)
-      == (1 <= id <= @rows.size and is_out(@rows[id - 1].account().status, owner))
+      == (1 <= id <= @rows.size and is_resting_order_of(@rows[id - 1].account().status, owner))
   }
 
 pub fn Ledger.new() -> Ledger { Ledger { rows: [], roster: Roster.new() } }
@@ -79,7 +81,7 @@ pub fn Ledger.account(self, id: OrderId) -> Account {
 // Returns an owner's orders that have something remaining, lowest first.
 pub fn Ledger.orders_of(self, owner: Owner) -> List<OrderId> {
   claim every id: OrderId {
-    result.has(id) == (@get(id) is some(account) and is_out(account.status, owner))
+    result.has(id) == (@get(id) is some(account) and is_resting_order_of(account.status, owner))
   }
 
   claim every j in 0..result.size {
@@ -152,7 +154,7 @@ pub fn Ledger.amend(edit self, id: OrderId, price: Price, remaining: Quantity) {
     and (old self).get(id) is some(was)
     and has_same_terms(now, was)
     and now.slot == was.slot
-    and is_amended(now.status, was.status, price, remaining, 0)
+    and is_amended(now.status, was.status, price, remaining)
 
   edit row = @rows[id - 1]
   row.canceled += max(row.remaining - remaining, 0)
@@ -180,7 +182,7 @@ pub fn Ledger.reopen(edit self, id: OrderId, quantity: Quantity) {
   claim @get(id) is some(now)
     and (old self).get(id) is some(was)
     and has_same_terms(now, was)
-    and is_reinstated(now.status, was.status, quantity, 0, 0)
+    and is_reinstated(now.status, was.status, quantity, traded: 0, stopped: 0)
 
   edit row = @rows[id - 1]
   row.canceled -= quantity
@@ -228,12 +230,10 @@ pub spec fn has_same_terms(now: Account, was: Account) -> Bool {
 
 // Whether an account differs from what it was only in that all that remained is canceled.
 pub spec fn is_canceled(now: Account, was: Account) -> Bool {
-  has_same_terms(now, was) and is_amended(now.status, was.status, was.status.price, 0, 0)
+  has_same_terms(now, was) and has_canceled_the_rest(now.status, was.status)
 }
 
 // Whether an account differs from what it was only in that this much more has filled.
 pub spec fn is_filled(now: Account, was: Account, quantity: Int) -> Bool {
-  has_same_terms(now, was)
-    and now.slot == was.slot
-    and is_amended(now.status, was.status, was.status.price, was.status.remaining, quantity)
+  has_same_terms(now, was) and now.slot == was.slot and has_filled(now.status, was.status, quantity)
 }

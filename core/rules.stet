@@ -59,25 +59,53 @@ pub spec fn has_entered(
     and now.remaining == remaining - traded - stopped
 }
 
-// The same, for an order that wasn't stopped.
-pub spec fn is_amended(now: Status, was: Status, price: Int, remaining: Int, traded: Int) -> Bool {
-  has_entered(now, was, price, remaining, traded, 0)
+// Whether an order was given a price and a remaining size, and nothing else happened to it.
+pub spec fn is_amended(now: Status, was: Status, price: Int, remaining: Int) -> Bool {
+  has_entered(now, was, price, remaining, traded: 0, stopped: 0)
 }
 
-// Whether a finished order had `quantity` taken off what it had canceled, and then had `traded` of
-// that filled, and `lost` canceled again.
-pub spec fn is_reinstated(now: Status, was: Status, quantity: Int, traded: Int, lost: Int) -> Bool {
+// Whether an order differs from what it was only in how its quantity is divided among what has
+// filled, what was canceled and what remains.
+spec fn is_same_order(now: Status, was: Status) -> Bool {
   now.side == was.side
     and now.owner == was.owner
     and now.price == was.price
     and now.quantity == was.quantity
-    and now.canceled == was.canceled - quantity + lost
-    and now.filled == was.filled + traded
-    and now.remaining == quantity - traded - lost
 }
 
-// Whether an order is this owner's, and has something remaining.
-pub spec fn is_out(order: Status, owner: Int) -> Bool {
+// Whether an order had `traded` more filled, and nothing else happened to it.
+pub spec fn has_filled(now: Status, was: Status, traded: Int) -> Bool {
+  is_same_order(now, was)
+    and now.canceled == was.canceled
+    and now.filled == was.filled + traded
+    and now.remaining == was.remaining - traded
+}
+
+// Whether all that remained of an order was canceled, and nothing else happened to it.
+pub spec fn has_canceled_the_rest(now: Status, was: Status) -> Bool {
+  is_same_order(now, was)
+    and now.canceled == was.canceled + was.remaining
+    and now.filled == was.filled
+    and now.remaining == 0
+}
+
+// Whether a finished order had `quantity` taken off what it had canceled, and then had `traded` of
+// that filled, and `stopped` canceled at an order of its own owner.
+pub spec fn is_reinstated(
+  now: Status,
+  was: Status,
+  quantity: Int,
+  traded: Int,
+  stopped: Int,
+) -> Bool {
+  is_same_order(now, was)
+    and now.canceled == was.canceled - quantity + stopped
+    and now.filled == was.filled + traded
+    and now.remaining == quantity - traded - stopped
+}
+
+// Whether an order is this owner's, and still rests.
+pub spec fn is_resting_order_of(order: Status, owner: Int) -> Bool {
   order.owner == owner and order.remaining > 0
 }
 
