@@ -23,6 +23,7 @@ spec fn has_makers_on(side: Side, trades: [Trade], ledger: Ledger) -> Bool {
   }
 }
 
+// Each trade counts toward what its maker gave at its price.
 proof fn each_trade_is_given(trades: [Trade]) {
   claim every trade in trades { given(trades, trade.price, trade.maker) >= trade.quantity }
 }
@@ -56,6 +57,7 @@ proof fn others_are_alike(queue: [Queued], earlier: [Queued], at: Int, id: Order
   claim others(queue, id) == others(earlier, id)
 }
 
+// Removing an order that's in a queue just once leaves the others.
 proof fn others_without(queue: [Queued], at: Int, id: OrderId) {
   require 0 <= at < queue.size and every i, link in queue { (link.item.id == id) == (i == at) }
   claim queue.without(at) == others(queue, id)
@@ -91,6 +93,7 @@ proof fn agrees_without(
   }
 }
 
+// Canceling the next order of a list adds it to those that are canceled, and changes nothing else.
 proof fn canceling_next(
   now: Engine,
   earlier: Engine,
@@ -154,6 +157,7 @@ proof fn matching_fairly(now: Engine, was: Engine, id: OrderId, wanted: Int, tra
   }
 }
 
+// An order that reaches none of its owner's only has to be matched.
 proof fn meeting_no_own(now: Engine, was: Engine, id: OrderId, trades: [Trade]) {
   require was.is_sound(id) and was.ledger.has(id) and was.reached_by(id).is_empty()
   require has_matched(now, was, id, was.ledger.account(id).status.remaining, trades)
@@ -162,6 +166,8 @@ proof fn meeting_no_own(now: Engine, was: Engine, id: OrderId, trades: [Trade]) 
   matching_fairly(now, was, id, was.ledger.account(id).status.remaining, trades)
 }
 
+// An order obeys cancel incoming if it's matched with what's ahead of its owner's first, and the
+// rest of it is then canceled.
 proof fn stopping_at_own(
   now: Engine,
   traded: Engine,
@@ -190,6 +196,7 @@ proof fn stopping_at_own(
   matching_fairly(traded, was, id, ahead, trades)
 }
 
+// Queuing what's left of an order doesn't change what it has traded or canceled.
 proof fn resting_after(
   now: Engine,
   met: Engine,
@@ -235,6 +242,7 @@ proof fn reaches_own_accounts(engine: Engine, id: OrderId) {
   claim every own in reached { is_listed(reached, own.id) }
 }
 
+// An order obeys cancel resting if the orders that it reaches are canceled, and it's then matched.
 proof fn passing_over_own(now: Engine, emptied: Engine, was: Engine, id: OrderId, trades: [Trade]) {
   require was.is_sound(id)
     and was.ledger.has(id)

@@ -40,6 +40,7 @@ proof fn deal_after_one_price(trades: [Trade], earlier: [Trade], price: Int) {
   cost_at_one_price(later, price)
 }
 
+// Trades at one price cost that price times their whole quantity.
 proof fn cost_at_one_price(trades: [Trade], price: Int) {
   require every trade in trades { trade.price == price }
   claim trades.sum(trade => trade.quantity * trade.price)

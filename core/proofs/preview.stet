@@ -1,3 +1,21 @@
+// The lemmas that connect an owned order with ordinary matching.
+//
+// `Ladder.trade` knows nothing of owners. So the engine first previews an owned order, to find the
+// orders of its owner's that it would reach, and then arranges to trade without reaching any. The
+// public lemmas, in the order that they come here, show that this is right.
+// - `owner_gets_no_more`: a complete fill can be ruled out from the prices' totals alone.
+// - `reaching_none`: an order that reaches none of its owner's can be matched like any other.
+// - `being_stopped`: cancel incoming comes down to that case, by trading only what's ahead.
+// - `quoted_is_available`: an owner can get all that it was quoted.
+// - `reached_is_own` and `clearing`: cancel resting comes down to that case too, by first canceling
+//   the orders that are reached, which are all the owner's.
+// - `sparing_own`: an order that reaches none of its owner's trades only with others.
+//
+// Each is about a Ladder, and is followed by the private lemmas that prove it, one level at a time.
+// Those take a list of levels that runs from the worst price to the best, so each step deals with
+// the last. Their `lowest` is the rank of the order's limit. proofs/reach.stet has the lemmas about
+// a single queue.
+
 part of ladder
 
 // An owner can get no more than anybody else.
@@ -14,6 +32,7 @@ pub proof fn owner_gets_no_more(
   }
 }
 
+// The same, for a list of levels.
 proof fn offers_no_more(
   entries: [Entry<Int, Level>],
   lowest: Int,
@@ -40,6 +59,7 @@ spec fn are_levels(entries: [Entry<Int, Level>], side: Side) -> Bool {
     }
 }
 
+// A side's levels are in order, and each holds the queue at its price.
 proof fn levels_are_queues(ladder: Ladder) {
   claim are_levels(ladder.levels.entries(), ladder.side)
   claim every entry in ladder.levels.entries() {
@@ -77,6 +97,7 @@ pub proof fn reaching_none(
   }
 }
 
+// The same, for a list of levels.
 proof fn none_reached_from(
   entries: [Entry<Int, Level>],
   side: Side,
@@ -117,6 +138,7 @@ pub proof fn being_stopped(ladder: Ladder, owner: Owner?, limit: Price, wanted: 
   }
 }
 
+// The same, for a list of levels.
 proof fn stopped_from(entries: [Entry<Int, Level>], lowest: Int, owner: Owner, wanted: Int) {
   require not reached_from(entries, lowest, owner, wanted).is_empty()
   decreases entries.size
@@ -157,6 +179,7 @@ pub proof fn quoted_is_available(
   quoted_from(ladder.levels.entries(), ladder.side, owner, prevention, wanted, counting, limit)
 }
 
+// The same, for a list of levels.
 proof fn quoted_from(
   entries: [Entry<Int, Level>],
   side: Side,
@@ -195,6 +218,7 @@ pub proof fn reached_is_own(ladder: Ladder, owner: Owner, limit: Price, wanted: 
   own_reached_from(ladder.levels.entries(), rank(ladder.side, limit), owner, wanted, id)
 }
 
+// The same, for a list of levels.
 proof fn own_reached_from(
   entries: [Entry<Int, Level>],
   lowest: Int,
@@ -245,6 +269,7 @@ pub proof fn clearing(now: Ladder, was: Ladder, owner: Owner, limit: Price, want
   clearing_keeps_deal(after, earlier, canceled, owner, traded)
 }
 
+// The queue at a price, in a list of levels.
 spec fn queue_among(entries: [Entry<Int, Level>], price: Price) -> [Queued] {
   claim result.is_empty() or any entry in entries { entry.value.price == price }
   claim (every entry in entries { entry.value.price != price }) or any entry in entries {
@@ -294,6 +319,8 @@ proof fn without_best(entries: [Entry<Int, Level>], side: Side) {
   }
 }
 
+// If each price's queue has lost just the canceled orders, then so has the list of levels, which
+// also lacks those that emptied. That lets the next two lemmas walk both lists together.
 proof fn thinning(
   now: [Entry<Int, Level>],
   was: [Entry<Int, Level>],
@@ -321,6 +348,8 @@ proof fn thinning(
   }
 }
 
+// Once the owner's orders that it reaches have been thinned out, an order reaches no more, and as
+// much is on offer to it as before.
 proof fn clearing_from(
   now: [Entry<Int, Level>],
   was: [Entry<Int, Level>],
@@ -353,6 +382,7 @@ proof fn clearing_from(
   }
 }
 
+// Thinning out an owner's orders doesn't change the deal for an order that passes over them.
 proof fn clearing_keeps_deal(
   now: [Entry<Int, Level>],
   was: [Entry<Int, Level>],
@@ -378,6 +408,7 @@ proof fn clearing_keeps_deal(
   }
 }
 
+// How much traded at one price.
 spec fn traded_at(trades: [Trade], price: Price) -> Int {
   claim result >= 0
 
@@ -438,6 +469,9 @@ pub proof fn sparing_own(
   serving_others(was.queue(trade.price), owner, at_price(trades, trade.price))
 }
 
+// If an order reaches none of its owner's, and has emptied each better price, then what it traded
+// at `price` is too little to reach one there. `highest` bounds the ranks of the levels still to
+// go, so that `wanted` only has to cover the trades at those.
 proof fn sparing_from(
   entries: [Entry<Int, Level>],
   side: Side,

@@ -24,6 +24,7 @@ pub spec fn has_own(queue: [Queued], owner: Owner, id: Int) -> Bool {
   any link in queue { link.item.id == id and link.item.owner == owner }
 }
 
+// Each order that's reached is the owner's, and is in the queue.
 pub proof fn reaches_only_own(queue: [Queued], owner: Owner, wanted: Int, id: Int) {
   require is_listed(reached_in(queue, owner, wanted), id)
   decreases queue.size
@@ -67,6 +68,7 @@ pub proof fn clearing_queue(queue: [Queued], owner: Owner, wanted: Int, canceled
   }
 }
 
+// Taking a list of orders out of a queue is the same as taking them out one at a time.
 pub proof fn one_more_canceled(queue: [Queued], canceled: [Cancellation], at: Int) {
   require 0 <= at < canceled.size
   decreases queue.size
@@ -90,7 +92,7 @@ pub proof fn emptying(queue: [Queued], quantity: Int) {
   }
 }
 
-// Trades that go through a queue in order, and don't reach the owner's first, are all with others.
+// Trades in queue order that come to an owner's order total more than is shown before its first.
 pub proof fn stopping_short(queue: [Queued], owner: Owner, trades: [Trade], at: Int) {
   require 0 <= at < trades.size <= queue.size and queue[at].item.owner == owner
   require trades[at].quantity >= 1
@@ -105,6 +107,7 @@ pub spec fn has_foreign(queue: [Queued], owner: Owner, id: Int) -> Bool {
   any link in queue { link.item.id == id and link.item.owner != owner }
 }
 
+// Trades in queue order that reach none of the owner's orders are all with others.
 pub proof fn serving_others(queue: [Queued], owner: Owner, trades: [Trade]) {
   require is_in_queue_order(trades, queue) and every trade in trades { trade.quantity >= 1 }
   require reached_in(queue, owner, trades.sum(trade => trade.quantity)).is_empty()
