@@ -5,7 +5,6 @@
 must only panic explicitly
 
 import ./core/engine { Engine, Outcome, no_order, slot_leads_to_order }
-import ./core/ladder { quoted_is_available }
 import ./core/market {
   Cancellation, Counting, DepthLevel, OrderId, Owner, Prevention, Price, Quantity, QueuePosition,
   Quote, Side, Status, Trade, plain_peak,
@@ -514,17 +513,11 @@ export fn Book.quote_for(
   claim if succeeds and result.worst_price is some(limit) {
     1 <= result.quantity <= ladder.available_to(owner, prevention, limit)
       and not ladder.queue(limit).is_empty()
-  } by {
-    if deal.last_price is some(worst) {
-      quoted_is_available(ladder, owner, prevention, quantity, counting, worst)
-    }
   }
 
   if quantity < 1 { fail :quantity_not_positive }
-  other = @engine.ladder(side.opposite())
-  preview = other.preview(owner, prevention, other.no_limit(), quantity, counting)
-  cost = Int.of(preview.cost) else fail :too_large
-  Quote { quantity: preview.quantity, cost, worst_price: preview.worst_price }
+  @engine.ladder(side.opposite()).quote_for(owner, prevention, quantity, counting)
+    else fail :too_large
 }
 
 // Whether there's room for a new or reinstated order. A fill-or-kill one never rests, so it needs

@@ -252,7 +252,7 @@ fn Engine.can_fill(self, id: OrderId) -> Bool {
   if not other.can_fill(order.price, order.remaining) { return false }
   owner = order.owner else return true
   preview = other.preview(owner, account.prevention, order.price, order.remaining, :with_hidden)
-  preview.quantity == order.remaining
+  preview.tally.quantity() == order.remaining
 }
 
 // Whether an order will fill, or else the total at its price has room for it.
@@ -336,7 +336,7 @@ fn Engine.meet(edit self, id: OrderId) -> Outcome {
       .preview(owner, account.prevention, order.price, order.remaining, :with_hidden)
     if not preview.reached.is_empty() {
       return match account.prevention {
-        :cancel_incoming => @trade_and_stop(id, preview.quantity)
+        :cancel_incoming => @trade_and_stop(id, preview.tally.quantity())
         :cancel_resting => @clear_and_trade(id, preview.reached)
       }
     }

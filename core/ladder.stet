@@ -18,6 +18,7 @@ import ./rules {
   Deal, Queued, after_serving, at_price, counted, deal_at, deal_of, given, has_no_newcomer, held,
   is_better, is_fairly_served, is_in_queue_order, keeps_waiting, no_deal,
 }
+import ./tally { Tally }
 
 pub type Ladder { pub readonly side: Side, levels: SortedMap<Int, Level>, pool: Pool<Resting> }
   claim @levels.is_valid()
@@ -322,6 +323,7 @@ spec fn best_deal_in(entries: [Entry<Int, Level>], wanted: Int, counting: Counti
 }
 
 // Prices the best `wanted` of this side, or returns none if the cost doesn't fit in 64 bits.
+// An order with no owner only needs each level's totals, and takes a step per price.
 pub fn Ladder.quote(self, wanted: Quantity, counting: Counting) -> Quote? {
   spec deal = @best_deal(wanted, counting)
   claim (result is not none) == deal.is_quotable()
@@ -330,32 +332,49 @@ pub fn Ladder.quote(self, wanted: Quantity, counting: Counting) -> Quote? {
     1 <= quote.quantity <= @available(limit) and not @queue(limit).is_empty()
   }
 
-  // Negative and positive prices can cancel out, so only the final cost has to fit.
-  var left = wanted, cost = i128(0), worst_price: Price? = none
+  var tally = Tally.new(wanted)
   for entry in @levels.iter().descending() {
-    invariant 0 <= left <= wanted
-      and -(wanted - left) * (1 << 63) <= cost <= (wanted - left) * (1 << 63)
+    invariant tally.wanted == wanted and (tally.deal().last_price is none or tally.quantity() >= 1)
     invariant _rest.is_valid() and _rest.is_reversed()
-    invariant deal == Deal { quantity: wanted - left, cost, last_price: worst_price }.then(
-      best_deal_in(_rest.entries(), left, counting)
-    )
+    invariant deal == tally.deal().then(best_deal_in(_rest.entries(), tally.left, counting))
     invariant identical(_rest.entries(), @levels.entries().first_items(_rest.entries().size))
-    invariant worst_price == @levels.entries().get(_rest.entries().size)?.value.price
+    invariant tally.deal().last_price == @levels.entries().get(_rest.entries().size)?.value.price
     invariant every lowest: Int {
-      (worst_price is some(limit) and rank(@side, limit) < lowest)
-        or wanted - left + total_from(_rest.entries(), lowest)
+      (tally.deal().last_price is some(limit) and rank(@side, limit) < lowest)
+        or wanted - tally.left + total_from(_rest.entries(), lowest)
           <= total_from(@levels.entries(), lowest)
     }
 
-    if left == 0 { break }
+    if tally.left == 0 { break }
     level = entry.value
-    quantity = min(left, if counting is :with_hidden { level.total } else { level.visible })
-    left -= quantity
-    cost += i128(quantity) * i128(level.price)
-    worst_price = level.price
+    quantity = min(tally.left, if counting is :with_hidden { level.total } else { level.visible })
+    tally.add(level.price, quantity)
   }
 
-  Quote { quantity: wanted - left, cost: try Int.of(cost), worst_price }
+  tally.quote()
+}
+
+// The same, for an order with this owner and choice. A level's totals don't say whose its orders
+// are, so this previews the order, and takes a step for each order that it would meet.
+pub fn Ladder.quote_for(
+  self,
+  owner: Owner,
+  prevention: Prevention,
+  wanted: Quantity,
+  counting: Counting,
+) -> Quote? {
+  spec deal = @deal_for(owner, prevention, wanted, counting)
+  claim (result is not none) == deal.is_quotable()
+  claim if result is some(quote) { deal.is_quoted_by(quote) }
+  claim if result is some(quote) and quote.worst_price is some(limit) {
+    1 <= quote.quantity <= @available_to(owner, prevention, limit) and not @queue(limit).is_empty()
+  } by {
+    if deal.last_price is some(worst) {
+      quoted_is_available(self, owner, prevention, wanted, counting, worst)
+    }
+  }
+
+  @preview(owner, prevention, @no_limit(), wanted, counting).tally.quote()
 }
 
 // Whether these are the best `count` prices that have orders, best first, each with what it shows.

@@ -4,9 +4,7 @@ part of ladder
 
 pub data Preview {
   // What it would trade.
-  quantity: Quantity,
-  cost: i128,
-  worst_price: Price?,
+  tally: Tally,
   // Its owner's orders that it would reach, in order, each with all that remains of it.
   reached: List<Cancellation>,
 }
@@ -95,7 +93,7 @@ pub fn Ladder.preview(
   spec deal = @deal_for(owner, prevention, wanted, counting)
   spec all_reached = @reached(owner, limit, wanted)
   claim if counting is :with_hidden {
-    result.quantity == min(wanted, @available_to(owner, prevention, limit))
+    result.tally.quantity() == min(wanted, @available_to(owner, prevention, limit))
   }
 
   claim if counting is :with_hidden {
@@ -105,43 +103,39 @@ pub fn Ladder.preview(
     }
   }
 
-  claim if limit == @no_limit() {
-    deal == Deal { quantity: result.quantity, cost: result.cost, last_price: result.worst_price }
-  }
+  claim if limit == @no_limit() { deal == result.tally.deal() }
 
-  var left = wanted, cost = i128(0), worst_price: Price? = none, reached = List<Cancellation>()
+  var tally = Tally.new(wanted), reached = List<Cancellation>()
   for entry in @levels.iter().descending() {
-    invariant 0 <= left <= wanted
-      and -(wanted - left) * (1 << 63) <= cost <= (wanted - left) * (1 << 63)
+    invariant tally.wanted == wanted
     invariant _rest.is_valid() and _rest.is_reversed()
     invariant every later in _rest.entries() { later.value.is_in(@pool) }
     invariant min(wanted, most)
       == wanted
-        - left
-        + min(left, offered_from(_rest.entries(), lowest, owner, prevention, counting))
-    invariant deal == Deal { quantity: wanted - left, cost, last_price: worst_price }.then(
-      owned_deal_in(_rest.entries(), owner, prevention, left, counting)
-    )
+        - tally.left
+        + min(tally.left, offered_from(_rest.entries(), lowest, owner, prevention, counting))
+    invariant deal
+      == tally.deal().then(owned_deal_in(_rest.entries(), owner, prevention, tally.left, counting))
     invariant prevention is :cancel_resting or reached.is_empty()
     invariant if counting is :with_hidden {
-      all_reached == reached + reached_from(_rest.entries(), lowest, owner, left)
+      all_reached == reached + reached_from(_rest.entries(), lowest, owner, tally.left)
     }
 
-    if left == 0 or entry.key < rank(@side, limit) { break }
+    if tally.left == 0 or entry.key < rank(@side, limit) { break }
     level = entry.value
-    proof reaching_first(level.orders(), owner, left)
-    quantity = level.preview(@pool, owner, prevention, left, counting, edit reached)
-    left -= quantity
-    cost += i128(quantity) * i128(level.price)
-    if quantity > 0 { worst_price = level.price }
+    proof reaching_first(level.orders(), owner, tally.left)
+    quantity = level.preview(@pool, owner, prevention, tally.left, counting, edit reached)
+
+    // A price at which the owner gets nothing mustn't become its worst.
+    if quantity > 0 { tally.add(level.price, quantity) }
     if prevention is :cancel_incoming and not reached.is_empty() { break }
   }
 
-  Preview { quantity: wanted - left, cost, worst_price, reached }
+  Preview { tally, reached }
 }
 
 // A limit that lets an order reach every price on this side.
-pub fn Ladder.no_limit(self) -> Price {
+fn Ladder.no_limit(self) -> Price {
   claim every price: Price { not is_better(@side, result, price) }
 
   if @side is :buy { Int.min_value() } else { Int.max_value() }

@@ -2,7 +2,7 @@
 //
 // `Ladder.trade` knows nothing of owners. So the engine first previews an owned order, to find the
 // orders of its owner's that it would reach, and then arranges to trade without reaching any. The
-// public lemmas, in the order that they come here, show that this is right.
+// main lemmas, in the order that they come here, show that this is right.
 // - `owner_gets_no_more`: a complete fill can be ruled out from the prices' totals alone.
 // - `reaching_none`: an order that reaches none of its owner's can be matched like any other.
 // - `being_stopped`: cancel incoming comes down to that case, by trading only what's ahead.
@@ -11,7 +11,7 @@
 //   the orders that are reached, which are all the owner's.
 // - `sparing_own`: an order that reaches none of its owner's trades only with others.
 //
-// Each is about a Ladder, and is followed by the private lemmas that prove it, one level at a time.
+// Each is about a Ladder, and is followed by the helpers that prove it, one level at a time.
 // Those take a list of levels that runs from the worst price to the best, so each step deals with
 // the last. Their `lowest` is the rank of the order's limit. proofs/reach.stet has the lemmas about
 // a single queue.
@@ -160,7 +160,7 @@ proof fn stopped_from(entries: [Entry<Int, Level>], lowest: Int, owner: Owner, w
 }
 
 // All that an owner is quoted is there for it, at the quote's worst price or better.
-pub proof fn quoted_is_available(
+proof fn quoted_is_available(
   ladder: Ladder,
   owner: Owner,
   prevention: Prevention,
