@@ -4,28 +4,29 @@ set -eu
 
 stet build --lib c orderbook.stet -o dist/c
 
+# Builds a source file as a program of the same name in dist/, with any other flags that it's given.
 compile() {
-  name=$1
+  source=$1
   shift
-  c++ -std=c++17 -O2 -Wall -Wextra -Werror -Idist/c "hosts/cpp/$name.cpp" "$@" \
-    dist/c/liborderbook.a -pthread -o "dist/$name"
+  c++ -std=c++17 -O2 -Wall -Wextra -Werror -Idist/c -Ihosts/cpp "$source" "$@" \
+    dist/c/liborderbook.a -pthread -o "dist/$(basename "$source" .cpp)"
 }
 
 # The sanitizers catch a list or a book that's leaked, freed twice or used after it's freed.
 cc -O2 -fsanitize=address,undefined -c dist/c/orderbook_rt.c -o dist/sanitized_rt.o
-compile tests -fsanitize=address,undefined -fno-sanitize-recover=all dist/sanitized_rt.o
+compile test/cpp/tests.cpp -fsanitize=address,undefined -fno-sanitize-recover=all dist/sanitized_rt.o
 dist/tests
 
 # A whole number of any type has to build with no warning. Optimizing this one would only be slow.
-compile numbers -O0 -Wconversion -Wsign-conversion -Wpedantic
+compile test/cpp/numbers.cpp -O0 -Wconversion -Wsign-conversion -Wpedantic
 dist/numbers
 
 # This one replaces the allocator, which takes the runtime.
 cc -O2 -c dist/c/orderbook_rt.c -o dist/rt.o
-compile memory dist/rt.o
+compile test/cpp/memory.cpp dist/rt.o
 dist/memory
 
-compile simulator
+compile hosts/cpp/simulator.cpp
 dist/simulator > dist/simulator.txt
 cat dist/simulator.txt
 grep -q '^0 of [1-9][0-9]* trades had the same trader' dist/simulator.txt
@@ -36,11 +37,11 @@ c++ -std=c++17 -fsanitize=undefined -fno-sanitize-recover=all -Idist/c -Ihosts/c
   dist/c/liborderbook.a -pthread -o dist/costly
 dist/costly 2>&1 | grep "cash wouldn't fit in 64 bits"
 
-compile growth
+compile test/cpp/growth.cpp
 dist/growth
 
-compile sweeps
+compile test/cpp/sweeps.cpp
 dist/sweeps
 
-compile load
+compile test/cpp/load.cpp
 dist/load
