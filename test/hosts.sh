@@ -14,11 +14,12 @@ compile() {
 
 # The sanitizers catch a list or a book that's leaked, freed twice or used after it's freed.
 cc -O2 -fsanitize=address,undefined -c dist/c/orderbook_rt.c -o dist/sanitized_rt.o
-compile test/cpp/tests.cpp -fsanitize=address,undefined -fno-sanitize-recover=all dist/sanitized_rt.o
+sanitized="-fsanitize=address,undefined -fno-sanitize-recover=all dist/sanitized_rt.o"
+compile test/cpp/tests.cpp $sanitized
 dist/tests
 
 # A whole number of any type has to build with no warning. Optimizing this one would only be slow.
-compile test/cpp/numbers.cpp -O0 -Wconversion -Wsign-conversion -Wpedantic
+compile test/cpp/numbers.cpp -O0 -Wconversion -Wsign-conversion -Wpedantic $sanitized
 dist/numbers
 
 # This one replaces the allocator, which takes the runtime.

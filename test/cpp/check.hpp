@@ -3,7 +3,10 @@
 
 #include <cstdio>
 #include <cstdlib>
+#include <optional>
 #include <stdexcept>
+
+#include "orderbook.hpp"
 
 #define CHECK(...)                                                                      \
   do {                                                                                  \
@@ -20,5 +23,15 @@ bool is_invalid(Request request) {
     return false;
   } catch (const std::invalid_argument&) {
     return true;
+  }
+}
+
+template <class Request>
+std::optional<orderbook::Refusal> refusal_of(Request request) {
+  try {
+    request();
+    return std::nullopt;
+  } catch (const orderbook::Refused& refused) {
+    return refused.reason;
   }
 }

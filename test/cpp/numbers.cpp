@@ -9,33 +9,46 @@
 
 using namespace orderbook;
 
-// An expression that passes `number` to `book`, as a function that `builds` can ask about.
-#define CALL(...) \
-  [](Book& book, auto&& number) -> std::decay_t<decltype(__VA_ARGS__)> { return __VA_ARGS__; }
+// No number here fits in 32 bits or in a double, so none can be narrowed on its way in or out.
+static void numbers_keep_all_64_bits() {
+  constexpr Price price = INT64_MIN + 1;
+  constexpr Quantity lot = (Quantity{1} << 60) + 1;
+  Book book;
+  OrderId shown = book.submit(Side::sell, price, 2 * lot).id;
+  OrderId hidden = book.submit(Side::sell, price, 4 * lot, iceberg(lot)).id;
+  DepthLevel best = book.depth(Side::sell, std::int64_t{1} << 32)[0];
+  CHECK(best.price == price && best.visible == 3 * lot);
+  CHECK(book.queue_position(hidden)->visible_ahead == 2 * lot);
+  CHECK(book.queue_position(hidden)->visible == lot);
 
-template <class Number, class Call>
-static bool builds(Call) {
-  return std::is_invocable_v<Call, Book&, Number>;
+  Quote one = book.quote(Side::buy, 1, Counting::with_hidden);
+  CHECK(one.cost == price && one.worst_price == price);
+  CHECK(refusal_of([&] { book.quote(Side::buy, 2, Counting::with_hidden); }) == Refusal::too_large);
+
+  Receipt bid = book.submit(Side::buy, INT64_MAX, lot, fill_or_kill());
+  CHECK(bid.status.price == INT64_MAX && bid.status.quantity == lot && bid.status.filled == lot);
+  CHECK(bid.trades[0].price == price && bid.trades[0].quantity == lot);
+  CHECK(book.cancel(shown) == lot && book.status(shown)->canceled == lot);
+
+  Status moved = book.amend(hidden, price + 1, 3 * lot).status;
+  CHECK(moved.price == price + 1 && moved.remaining == 3 * lot);
+  book.amend(hidden, 1, 3 * lot);
+  CHECK(book.quote(Side::buy, 2 * lot, Counting::with_hidden).quantity == 2 * lot);
+
+  OrderId stranger = hidden + (OrderId{1} << 32);
+  CHECK(!book.status(stranger) && !book.queue_position(stranger));
+  CHECK(refusal_of([&] { book.cancel(stranger); }) == Refusal::unknown_order);
+  CHECK(refusal_of([&] { book.amend(stranger, 1, 1); }) == Refusal::unknown_order);
 }
 
-template <class Call>
-static bool needs_a_whole_number(Call call) {
-  return !builds<double>(call) && builds<std::int32_t>(call) && builds<std::uint32_t>(call) &&
-         builds<std::int64_t>(call) && builds<std::uint64_t>(call);
-}
-
-static void a_fraction_does_not_build() {
-  CHECK(needs_a_whole_number(CALL(book.submit(Side::sell, number, 5))));
-  CHECK(needs_a_whole_number(CALL(book.submit(Side::sell, 100, number))));
-  CHECK(needs_a_whole_number(CALL(book.submit(Side::sell, 100, 5, iceberg(number)))));
-  CHECK(needs_a_whole_number(CALL(book.amend(1, number, 5))));
-  CHECK(needs_a_whole_number(CALL(book.reinstate(1, number))));
-  CHECK(needs_a_whole_number(CALL(book.cancel(number))));
-  CHECK(needs_a_whole_number(CALL(book.quote(Side::buy, number, Counting::with_hidden))));
-  CHECK(needs_a_whole_number(CALL(book.submit(Side::sell, 100, 5, plain(), number))));
-  CHECK(needs_a_whole_number(CALL(book.quote(Side::buy, 5, Counting::with_hidden, number))));
-  CHECK(needs_a_whole_number(CALL(book.orders_of(number))));
-  CHECK(needs_a_whole_number(CALL(book.depth(Side::sell, number))));
+static void a_reinstatement_keeps_all_64_bits() {
+  Book book;
+  book.cancel(book.submit(Side::sell, 100, INT64_MAX).id);
+  book.submit(Side::sell, 100, 1);
+  CHECK(refusal_of([&] { book.reinstate(1 + (OrderId{1} << 32), 1); }) == Refusal::unknown_order);
+  CHECK(refusal_of([&] { book.reinstate(1, INT64_MAX); }) == Refusal::too_large);
+  CHECK(book.reinstate(1, INT64_MAX - 1).status.canceled == 1);
+  CHECK(book.depth(Side::sell)[0].visible == INT64_MAX);
 }
 
 static void a_large_unsigned_number_does_not_turn_negative() {
@@ -49,31 +62,48 @@ static void a_large_unsigned_number_does_not_turn_negative() {
   CHECK(receipt.id == 3 && receipt.status.price == INT64_MAX);
 }
 
-// Says what a call answered, and all that the book then holds.
-template <class Call, class Number>
-static std::string outcome(Call call, Number&& number) {
+// An expression that passes `number` to `book`, as a function that `builds` can ask about.
+#define CALL(...) \
+  [](Book& book, auto&& number) -> std::decay_t<decltype(__VA_ARGS__)> { return __VA_ARGS__; }
+
+template <class Number, class Call>
+static bool builds(Call) {
+  return std::is_invocable_v<Call, Book&, Number>;
+}
+
+static Book sample_book() {
   Book book;
   book.submit(Side::sell, 1, INT64_MAX - 1, plain(), 1);
   book.cancel(book.submit(Side::sell, 100, INT64_MAX).id);
   for (Owner owner : {INT64_MIN, Owner{-1}, INT64_MAX}) {
     book.submit(Side::buy, owner % 3 - 2, 5, iceberg(2), owner);
   }
+  return book;
+}
 
-  std::string text;
-  try {
-    text = std::to_string(call(book, number));
-  } catch (const std::exception& error) {
-    text = dynamic_cast<const std::invalid_argument*>(&error) ? "invalid" : error.what();
-  }
-
+static std::string describe(std::string answer, const Book& book) {
   for (OrderId id = 1; auto order = book.status(id); id++) {
     Quantity shown = book.queue_position(id).value_or(QueuePosition{}).visible;
     for (auto part : {order->price, order->quantity, order->filled, order->remaining, shown}) {
-      text += " " + std::to_string(part);
+      answer += " " + std::to_string(part);
     }
-    text += order->owner ? " of " + std::to_string(*order->owner) : " of nobody";
+    answer += order->owner ? " of " + std::to_string(*order->owner) : " of nobody";
   }
-  return text;
+  return answer;
+}
+
+// Says what a call answered, and all that the book then holds. This is built for every call and
+// every type, so the less it does itself, the sooner the file compiles.
+template <class Call, class Number>
+static std::string outcome(Call call, Number&& number) {
+  Book book = sample_book();
+  try {
+    return describe(std::to_string(call(book, number)), book);
+  } catch (const std::invalid_argument&) {
+    return describe("invalid", book);
+  } catch (const std::exception& error) {
+    return describe(error.what(), book);
+  }
 }
 
 // What a number is for: a price, quantity or peak, an id or owner, or a count of prices.
@@ -174,7 +204,8 @@ static void other_ways_to_write_a_whole_number_build() {
 }
 
 int main() {
-  a_fraction_does_not_build();
+  numbers_keep_all_64_bits();
+  a_reinstatement_keeps_all_64_bits();
   a_large_unsigned_number_does_not_turn_negative();
   every_number_is_taken_as_given_or_not_at_all();
   other_ways_to_write_a_whole_number_build();

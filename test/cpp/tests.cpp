@@ -6,16 +6,6 @@
 
 using namespace orderbook;
 
-template <class Request>
-static std::optional<Refusal> refusal_of(Request request) {
-  try {
-    request();
-    return std::nullopt;
-  } catch (const Refused& refused) {
-    return refused.reason;
-  }
-}
-
 static void orders_trade_and_rest() {
   Book book;
   OrderId offer = book.submit(Side::sell, 100, 10).id;
@@ -38,13 +28,6 @@ static void bad_orders_throw() {
   book.submit(Side::buy, 100, INT64_MAX);
   CHECK(refusal_of([&] { book.submit(Side::buy, 100, -1); }) == Refusal::quantity_not_positive);
   CHECK(refusal_of([&] { book.submit(Side::buy, 100, 1); }) == Refusal::too_large);
-}
-
-// Market data often writes a sale as -1.
-static void a_side_that_does_not_exist_throws() {
-  Book book;
-  CHECK(is_invalid([&] { book.submit(Side(-1), 100, 10); }));
-  CHECK(book.submit(Side::sell, 100, 10).id == 1);
 }
 
 // Apart from numbers, which numbers.cpp tests, these one-byte choices are all that a caller passes.
@@ -127,16 +110,6 @@ static void refusals_keep_their_values() {
   }
 }
 
-static void a_reinstatement_keeps_all_64_bits() {
-  Book book;
-  book.cancel(book.submit(Side::sell, 100, INT64_MAX).id);
-  book.submit(Side::sell, 100, 1);
-  CHECK(refusal_of([&] { book.reinstate(1 + (OrderId{1} << 32), 1); }) == Refusal::unknown_order);
-  CHECK(refusal_of([&] { book.reinstate(1, INT64_MAX); }) == Refusal::too_large);
-  CHECK(book.reinstate(1, INT64_MAX - 1).status.canceled == 1);
-  CHECK(book.depth(Side::sell)[0].visible == INT64_MAX);
-}
-
 static void icebergs_show_their_peak() {
   Book book;
   book.submit(Side::sell, 100, 50, iceberg(8));
@@ -171,38 +144,6 @@ static void resting_orders_have_a_position() {
   CHECK(position.orders_ahead == 1 && position.visible_ahead == 8 && position.visible == 3);
   book.cancel(id);
   CHECK(!book.queue_position(id));
-}
-
-// No number here fits in 32 bits or in a double, so none can be narrowed on its way in or out.
-static void numbers_keep_all_64_bits() {
-  constexpr Price price = INT64_MIN + 1;
-  constexpr Quantity lot = (Quantity{1} << 60) + 1;
-  Book book;
-  OrderId shown = book.submit(Side::sell, price, 2 * lot).id;
-  OrderId hidden = book.submit(Side::sell, price, 4 * lot, iceberg(lot)).id;
-  DepthLevel best = book.depth(Side::sell, std::int64_t{1} << 32)[0];
-  CHECK(best.price == price && best.visible == 3 * lot);
-  CHECK(book.queue_position(hidden)->visible_ahead == 2 * lot);
-  CHECK(book.queue_position(hidden)->visible == lot);
-
-  Quote one = book.quote(Side::buy, 1, Counting::with_hidden);
-  CHECK(one.cost == price && one.worst_price == price);
-  CHECK(refusal_of([&] { book.quote(Side::buy, 2, Counting::with_hidden); }) == Refusal::too_large);
-
-  Receipt bid = book.submit(Side::buy, INT64_MAX, lot, fill_or_kill());
-  CHECK(bid.status.price == INT64_MAX && bid.status.quantity == lot && bid.status.filled == lot);
-  CHECK(bid.trades[0].price == price && bid.trades[0].quantity == lot);
-  CHECK(book.cancel(shown) == lot && book.status(shown)->canceled == lot);
-
-  Status moved = book.amend(hidden, price + 1, 3 * lot).status;
-  CHECK(moved.price == price + 1 && moved.remaining == 3 * lot);
-  book.amend(hidden, 1, 3 * lot);
-  CHECK(book.quote(Side::buy, 2 * lot, Counting::with_hidden).quantity == 2 * lot);
-
-  OrderId stranger = hidden + (OrderId{1} << 32);
-  CHECK(!book.status(stranger) && !book.queue_position(stranger));
-  CHECK(refusal_of([&] { book.cancel(stranger); }) == Refusal::unknown_order);
-  CHECK(refusal_of([&] { book.amend(stranger, 1, 1); }) == Refusal::unknown_order);
 }
 
 static void a_status_gives_the_owner() {
@@ -322,19 +263,16 @@ static void books_and_receipts_can_move() {
 int main() {
   orders_trade_and_rest();
   bad_orders_throw();
-  a_side_that_does_not_exist_throws();
   every_choice_is_answered_if_it_exists_and_throws_if_not();
   orders_can_be_canceled();
   orders_can_be_amended();
   orders_can_be_reinstated();
   fill_or_kill_is_reinstated_whole_or_not_at_all();
   refusals_keep_their_values();
-  a_reinstatement_keeps_all_64_bits();
   icebergs_show_their_peak();
   fill_or_kill_is_all_or_nothing();
   quotes_give_a_cost();
   resting_orders_have_a_position();
-  numbers_keep_all_64_bits();
   a_status_gives_the_owner();
   an_owner_does_not_trade_with_itself();
   a_quote_may_name_an_owner();
