@@ -1,11 +1,8 @@
 // Checks that a small request is about as quick in a large book as in a small one. A call that
 // walked the whole book would still give the right answer, so no claim or model would notice.
-#include <algorithm>
-#include <ctime>
-#include <limits>
-
 #include "check.hpp"
 #include "orderbook.hpp"
+#include "timing.hpp"
 
 using namespace orderbook;
 
@@ -31,23 +28,20 @@ static Book owned_offers(int size) {
   return book;
 }
 
-// This counts processor time, and takes the best of several tries, so a busy machine can pass.
 template <class Request>
-static double time_for(Book book, int size, Request request) {
-  std::clock_t best = std::numeric_limits<std::clock_t>::max();
-  for (int attempt = 0; attempt < 5; attempt++) {
-    std::clock_t start = std::clock();
+static double time_requests(Book& book, int size, Request request) {
+  return seconds_for([&] {
     for (int step = 0; step < 5000; step++) request(book, OrderId{1 + step * 7919 % size});
-    best = std::min(best, std::clock() - start);
-  }
-  return double(best) / CLOCKS_PER_SEC;
+  });
 }
 
-// The larger book is 1,000 times the size. The margin is for cache misses and a coarse clock.
+// The larger book is 1,000 times the size. The margin is for cache misses and a busy machine.
 template <class Request>
 static void check_growth(const char* what, Request request, Book (*make)(int) = offers) {
-  double small = time_for(make(100), 100, request);
-  double large = time_for(make(100'000), 100'000, request);
+  constexpr int few = 100, many = 100'000;
+  Book small_book = make(few), large_book = make(many);
+  auto [small, large] = best_times(5, [&] { return time_requests(small_book, few, request); },
+                                   [&] { return time_requests(large_book, many, request); });
   std::printf("%6.2f ms when small, %6.2f when large: %s\n", 1e3 * small, 1e3 * large, what);
   CHECK(large <= 30 * small + 0.02);
 }

@@ -1,11 +1,11 @@
 // Runs large and awkward loads through the built library, checks the answers and prints the times.
-#include <chrono>
 #include <random>
 #include <thread>
 #include <vector>
 
 #include "check.hpp"
 #include "orderbook.hpp"
+#include "timing.hpp"
 
 using namespace orderbook;
 
@@ -13,10 +13,7 @@ constexpr std::int64_t million = 1'000'000;
 
 template <class Work>
 static void timed(const char* what, std::int64_t count, Work work) {
-  auto start = std::chrono::steady_clock::now();
-  work();
-  std::chrono::duration<double, std::nano> elapsed = std::chrono::steady_clock::now() - start;
-  std::printf("%6.0f ns each: %s\n", elapsed.count() / count, what);
+  std::printf("%6.0f ns each: %s\n", 1e9 * seconds_for(work) / count, what);
 }
 
 // Most orders rest near the best prices and are soon canceled, as on a real market.

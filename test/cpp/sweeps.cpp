@@ -1,13 +1,13 @@
 // Checks that one iceberg doesn't make a sweep of a long queue much slower. Walking the queue over
 // and over would still give the right answer, so no claim or model would notice.
 #include <algorithm>
-#include <chrono>
 #include <numeric>
 #include <random>
 #include <vector>
 
 #include "check.hpp"
 #include "orderbook.hpp"
+#include "timing.hpp"
 
 using namespace orderbook;
 
@@ -28,7 +28,7 @@ struct Sweep {
   std::optional<Owner> owner = std::nullopt;
 };
 
-static double seconds_for(const Sweep& sweep, Terms odd_terms) {
+static double time_sweep(const Sweep& sweep, Terms odd_terms) {
   Book book;
   for (OrderId id = 1; id <= sweep.orders; id++) {
     bool is_odd = id == sweep.odd_id;
@@ -44,21 +44,17 @@ static double seconds_for(const Sweep& sweep, Terms odd_terms) {
 
   Quantity wanted = (sweep.orders - 1) * lot + sweep.odd_size - sweep.left;
   Side side = sweep.resting == Side::sell ? Side::buy : Side::sell;
-  auto start = std::chrono::steady_clock::now();
-  Receipt receipt = book.submit(side, price, wanted, plain(), sweep.owner);
-  std::chrono::duration<double> elapsed = std::chrono::steady_clock::now() - start;
-  CHECK(receipt.status.filled == wanted);
-  return elapsed.count();
+  std::optional<Receipt> receipt;  // Freeing its trades isn't part of the sweep.
+  double seconds =
+      seconds_for([&] { receipt = book.submit(side, price, wanted, plain(), sweep.owner); });
+  CHECK(receipt->status.filled == wanted);
+  return seconds;
 }
 
-// Returns how many times as long the sweep takes when the odd order is an iceberg. It takes the
-// best of several tries, so a busy machine can pass.
+// Returns how many times as long the sweep takes when the odd order is an iceberg.
 static double slowdown(const Sweep& sweep, int tries) {
-  double without = 1e9, with = 1e9;
-  for (int attempt = 0; attempt < tries; attempt++) {
-    without = std::min(without, seconds_for(sweep, plain()));
-    with = std::min(with, seconds_for(sweep, iceberg(sweep.odd_peak)));
-  }
+  auto [without, with] = best_times(tries, [&] { return time_sweep(sweep, plain()); },
+                                    [&] { return time_sweep(sweep, iceberg(sweep.odd_peak)); });
   return with / without;
 }
 
