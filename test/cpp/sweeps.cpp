@@ -85,7 +85,9 @@ static double worst_drawn_slowdown() {
     sweep.is_scattered = sweep.left <= 1 && random() % 2 == 0;
     if (random() % 2 == 0) sweep.resting = Side::buy;
     if (random() % 2 == 0) sweep.owner = 1;
-    worst = std::max(worst, slowdown(sweep, 7));
+
+    // Each of these is over in a millisecond, and only the worst counts, so they need many tries.
+    worst = std::max(worst, slowdown(sweep, 15));
   }
   return worst;
 }
