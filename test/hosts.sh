@@ -33,9 +33,8 @@ cat dist/simulator.txt
 grep -q '^0 of [1-9][0-9]* trades had the same trader' dist/simulator.txt
 
 # Where a trade's value doesn't fit in 64 bits, the simulator has to stop, and not overflow.
-sed 's/last_price_ = 1000;/last_price_ = INT64_MAX \/ 2;/' hosts/cpp/simulator.cpp > dist/costly.cpp
-c++ -std=c++17 -fsanitize=undefined -fno-sanitize-recover=all -Idist/c -Ihosts/cpp dist/costly.cpp \
-  dist/c/liborderbook.a -pthread -o dist/costly
+c++ -std=c++17 -fsanitize=undefined -fno-sanitize-recover=all -DOPENING_PRICE='(INT64_MAX / 2)' \
+  -Idist/c hosts/cpp/simulator.cpp dist/c/liborderbook.a -pthread -o dist/costly
 dist/costly 2>&1 | grep "cash wouldn't fit in 64 bits"
 
 compile test/cpp/growth.cpp

@@ -8,6 +8,11 @@
 
 #include "orderbook.hpp"
 
+// test/hosts.sh also builds this with a far higher price, to check that `pay` catches an overflow.
+#ifndef OPENING_PRICE
+#define OPENING_PRICE 1000
+#endif
+
 using namespace orderbook;
 
 // A trader's place in the simulator's list is its number as an owner.
@@ -134,7 +139,7 @@ class Simulator {
       {"block trader", fill_or_kill(), 150, -4, -1, Prevention::cancel_incoming},
   };
   std::size_t trades_ = 0, self_trades_ = 0, prevented_ = 0;
-  Price last_price_ = 1000;
+  Price last_price_ = OPENING_PRICE;
   std::mt19937_64 random_{1};
 };
 
