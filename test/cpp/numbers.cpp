@@ -62,6 +62,18 @@ static void a_large_unsigned_number_does_not_turn_negative() {
   CHECK(receipt.id == 3 && receipt.status.price == INT64_MAX);
 }
 
+static void a_number_that_is_too_large_throws_before_any_refusal() {
+  constexpr std::uint64_t too_large = std::uint64_t{1} << 63;
+  Book book;
+  CHECK(refusal_of([&] { book.amend(9, 100, 0); }) == Refusal::unknown_order);
+  CHECK(is_invalid([&] { book.amend(9, too_large, 5); }));
+  CHECK(is_invalid([&] { book.reinstate(9, too_large); }));
+  CHECK(refusal_of([&] { book.submit(Side::sell, 100, 0, iceberg(0)); }) ==
+        Refusal::quantity_not_positive);
+  CHECK(is_invalid([&] { book.submit(Side::sell, too_large, 0); }));
+  CHECK(book.submit(Side::sell, 100, 1).id == 1);
+}
+
 // An expression that passes `number` to `book`, as a function that `builds` can ask about.
 #define CALL(...) \
   [](Book& book, auto&& number) -> std::decay_t<decltype(__VA_ARGS__)> { return __VA_ARGS__; }
@@ -203,11 +215,24 @@ static void other_ways_to_write_a_whole_number_build() {
   CHECK(!book.submit(Side::sell, 100, 5, plain(), {}).status.owner);
 }
 
+// A caller that wraps the book may name the type that its calls take.
+static void a_caller_can_pass_a_whole_number_on() {
+  Book book;
+  WholeNumber one = 1;
+  std::optional<WholeNumber> owner = 7;
+  CHECK(book.submit(Side::sell, one, one, iceberg(one), owner).status.owner == 7);
+  CHECK(book.depth(Side::sell, one).size() == 1);
+  Quantity (Book::*cancel)(WholeNumber) = &Book::cancel;
+  CHECK((book.*cancel)(one) == 1);
+}
+
 int main() {
   numbers_keep_all_64_bits();
   a_reinstatement_keeps_all_64_bits();
   a_large_unsigned_number_does_not_turn_negative();
+  a_number_that_is_too_large_throws_before_any_refusal();
   every_number_is_taken_as_given_or_not_at_all();
   other_ways_to_write_a_whole_number_build();
+  a_caller_can_pass_a_whole_number_on();
   std::puts("The tests of numbers passed.");
 }

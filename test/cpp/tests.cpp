@@ -110,6 +110,13 @@ static void refusals_keep_their_values() {
   }
 }
 
+// A caller that makes its own may know nothing of owners. This has to build with no warning.
+static void a_status_and_a_receipt_can_be_made_without_their_last_members() {
+  Status status{Side::buy, 100, 5, 0, 0, 5};
+  Receipt receipt{1, status, Trades(orderbook_TradeList{})};
+  CHECK(!receipt.status.owner && receipt.cancellations.empty());
+}
+
 static void icebergs_show_their_peak() {
   Book book;
   book.submit(Side::sell, 100, 50, iceberg(8));
@@ -269,6 +276,7 @@ int main() {
   orders_can_be_reinstated();
   fill_or_kill_is_reinstated_whole_or_not_at_all();
   refusals_keep_their_values();
+  a_status_and_a_receipt_can_be_made_without_their_last_members();
   icebergs_show_their_peak();
   fill_or_kill_is_all_or_nothing();
   quotes_give_a_cost();
