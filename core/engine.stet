@@ -306,8 +306,9 @@ pub inline fn Engine.enter_or_kill(edit self, id: OrderId, is_fill_or_kill: Bool
   @enter(id)
 }
 
-// Trades the order in hand with those that it meets, and then queues what's left of it.
-pub fn Engine.enter(edit self, id: OrderId) -> Outcome {
+// Trades the order in hand with those that it meets, and then queues what's left of it. It's inline
+// to save each request a call.
+pub inline fn Engine.enter(edit self, id: OrderId) -> Outcome {
   proved require @is_sound(id) and @ledger.has(id) and @can_enter(id)
   claim @is_sound(no_order) and has_met(self, old self, id, result.trades, result.cancellations)
   claim keeps_others(self, old self, (old @ledger).account(id).status.side, id)
